@@ -1,0 +1,145 @@
+// The naturalist's list of lichens, and how it's read from CSV.
+import csv
+import unicode
+
+// The list that's used when the naturalist gives none.
+pub const sample_csv: Str = embed "../species.csv"
+
+pub type Liking = sun | damp | either
+pub type Form = crust | rosette | powder
+
+// How many spores land on a square meter of rock in a century.
+pub table Spores | per_century: F64 {
+  rare           | 14.0
+  common         | 30.0
+  abundant       | 70.0
+}
+
+pub type Growth = F64 where it.is_finite() and it > 0.0, "must be more than 0"
+pub type Lifespan = Int where it >= 1, "must be at least 1"
+
+const default_form = Form.crust
+const default_lifespan = 100
+const default_spores = Spores.common
+
+pub data Species {
+  name: Text,
+  color: u32,      // 0xrrggbb
+  growth: Growth,  // millimeters a year, where it's happiest
+  likes: Liking = :either,
+  overgrows: List<Int> = [],  // positions in the list
+  form: Form = default_form,
+  lifespan: Lifespan = default_lifespan,  // years that a patch lives, at the least
+  spores: Spores = default_spores,
+}
+
+pub data InvalidList { line: Int, reason: Text }
+
+// A cell that's blank or missing is none.
+data Row {
+  name: Text,
+  color: Text,
+  growth: Growth,
+  likes: Liking,
+  overgrows: Text = "",
+  form: Form?,
+  lifespan: Lifespan?,
+  spores: Spores?,
+}
+
+Row is csv.Csv
+
+const optional_columns: [Str] = ["overgrows", "form", "lifespan", "spores"]
+
+pub fn parse_list(text: Str) -> List<Species> {
+  rows = read_rows(text) catch e {
+    fail match e {
+      csv.ParseError(error) => InvalidList { line: error.line, reason: "{error.kind.message()}" }
+      csv.RecordError(error) => InvalidList {
+        line: error.line,
+        reason: "{error.column} {error.message}",
+      }
+      InvalidList(invalid) => invalid
+    }
+  }
+
+  if rows.is_empty() {
+    fail InvalidList { line: 1, reason: "the list has no lichens" }
+  }
+
+  var positions = Map<Text, Int>()
+  for position, (line, row) in rows {
+    key = unicode.name_key(row.name)
+    if name_problem(key) is some(reason) { fail InvalidList { line, reason } }
+    if positions.has(key) {
+      fail InvalidList { line, reason: "{row.name} is listed twice" }
+    }
+
+    positions[key] = position
+  }
+
+  var list = List<Species>()
+  for position, (line, row) in rows {
+    color = parse_color(row.color)
+      else fail InvalidList { line, reason: "color must look like #b9c93a" }
+    overgrows = parse_overgrows(row.overgrows, positions, line)
+    if overgrows.has(position) {
+      fail InvalidList { line, reason: "{row.name} can't overgrow itself" }
+    }
+
+    list.push(Species {
+      name: row.name,
+      color,
+      growth: row.growth,
+      likes: row.likes,
+      overgrows,
+      form: row.form else default_form,
+      lifespan: row.lifespan else default_lifespan,
+      spores: row.spores else default_spores,
+    })
+  }
+
+  list
+}
+
+// Returns each row with its line number.
+fn read_rows(text: Str) -> List<(Int, Row)> {
+  var reader = csv.named_reader(text, ',')
+  reader.rename_columns(name => name.trim().lower_ascii())
+
+  // A misspelled optional column would otherwise be ignored without a word.
+  known = csv.column_names<Row>()
+  if reader.names.first_where(name => not known.has(name)) is some(name) {
+    fail InvalidList { line: 1, reason: "the column \"{name}\" isn't one of {known.join(", ")}" }
+  }
+
+  options = csv.RecordOptions { allow_missing: optional_columns, trim_cells: true }
+  var rows = List<(Int, Row)>()
+  while reader.next() { rows.push((reader.line, reader.decode<Row>(options))) }
+  rows
+}
+
+fn name_problem(key: Str) -> Str? {
+  if key.is_empty() { return "a lichen needs a name" }
+  if key.has(';') { return "a name can't have a semicolon" }
+  if key.chars.any(c => c.is_unsafe_to_print()) { return "a name can't have control characters" }
+  none
+}
+
+fn parse_color(text: Str) -> u32? {
+  digits = try text.strip_prefix("#")
+  if digits.size != 6 { return none }
+  u32.of(try digits.parse_digits(16))
+}
+
+fn parse_overgrows(cell: Str, positions: Map<Text, Int>, line: Int) -> List<Int> {
+  var overgrows = List<Int>()
+  for name in cell.split(';') {
+    if name.is_blank() { continue }
+    position = positions.get(unicode.name_key(name))
+      else fail InvalidList { line, reason: "{name.trim()} isn't in the list" }
+    overgrows.push_unique(position)
+  }
+
+  overgrows
+}

@@ -1,0 +1,83 @@
+const header = "name,color,growth,likes,overgrows,form,lifespan,spores\n"
+
+fn refusal(rows: Str) -> Text {
+  _ = parse_list(header + rows) catch e { return "{e.line}: {e.reason}" }
+  "accepted"
+}
+
+test "every column is read" {
+  list = parse_list(
+    header + "Map,#0aFF10,0.5,sun,,crust,400,abundant\nShield,#000000,2,damp,Map,rosette,50,rare\n"
+  )
+  expect list == [
+    Species {
+      name: "Map",
+      color: 0x0aff10,
+      growth: 0.5,
+      likes: :sun,
+      lifespan: 400,
+      spores: :abundant,
+    },
+    Species {
+      name: "Shield",
+      color: 0,
+      growth: 2.0,
+      likes: :damp,
+      overgrows: [0],
+      form: :rosette,
+      lifespan: 50,
+      spores: :rare,
+    },
+  ]
+}
+
+test "the last four columns may be missing or blank" {
+  expected = Species { name: "Map", color: 0x102030, growth: 1.0, likes: :either }
+  expect parse_list("Name, Color, Growth, Likes\r\nMap, #102030, 1, either\r\n") == [expected]
+  expect parse_list(header + "Map,#102030,1,either,,,,") == [expected]
+}
+
+test "a lichen may overgrow one that's listed later, in any spelling" {
+  list =
+    parse_list(header + "A,#000000,1,sun, c ;B;;b,,,\nB,#000000,1,sun,A,,,\nC,#000000,1,sun,,,,")
+  expect list.map(species => species.overgrows) == [[2, 1], [0], []]
+}
+
+test "a mistake is refused with its line" {
+  expect refusal("") == "1: the list has no lichens"
+  expect refusal("A,#000000,1,sun,,,,\na,#000000,1,sun,,,,") == "3: a is listed twice"
+  expect refusal("A,#000000,1,sun,B,,,") == "2: B isn't in the list"
+  expect refusal("A,#000000,1,sun,a,,,") == "2: A can't overgrow itself"
+  expect refusal("A;B,#000000,1,sun,,,,") == "2: a name can't have a semicolon"
+  expect refusal("A\u{1b}B,#000000,1,sun,,,,") == "2: a name can't have control characters"
+  expect refusal(" ,#000000,1,sun,,,,") == "2: a lichen needs a name"
+  expect refusal("A,{each("green", "#fff", "#12345g", "#+12345")},1,sun,,,,")
+    == "2: color must look like #b9c93a"
+  expect refusal("A,#000000,{each("0", "-1")},sun,,,,") == "2: growth must be more than 0"
+  expect refusal("A,#000000,{each("nan", "inf", "1e999", "fast", "")},sun,,,,")
+    .starts_with("2: growth ")
+  expect refusal("A,#000000,1,sun,,,0,") == "2: lifespan must be at least 1"
+  expect refusal("A,#000000,1,wind,,,,").starts_with("2: likes ")
+  expect refusal("A,#000000,1").starts_with("2: ")
+}
+
+test "a misspelled column is refused" {
+  expect parse_list("name,color,growth,likes,overgrow\nA,#000000,1,sun,") fails InvalidList {
+    line: 1,
+    ..,
+  }
+}
+
+test "a damaged list is refused, or names only other lichens that it has" (
+  position: u16,
+  byte: u8,
+) {
+  var bytes = copy sample_csv.bytes
+  bytes[Int(position) % bytes.size] = byte
+  list = parse_list(bytes.utf8_lossy()) catch _ { return }
+  for at, species in list {
+    expect species.overgrows.all(rival => 0 <= rival < list.size and rival != at)
+  }
+}
+
+expect parse_list(sample_csv).size == 7
