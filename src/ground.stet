@@ -1,0 +1,122 @@
+// Who holds each patch of the rock. Every change of hands goes through this module, so the rules
+// that are claimed here hold whatever the simulation tries.
+import ./species { Species }
+
+pub const days_per_year = 365
+
+// A dead crust stays on the rock this long, and nothing can grow there until it has flaked off.
+pub const flaking_days = 9 * days_per_year
+
+pub type Day = Size
+
+// A colony's id is its position in `Ground.colonies`.
+pub data Colony { species: Size, origin: Size, landed: Day }
+
+// A patch has room for only one colony. A dead one remembers whose it was, even after it has
+// flaked.
+pub type Patch = bare | living(colony: Size, since: Day) | dead(colony: Size, since: Day)
+
+pub type Ground {
+  pub readonly species: List<Species>,
+  pub readonly colonies: List<Colony>,
+  pub readonly patches: List<Patch>,
+}
+  claim every colony in @colonies { colony.species < @species.size }
+  claim every patch in @patches {
+    if patch is :living(id, _) { id < @colonies.size }
+  }
+
+  // The list never changes, and colonies are never merged, renamed or forgotten.
+  claim every method {
+    identical(@species, old @species)
+      and @patches.size == (old @patches).size
+      and @colonies.size >= (old @colonies).size
+      and every id in 0..(old @colonies).size { @colonies[id] == (old @colonies)[id] }
+  }
+
+  // A living patch passes to another colony only if the list lets that species overgrow its
+  // owner's. It never passes to another colony of its owner's species, and never simply vanishes.
+  claim every method {
+    every at in 0..(old @patches).size {
+      if (old @patches)[at] is :living(owner, since) {
+        spec loser = (old @colonies)[owner].species
+        match @patches[at] {
+          :bare => false
+          :living(taker, _) => taker == owner
+            or (@colonies[taker].species != loser
+              and @species[@colonies[taker].species].overgrows.has(loser))
+          :dead(whose, day) =>
+            whose == owner and day - since >= @species[loser].lifespan * days_per_year
+        }
+      }
+    }
+  }
+
+pub fn Ground.new(take list: List<Species>, patch_count: Size) -> Ground {
+  Ground { species: list, colonies: [], patches: List.filled(patch_count, Patch.bare) }
+}
+
+pub fn Ground.species_of(self, colony: Size) -> read Species { @species[@colonies[colony].species] }
+
+// Whether there's neither a living crust nor a dead one on the patch.
+pub fn Patch.is_clear(self, today: Day) -> Bool {
+  match self {
+    :bare => true
+    :living(_, _) => false
+    :dead(_, since) => today - since >= flaking_days
+  }
+}
+
+// Starts a new colony, unless the spore lands on a crust.
+pub fn Ground.settle(edit self, kind: Size, at: Size, today: Day) -> Bool {
+  require kind < @species.size, at < @patches.size
+  claim result == (old @patches)[at].is_clear(today)
+  claim if result {
+    @patches[at] == :living((old @colonies).size, today)
+      and @colonies == old @colonies + [Colony { species: kind, origin: at, landed: today }]
+  }
+
+  if not @patches[at].is_clear(today) { return false }
+  id = @colonies.size
+  @colonies.push(Colony { species: kind, origin: at, landed: today })
+  @patches[at] = :living(id, today)
+  true
+}
+
+pub fn Ground.may_take(self, colony: Size, at: Size, today: Day) -> Bool {
+  match @patches[at] {
+    :bare => true
+    // A colony doesn't grow back into its own dead center, which is why old ones are rings.
+    :dead(whose, _) => whose != colony and @patches[at].is_clear(today)
+    :living(owner, _) => {
+      rival = @colonies[owner].species
+      @colonies[colony].species != rival and @species_of(colony).overgrows.has(rival)
+    }
+  }
+}
+
+pub fn Ground.spread(edit self, colony: Size, at: Size, today: Day) -> Bool {
+  require colony < @colonies.size, at < @patches.size
+  claim if result { @patches[at] == :living(colony, today) } else { identical(self, old self) }
+
+  // Bare rock is never refused, and nor is a rival that the list allows.
+  claim if (old @patches)[at] is :bare { result }
+  claim if (old @patches)[at] is :living(owner, _) {
+    spec (mine, theirs) = (@colonies[colony].species, @colonies[owner].species)
+    result == (mine != theirs and @species[mine].overgrows.has(theirs))
+  }
+
+  if not @may_take(colony, at, today) { return false }
+  @patches[at] = :living(colony, today)
+  true
+}
+
+// Kills the patch if it has lived out its species' lifespan.
+pub fn Ground.wither(edit self, at: Size, today: Day) -> Bool {
+  require at < @patches.size
+
+  :living(colony, since) = @patches[at] else return false
+  if (today - since) / days_per_year < @species_of(colony).lifespan { return false }
+  @patches[at] = :dead(colony, today)
+  true
+}

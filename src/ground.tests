@@ -1,0 +1,38 @@
+// Species 1 overgrows species 0. Species 2 names itself, which a list read from CSV never does.
+fn three_patches() -> Ground {
+  list = [
+    Species { name: "meek", color: 0, growth: 1.0, lifespan: 10 },
+    Species { name: "bold", color: 0, growth: 1.0, overgrows: [0] },
+    Species { name: "cannibal", color: 0, growth: 1.0, overgrows: [2] },
+  ]
+  Ground.new(list.map(kind => kind), 3)
+}
+
+test "of all pairs of species, only the listed one overgrows" {
+  taker = each(0..3)
+  owner = each(0..3)
+  var ground = three_patches()
+  expect ground.settle(taker, 0, 0) and ground.settle(owner, 1, 0)
+  is_allowed = (taker, owner) == (1, 0)
+  expect ground.spread(0, 1, 5) == is_allowed
+  expect ground.patches[1] == if is_allowed { Patch.living(0, 5) } else { Patch.living(1, 0) }
+}
+
+test "a spore can't settle on a living patch, even one that it could overgrow" {
+  var ground = three_patches()
+  expect ground.settle(0, 0, 0)
+  expect not ground.settle(1, 0, 1)
+  expect ground.colonies.size == 1
+}
+
+test "a patch dies at its lifespan, flakes off, and is then open to all but its last owner" {
+  var ground = three_patches()
+  expect ground.settle(0, 0, 100) and ground.settle(0, 1, 100)
+  expect not ground.wither(0, 0) and not ground.wither(0, 3749) and not ground.wither(2, 3750)
+  expect ground.wither(0, 3750)
+
+  flaked = 3750 + 9 * 365
+  expect not ground.spread(1, 0, flaked - 1) and not ground.settle(1, 0, flaked - 1)
+  expect not ground.spread(0, 0, flaked)
+  expect ground.spread(1, 0, flaked)
+}
