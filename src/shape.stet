@@ -63,6 +63,13 @@ pub fn Shape.normal(self, point: Vec3) -> Vec3 {
   slope.normalize_or_zero()
 }
 
+// Moves a point that's near the surface onto it. One step isn't enough on a sharp edge.
+pub fn Shape.onto_surface(self, near: Vec3, normal: Vec3) -> Vec3 {
+  var point = near
+  for _ in 0..3 { point -= normal * @distance(point) }
+  point
+}
+
 // Returns where a ray from outside first meets the rock, or none if it meets the turf or the sky.
 pub fn Shape.hit(self, from: Vec3, direction: Vec3) -> Vec3? {
   var point = from
