@@ -15,7 +15,7 @@ pub table Spores | per_century: F64 {
   abundant       | 70.0
 }
 
-pub type Growth = F64 where it.is_finite() and it > 0.0, "must be more than 0"
+pub type GrowthRate = F64 where it.is_finite() and it > 0.0, "must be more than 0"
 pub type Lifespan = Int where it >= 1, "must be at least 1"
 
 const default_form = Form.crust
@@ -25,7 +25,7 @@ const default_spores = Spores.common
 pub data Species {
   name: Text,
   color: u32,      // 0xrrggbb
-  growth: Growth,  // millimeters a year, where it's happiest
+  growth: GrowthRate,  // millimeters a year, where it's happiest
   likes: Liking = :either,
   overgrows: List<Int> = [],  // positions in the list
   form: Form = default_form,
@@ -39,7 +39,7 @@ pub data InvalidList { line: Int, reason: Text }
 data Row {
   name: Text,
   color: Text,
-  growth: Growth,
+  growth: GrowthRate,
   likes: Liking,
   overgrows: Text = "",
   form: Form?,

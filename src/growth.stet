@@ -1,0 +1,140 @@
+// The passing of the years. Spores land, colonies creep and old patches die, as events in a queue.
+// This module decides when each is tried, and the ground decides whether it's allowed.
+import random
+import shading { Vec3, saturate, smoothstep, vec3 }
+import ./ground { Day, Ground, Patch, days_per_year, flaking_days }
+import ./noise
+import ./rock { Rock, Site, patch_area }
+import ./species { Liking, Species }
+
+pub const max_years = 10_000
+pub type Year = Int where 0 <= it <= max_years
+
+// Climbing over a rival goes at this share of the usual pace, after a year spent at its edge.
+const overgrowing_pace = 0.45
+
+// A patch as it was when an event was planned. If it has changed since, the event is dropped, and
+// that change has planned whatever comes next.
+data Seen { at: Size, patch: Patch }
+
+type Event =
+  | spore(kind: Size)
+  | creep(colony: Size, from: Seen, to: Seen)
+  | wither(Seen)
+  | flake(Seen)
+
+data Planned { day: Day, event: Event }
+
+fn is_sooner(a: Planned, b: Planned) -> Bool { a.day < b.day }
+
+pub type Growth { pub readonly ground: Ground, today: Day, queue: Heap<Planned>, rng: random.Rng }
+
+pub fn Growth.new(rock: Rock, list: [Species], seed: Int) -> Growth {
+  var growth = Growth {
+    ground: Ground.new(copy list, rock.sites.size),
+    today: 0,
+    queue: Heap(),
+    rng: random.stream(seed, 1),
+  }
+
+  for kind in 0..list.size { growth.plan_spore(rock, kind) }
+  growth
+}
+
+pub fn Growth.run_until(edit self, rock: Rock, year: Year) {
+  require year * days_per_year >= @today
+
+  last_day = year * days_per_year
+  while @queue.peek() is some(next) and next.day <= last_day {
+    Planned { day, event } = @queue.pop(is_sooner) else panic("the queue isn't empty")
+    @today = day
+    @handle(rock, event)
+  }
+
+  @today = last_day
+}
+
+fn Growth.handle(edit self, rock: Rock, event: Event) {
+  match event {
+    :spore(kind) => {
+      @plan_spore(rock, kind)
+      at = @rng.below(rock.sites.size)
+      takes_hold = @rng.chance(vigor(@ground.species[kind].likes, rock.sites[at]))
+      if takes_hold { @sow(rock, kind, at) }
+    }
+    :creep(colony, from, to) => {
+      if not @is_unchanged(from) or not @is_unchanged(to) { return }
+      if @ground.spread(colony, to.at, @today) { @plan_life(rock, colony, to.at) }
+    }
+    :wither(seen) => if @is_unchanged(seen) and @ground.wither(seen.at, @today) {
+      @plan(F64(flaking_days), :flake(@see(seen.at)))
+    }
+    :flake(seen) => if @is_unchanged(seen) { @invite_neighbors(rock, seen.at) }
+  }
+}
+
+fn Growth.see(self, at: Size) -> Seen { Seen { at, patch: @ground.patches[at] } }
+fn Growth.is_unchanged(self, seen: Seen) -> Bool { @ground.patches[seen.at] == seen.patch }
+
+fn Growth.sow(edit self, rock: Rock, kind: Size, at: Size) {
+  if @ground.settle(kind, at, @today) { @plan_life(rock, @ground.colonies.size - 1, at) }
+}
+
+// Plans what follows when a colony gains a patch: it creeps on, rivals close in, and it dies.
+fn Growth.plan_life(edit self, rock: Rock, colony: Size, at: Size) {
+  site = rock.sites[at]
+  for neighbor in site.neighbors { @plan_creep(rock, colony, at, neighbor) }
+  @invite_neighbors(rock, at)
+
+  // Some spots hold on longer than others, which makes a dying center ragged.
+  hardiness = 1.0 + 0.3 * unevenness(site.position / 14, colony) + 0.04 * @rng.float()
+  days = F64(@ground.species_of(colony).lifespan) * F64(days_per_year) * hardiness
+  @plan(days, :wither(@see(at)))
+}
+
+fn Growth.invite_neighbors(edit self, rock: Rock, at: Size) {
+  for neighbor in rock.sites[at].neighbors {
+    if @ground.patches[neighbor].owner() is some(colony) { @plan_creep(rock, colony, neighbor, at) }
+  }
+}
+
+fn Growth.plan_creep(edit self, rock: Rock, colony: Size, from: Size, to: Size) {
+  if not @ground.may_take(colony, to, @today) { return }
+  kind = @ground.species_of(colony)
+  target = rock.sites[to]
+  millimeters = F64((target.position - rock.sites[from].position).length())
+
+  // The uneven footing gives a colony its lobed outline.
+  footing = 1.0 - 0.45 * unevenness(target.position / 9, colony)
+  years = millimeters / (kind.growth * vigor(kind.likes, target) * footing)
+  wait = if @ground.patches[to] is :living(_, _) { 1.0 + years / overgrowing_pace } else { years }
+  @plan(wait * F64(days_per_year), :creep(colony, @see(from), @see(to)))
+}
+
+fn Growth.plan_spore(edit self, rock: Rock, kind: Size) {
+  square_meters = F64(rock.sites.size) * patch_area / 1_000_000.0
+  per_day = @ground.species[kind].spores.per_century * square_meters / F64(100 * days_per_year)
+  @plan(-(1.0 - @rng.float()).ln() / per_day, :spore(kind))
+}
+
+// Rounds the wait up to whole days. An event that no run could last long enough to see is left out.
+fn Growth.plan(edit self, days: F64, event: Event) {
+  wait = max(days.ceil(), 1.0).to_int(1, max_years * days_per_year) else return
+  @queue.push(Planned { day: @today + wait, event }, is_sooner)
+}
+
+// Returns the share of its full growth rate that a lichen reaches at a site.
+fn vigor(likes: Liking, site: Site) -> F64 {
+  comfort = match likes {
+    :sun => smoothstep(0.05, 0.6, site.sun)
+    :damp => smoothstep(0.2, 0.7, site.damp)
+    :either => F32(1)
+  }
+
+  0.05 + 0.95 * F64(comfort)
+}
+
+// Returns a value from 0 to 1 that varies smoothly over the rock, and differently for each colony.
+fn unevenness(at: Vec3, colony: Size) -> F64 {
+  F64(saturate(0.5 + 0.8 * noise.smooth(at + vec3(7.3, 3.1, 5.9) * F32(colony % 1000))))
+}

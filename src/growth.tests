@@ -1,0 +1,137 @@
+import ./species { parse_list, sample_csv }
+
+fn lichen(growth: F64, lifespan: Int = 5000, take overgrows: List<Int> = []) -> Species {
+  Species { name: "lichen", color: 0, growth, lifespan, overgrows }
+}
+
+// Returns a boulder on which no spores land by themselves, with a colony of each (kind, patch).
+fn planted(rock: Rock, list: [Species], spores: [(Size, Size)]) -> Growth {
+  var growth = Growth.new(rock, list, 1)
+  growth.queue.clear()
+  for (kind, at) in spores { growth.sow(rock, kind, at) }
+  growth
+}
+
+fn held(growth: Growth, colony: Size) -> Int {
+  growth.ground.patches.count(patch => patch.owner() == colony)
+}
+
+fn from_summit(rock: Rock, at: Size) -> F32 {
+  (rock.sites[at].position - rock.sites[0].position).length()
+}
+
+test "a colony spreads at most at its species' rate, and at least at half of it" {
+  rock = Rock.new(120, 1)
+  (rate, years) = each((0.25, 100), (1.0, 25), (25.0, 1))
+  var growth = planted(rock, [lichen(rate)], [(0, 0)])
+  growth.run_until(rock, years)
+  for at, patch in growth.ground.patches {
+    if from_summit(rock, at) > 25 { expect patch == :bare }
+    if from_summit(rock, at) < 12.5 { expect patch.owner() == 0 }
+  }
+}
+
+test "two colonies that may not overgrow each other fill the rock, and their border stays put" {
+  rock = Rock.new(80, 1)
+  second_kind = each(0, 1)
+  var growth =
+    planted(rock, [lichen(2.0), lichen(2.0)], [(0, 0), (second_kind, rock.sites.size - 1)])
+  growth.run_until(rock, 100)
+  met = copy growth.ground.patches
+  expect held(growth, 0) > 200 and held(growth, 1) > 200
+  expect held(growth, 0) + held(growth, 1) == rock.sites.size
+
+  growth.run_until(rock, 300)
+  expect growth.ground.patches == met
+}
+
+test "a listed overgrower takes all of its rival, whichever reached the border first" {
+  rock = Rock.new(80, 1)
+  list = [lichen(each(0.5, 20.0)), lichen(2.0, overgrows: [0])]
+  var growth = planted(rock, list, [(0, 0), (1, rock.sites.size - 1)])
+  growth.run_until(rock, 300)
+  expect held(growth, 1) == rock.sites.size
+}
+
+test "an old colony is a ring around a dead center" {
+  rock = Rock.new(120, 1)
+  var growth = planted(rock, [lichen(1.0, lifespan: 20)], [(0, 0)])
+  growth.run_until(rock, 19)
+  expect not growth.ground.patches.any(patch => patch is :dead(_, _))
+
+  growth.run_until(rock, 45)
+  for at, patch in growth.ground.patches {
+    if from_summit(rock, at) < 9 { expect patch is :dead(0, _) }
+    if 23 < from_summit(rock, at) < 26 { expect patch.owner() == 0 }
+  }
+}
+
+test "a rival that can't overgrow moves in once the dead crust has flaked off" {
+  rock = Rock.new(80, 1)
+  list = [lichen(2.0, lifespan: 60), lichen(2.0)]
+  var growth = planted(rock, list, [(0, 0), (1, rock.sites.size - 1)])
+  growth.run_until(rock, 300)
+  expect held(growth, 1) == rock.sites.size
+}
+
+test "sun lovers end up on sunnier rock than damp lovers" {
+  rock = Rock.new(200, each(0..3))
+  list = [Liking.sun, Liking.damp].map(likes => Species { ..lichen(2.0), likes, spores: :abundant })
+  var growth = Growth.new(rock, list, 1), sun = [F32(0); 2], patches = [F32(0); 2]
+  growth.run_until(rock, 300)
+  for at, patch in growth.ground.patches {
+    kind = growth.ground.colonies[patch.owner() else continue].species
+    sun[kind] += rock.sites[at].sun
+    patches[kind] += 1
+  }
+
+  expect sun[0] / patches[0] > sun[1] / patches[1] + 0.2
+}
+
+test "on a crowded rock, each patch that a colony gains touches one that it held" {
+  rock = Rock.new(70, 2)
+  list = [
+    lichen(1.0, lifespan: 15, overgrows: [1]),
+    lichen(0.7, lifespan: 40, overgrows: [0, 2]),
+    lichen(0.4, lifespan: 25),
+  ]
+  spores = List.filled_by(12, i => (Size(i % 3), Size(i * rock.sites.size / 12)))
+  var growth = planted(rock, list, spores), gains = 0
+
+  // At these rates, no colony can cross two patches in a year.
+  for year in 1..=120 {
+    before = copy growth.ground.patches
+    growth.run_until(rock, year)
+    for at, patch in growth.ground.patches {
+      colony = patch.owner() else continue
+      if before[at].owner() == colony { continue }
+      gains += 1
+      expect rock.sites[at].neighbors.any(neighbor => before[neighbor].owner() == colony)
+    }
+  }
+
+  expect gains > 2 * rock.sites.size
+}
+
+test "stopping to look doesn't change the history, but another seed does" {
+  rock = Rock.new(160, 1)
+  list = parse_list(sample_csv)
+  var straight = Growth.new(rock, list, 1), paused = Growth.new(rock, list, 1)
+  var other = Growth.new(rock, list, 2)
+  straight.run_until(rock, 300)
+  other.run_until(rock, 300)
+  for year in 0..=300 { paused.run_until(rock, year) }
+  expect paused.ground == straight.ground
+  expect other.ground != straight.ground
+}
+
+test "the most extreme habits still run to the end" {
+  rock = Rock.new(50, 1)
+  rate = each(1e-300, F64.max_value())
+  lifespan = each(1, Int.max_value())
+  list = [lichen(rate, lifespan, [1]), lichen(rate, lifespan, [0])]
+  var growth = planted(rock, list, [(0, 0), (1, 99)])
+  growth.run_until(rock, 300)
+  expected = if lifespan == 1 { 0 } else if rate < 1.0 { 2 } else { rock.sites.size }
+  expect held(growth, 0) + held(growth, 1) == expected
+}
