@@ -1,0 +1,128 @@
+// Counts who holds how much rock, and writes the counts as tables.
+import csv
+import unicode
+import ./ground { Ground, Patch, days_per_year }
+
+pub data Census {
+  year: Int,
+  by_colony: List<Int>,   // living patches
+  by_species: List<Int>,  // living patches
+  dead: Int,              // patches under a dead crust
+  bare: Int,
+}
+
+spec fn is_held_by_species(ground: Ground, patch: Patch, kind: Int) -> Bool {
+  patch is :living(id, _) and id < ground.colonies.size and ground.colonies[id].species == kind
+}
+
+pub fn Census.of(ground: Ground, year: u16) -> Census {
+  // Each figure is exactly the number of such patches.
+  claim result.by_colony.size == ground.colonies.size
+    and result.by_species.size == ground.species.size
+  claim every id in 0..ground.colonies.size {
+    result.by_colony[id]
+      == ground.patches.count(patch => patch is :living(owner, _) and owner == id)
+  }
+
+  claim every kind in 0..ground.species.size {
+    result.by_species[kind]
+      == ground.patches.count(patch => is_held_by_species(ground, patch, kind))
+  }
+
+  claim result.dead
+    == ground.patches.count(patch => patch is :dead(_, since) and year * 365 - since < 9 * 365)
+
+  // No patch is counted twice or left out.
+  claim result.by_species.sum() + result.dead + result.bare == ground.patches.size
+  claim result.by_colony.sum() == result.by_species.sum()
+
+  var by_colony = List.filled(ground.colonies.size, 0)
+  var by_species = List.filled(ground.species.size, 0)
+  var dead = 0, bare = 0
+  for done, patch in ground.patches {
+    invariant by_species.sum() + dead + bare == done
+
+    if patch is :living(id, _) {
+      by_colony[id] += 1
+      by_species[ground.colonies[id].species] += 1
+    } else if patch.is_clear(Int(year) * days_per_year) {
+      bare += 1
+    } else {
+      dead += 1
+    }
+  }
+
+  Census { year, by_colony, by_species, dead, bare }
+}
+
+pub fn Census.total(self) -> Int { @by_species.sum() + @dead + @bare }
+
+// One line of the table. Only a species has colonies.
+pub data Holder { name: Text, colonies: Int?, patches: Int }
+
+pub fn Census.holders(self, ground: Ground) -> List<Holder> {
+  var colonies = List.filled(@by_species.size, 0)
+  for id, patches in @by_colony {
+    if patches > 0 { colonies[ground.colonies[id].species] += 1 }
+  }
+
+  var holders = List<Holder>()
+  for kind, patches in @by_species {
+    holders.push(Holder { name: ground.species[kind].name, colonies: colonies[kind], patches })
+  }
+
+  holders.push(Holder { name: "Dead crust", colonies: none, patches: @dead })
+  holders.push(Holder { name: "Bare rock", colonies: none, patches: @bare })
+  holders
+}
+
+pub fn Census.percent(self, patches: Int) -> Text {
+  (100.0 * F64(patches) / F64(@total())).to_fixed(1)
+}
+
+fn Census.cells(self, holder: Holder) -> List<Text> {
+  colonies = if holder.colonies is some(count) { "{count}" } else { "" }
+  [holder.name, colonies, "{holder.patches}", @percent(holder.patches)]
+}
+
+// In these tables, `ground` may be later than a census, since colonies keep their ids for good.
+pub fn text_table(ground: Ground, census: Census) -> Text {
+  var rows: List<List<Text>> = [["Year {census.year}", "colonies", "patches", "percent"]]
+  for holder in census.holders(ground) { rows.push(census.cells(holder)) }
+  unicode.format_table(rows, [:left, :right, :right, :right])
+}
+
+pub fn cover_csv(ground: Ground, censuses: [Census]) -> Text {
+  var out = csv.Writer.for_people(',', line_ending: :lf)
+  out.write_row(["year", "holder", "colonies", "patches", "percent"])
+  for census in censuses {
+    for holder in census.holders(ground) {
+      out.write_cell("{census.year}")
+      for cell in census.cells(holder) { out.write_cell(cell) }
+      out.end_row()
+    }
+  }
+
+  out.take_text()
+}
+
+// Lists the colonies that are alive. They're numbered from 1, in the order that they landed.
+pub fn colonies_csv(ground: Ground, censuses: [Census]) -> Text {
+  var out = csv.Writer.for_people(',', line_ending: :lf)
+  out.write_row(["year", "colony", "species", "landed", "patches"])
+  for census in censuses {
+    for id, patches in census.by_colony {
+      if patches == 0 { continue }
+      landed = ground.colonies[id].landed / days_per_year
+      out.write_row([
+        "{census.year}",
+        "{id + 1}",
+        ground.species_of(id).name,
+        "{landed}",
+        "{patches}",
+      ])
+    }
+  }
+
+  out.take_text()
+}
