@@ -59,7 +59,9 @@ pub fn Ground.new(take list: List<Species>, patch_count: Size) -> Ground {
 pub fn Ground.species_of(self, colony: Size) -> read Species { @species[@colonies[colony].species] }
 
 // Returns the living colony that holds the patch.
-pub fn Patch.owner(self) -> Size? { if self is :living(colony, _) { colony } else { none } }
+pub fn Patch.owner(self) -> Size? {
+  if self is :living(colony, _) { colony } else { none }
+}
 
 // Whether there's neither a living crust nor a dead one on the patch.
 pub fn Patch.is_clear(self, today: Day) -> Bool {

@@ -7,11 +7,7 @@ pub fn smooth(at: Vec3) -> F32 {
   offset = at - corner
   (x, y, z) = (corner.x.to_int_clamped(), corner.y.to_int_clamped(), corner.z.to_int_clamped())
   ease = offset.map(t => t * t * t * (t * (t * 6 - 15) + 10))
-  mix(
-    layer(x, y, z, offset, ease),
-    layer(x, y, z +% 1, offset - vec3(0, 0, 1), ease),
-    ease.z,
-  ) * 1.5
+  mix(layer(x, y, z, offset, ease), layer(x, y, z +% 1, offset - vec3(0, 0, 1), ease), ease.z) * 1.5
 }
 
 // Adds up several sizes of noise, each about half as large and half as strong as the last.

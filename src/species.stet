@@ -24,7 +24,7 @@ const default_spores = Spores.common
 
 pub data Species {
   name: Text,
-  color: u32,      // 0xrrggbb
+  color: u32,          // 0xrrggbb
   growth: GrowthRate,  // millimeters a year, where it's happiest
   likes: Liking = :either,
   overgrows: List<Int> = [],  // positions in the list

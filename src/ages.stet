@@ -1,0 +1,29 @@
+// The ages at which the boulder is shown.
+import ./growth { Year }
+
+pub type Ages { pub readonly years: List<Year> }  // in order, with no repeats
+
+pub const default_ages = Ages { years: [30, 75, 150, 300] }
+
+pub Ages is Shown {
+  fn text(self) -> Text { @years.map(year => "{year}").join(",") }
+}
+
+pub Ages is FromText {
+  misfit = "must be years from 0 to 10000 with commas between, such as 50,100,300"
+
+  fn read(text: Str) -> Ages? {
+    var years = List<Year>()
+    for part in text.split(',') { years.push(try Year.of(try part.trim().to_int())) }
+    years.sort()
+    years.dedup()
+    Ages { years }
+  }
+}
+
+expect Ages.read("300, 0,50,300") == Ages { years: [0, 50, 300] }
+expect Ages.read("10000") == Ages { years: [10_000] }
+
+test "anything but a list of years is refused" {
+  expect Ages.read(each("", "1,", "-1", "10001", "1.5", "1 2", "99999999999999999999")) is none
+}
