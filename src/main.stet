@@ -3,12 +3,16 @@ import cli
 import io
 import system
 import ./ages { Ages, default_ages }
+import ./camera { Side }
 import ./census { Census, colonies_csv, cover_csv, text_table }
 import ./growth { Growth }
+import ./portrait { portrait }
 import ./rock { Rock }
 import ./species { Species, parse_list, sample_csv }
+import ./view { View }
 
 type Centimeters = Int where 5 <= it <= 300
+type Pixels = Int where 16 <= it <= 6000
 
 // Grows rival lichens on a boulder, and shows who holds how much of it at each age.
 data Options {
@@ -17,10 +21,17 @@ data Options {
   ages: Ages = default_ages,  // the years to show
   seed: Int = 1,              // each seed gives another boulder and history
   size: Centimeters = 60,     // about how wide the boulder is
+  from: Side = :southeast,    // the side that the portraits show
+  width: Pixels = 1600,       // how wide the portraits are
 }
 
 Options is cli.Cli {
-  species as "SPECIES", out as "-o --out FOLDER", ages as "--ages YEARS", size as "--size CM"
+  species as "SPECIES",
+  out as "-o --out FOLDER",
+  ages as "--ages YEARS",
+  size as "--size CM",
+  from as "--from SIDE",
+  width as "--width PIXELS"
 }
 
 data BadInput { message: Text }
@@ -47,10 +58,12 @@ fn run(options: Options) {
   io.make_folders(options.out.path())
 
   rock = Rock.new(F32(options.size * 10), options.seed)
+  view = View.new(rock, options.from, options.width)
   var growth = Growth.new(rock, list, options.seed), censuses = List<Census>()
   for year in options.ages.years {
     growth.run_until(rock, year)
     censuses.push(Census.of(growth.ground, u16(year)))
+    save(options, "year-{year.zero_pad(3)}.ppm", portrait(view).to_ppm())
   }
 
   save(options, "cover.csv", cover_csv(growth.ground, censuses))

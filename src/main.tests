@@ -1,5 +1,5 @@
 // These tests run the real main on a simulated machine.
-import server/scenarios { CommandResult, read_file, run_command }
+import server/scenarios { CommandResult, read_file, read_file_bytes, run_command }
 
 const two_lichens = """
   name,color,growth,likes,overgrows,spores
@@ -7,7 +7,7 @@ const two_lichens = """
   Bold,#0000ff,0.3,either,Meek,abundant
   """
 
-const small = "--size 16"
+const small = "--size 16 --width 32"
 
 fn with_tool(scene: fn()) {
   files: List<(Str, [u8])> = [
@@ -64,6 +64,16 @@ test "a year's table is the same whichever other ages are chosen" with scenarios
   })
 }
 
+test "there's a portrait of each age, of the size that was asked for" with scenarios {
+  with_tool(() => {
+    expect run_command("-o out --ages 0,1000 --from north {small}").exit_code == 0
+    for name in ["year-000", "year-1000"] {
+      ppm = read_file_bytes("out/{name}.ppm") else panic("{name} wasn't saved")
+      expect ppm.strip_prefix("P6\n32 24\n255\n")?.size == 32 * 24 * 3
+    }
+  })
+}
+
 test "bad input exits with 2, and a failed save with 1" with scenarios {
   with_tool(() => {
     expect run_command("bad.csv -o out") == CommandResult {
@@ -76,7 +86,14 @@ test "bad input exits with 2, and a failed save with 1" with scenarios {
       stderr: "lichens: \"missing.csv\": no such file or folder\n",
     }
 
-    for options in ["", "-o out --ages soon", "-o out --size 4", "-o out --size 301"] {
+    for options in [
+      "",
+      "-o out --ages soon",
+      "-o out --size 4",
+      "-o out --size 301",
+      "-o out --width 0",
+      "-o out --from above",
+    ] {
       expect run_command(options).exit_code == 2
     }
 

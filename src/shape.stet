@@ -2,7 +2,7 @@
 // Lengths are in millimeters. x runs east, y north and z up, and the turf is at z = 0.
 import math { tau }
 import random
-import shading { Vec3, saturate, vec3 }
+import shading { Vec3, saturate, smoothstep, vec3 }
 import ./noise
 
 // A plane that cuts a face off the block.
@@ -97,6 +97,18 @@ pub fn Shape.openness(self, point: Vec3, normal: Vec3) -> F32 {
   }
 
   total / 3
+}
+
+// Returns from 0 in the rock's full shadow to 1 in full light.
+pub fn Shape.light_from(self, toward: Vec3, point: Vec3) -> F32 {
+  var light = F32(1), traveled = 0.03 * @radius
+  while traveled < 2.5 * @radius and light > 0 {
+    gap = @distance(point + toward * traveled)
+    light = min(light, 9 * gap / traveled)
+    traveled += max(gap, 0.03 * @radius)
+  }
+
+  smoothstep(0, 1, light)
 }
 
 test "every boulder stands on the turf, and is about as wide as asked" (seed: u16) {

@@ -1,0 +1,66 @@
+// Lights the boulder, with the fine relief of whatever covers it.
+import parallel
+import shading { Rgb, Vec2, black, gray, smoothstep, vec2 }
+import ./camera { Camera, Exposure, to_sun }
+import ./picture { Picture }
+import ./view { Coat, Spot, View }
+
+pub fn portrait(view: View) -> Picture {
+  camera = view.camera
+  coats = parallel.map(view.sights, sight => match sight {
+    :rock(spot) => spot.stone
+    :turf(color) => Coat { color, height: 0 }
+  })
+
+  var pixels = parallel.filled_by(coats.size, index => match view.sights[index] {
+    :rock(spot) => lit(camera, coats, index % camera.width, index / camera.width, spot)
+    :turf(color) => color
+  })
+
+  soften_outline(view, edit pixels)
+  Picture { width: camera.width, height: camera.height, pixels }
+}
+
+// Pixels beyond the frame repeat those at its edge.
+fn index_near(camera: Camera, x: Int, y: Int) -> Int {
+  y.clamp(0, camera.height - 1) * camera.width + x.clamp(0, camera.width - 1)
+}
+
+fn height_at(camera: Camera, coats: [Coat], x: Int, y: Int) -> F32 {
+  coats[index_near(camera, x, y)].height
+}
+
+fn lit(camera: Camera, coats: [Coat], x: Int, y: Int, spot: Spot) -> Rgb {
+  coat = coats[y * camera.width + x]
+  rise = vec2(
+    height_at(camera, coats, x + 1, y) - height_at(camera, coats, x - 1, y),
+    height_at(camera, coats, x, y + 1) - height_at(camera, coats, x, y - 1),
+  ) / (2 * camera.pixel_size)
+  uphill = camera.right * rise.x + camera.down * rise.y
+  normal = (spot.normal * (1 + uphill.dot(spot.normal)) - uphill).normalize_or_zero()
+
+  // A thick crust casts a short shadow.
+  sunward = camera.project(spot.position + (to_sun - spot.normal * to_sun.dot(spot.normal)) * 1.2)
+  blocker = height_at(camera, coats, sunward.x.to_int_clamped(), sunward.y.to_int_clamped())
+  sun = spot.exposure.sun * (1 - 0.7 * smoothstep(0.3, 1.2, blocker - coat.height))
+  coat.color * Exposure { ..spot.exposure, sun }.light(normal)
+}
+
+// Blends the pixels where rock meets turf, which would otherwise show as stairs.
+fn soften_outline(view: View, edit pixels: List<Rgb>) {
+  camera = view.camera
+  var blended = List<(Int, Rgb)>()
+  for index, sight in view.sights {
+    (x, y) = (index % camera.width, index / camera.width)
+    var total = pixels[index] * 4, is_outline = false
+    for (right, down) in [(-1, 0), (1, 0), (0, -1), (0, 1)] {
+      beside = index_near(camera, x + right, y + down)
+      total += pixels[beside]
+      if (view.sights[beside] is :turf(_)) != (sight is :turf(_)) { is_outline = true }
+    }
+
+    if is_outline { blended.push((index, total / 8)) }
+  }
+
+  for (index, color) in blended { pixels[index] = color }
+}

@@ -1,0 +1,76 @@
+// What each pixel looks at. This is worked out once, since the rock is the same at every age.
+import parallel
+import shading { Rgb, Vec3, mix, rgb, saturate, smoothstep, vec3 }
+import ./camera { Camera, Exposure, Side, to_sun }
+import ./noise
+import ./rock { Rock }
+import ./shape { Shape }
+
+// What covers a point of the rock. The height is in millimeters.
+pub data Coat { color: Rgb, height: F32 }
+
+pub data Spot { position: Vec3, normal: Vec3, exposure: Exposure, stone: Coat }
+
+// The turf is already lit, as it never changes.
+pub type Sight = turf(Rgb) | rock(Spot)
+
+pub data View { camera: Camera, sights: List<Sight> }
+
+pub fn View.new(rock: Rock, side: Side, width: Size) -> View {
+  camera = Camera.new(rock, side, width)
+  sights = parallel.filled_by(camera.width * camera.height, index => {
+    through = camera.through(index % width, index / width)
+    eye = through - camera.forward * (2 * rock.shape.radius)
+    if rock.shape.hit(eye, camera.forward) is some(position) {
+      Sight.rock(spot_at(rock, position))
+    } else {
+      Sight.turf(turf_color(rock.shape, through - camera.forward * (through.z / camera.forward.z)))
+    }
+  })
+
+  View { camera, sights }
+}
+
+fn spot_at(rock: Rock, position: Vec3) -> Spot {
+  shape = rock.shape
+  normal = shape.normal(position)
+  foot = smoothstep(0.3, 0, position.z / shape.radius)
+  exposure = Exposure {
+    sun: shape.light_from(to_sun, position + normal * (0.01 * shape.radius)),
+    sky: shape.openness(position, normal).powi(2) * (1 - 0.5 * foot),
+  }
+
+  Spot { position, normal, exposure, stone: granite(position, foot) }
+}
+
+// A gray stone with pink stains, pale and dark crystals, and a darker foot where it's wet.
+fn granite(position: Vec3, foot: F32) -> Coat {
+  stain = noise.layered(position / 90, 4)
+  crystal = noise.layered(position / 1.7, 2)
+  body = rgb(0.2, 0.2, 0.205).mix(rgb(0.3, 0.24, 0.2), saturate(0.45 + 1.2 * stain))
+  color = body
+    .mix(rgb(0.5, 0.46, 0.42), 0.6 * smoothstep(0.12, 0.35, crystal))
+    .mix(rgb(0.04, 0.04, 0.045), 0.7 * smoothstep(-0.2, -0.4, crystal))
+  Coat { color: color * mix(1, 0.6, foot), height: 0.2 * crystal }
+}
+
+fn turf_color(shape: Shape, point: Vec3) -> Rgb {
+  moss = smoothstep(-0.3, 0.3, noise.layered(point / 70, 3))
+  color = rgb(0.045, 0.035, 0.02).mix(rgb(0.05, 0.075, 0.02), moss)
+  exposure = Exposure {
+    sun: shape.light_from(to_sun, point),
+    sky: mix(0.3, 1, smoothstep(0, 0.4, shape.distance(point) / shape.radius)),
+  }
+
+  color * exposure.light(vec3(0, 0, 1)) * (1 + 0.8 * noise.layered(point / 4, 2))
+}
+
+test "the whole boulder is in the frame, and fills a good part of it" {
+  view = View.new(Rock.new(50, each(0..8)), each(Side.east, Side.north, Side.southwest), 40)
+  for index, sight in view.sights {
+    (x, y) = (index % 40, index / 40)
+    if x == 0 or x == 39 or y == 0 or y == 29 { expect sight is :turf(_) }
+  }
+
+  expect view.sights.count(sight => sight is :rock(_)) > view.sights.size / 3
+}
