@@ -9,6 +9,7 @@ import ./growth { Growth }
 import ./portrait { portrait }
 import ./rock { Rock }
 import ./species { Species, parse_list, sample_csv }
+import ./survey { Survey }
 import ./view { View }
 
 type Centimeters = Int where 5 <= it <= 300
@@ -63,7 +64,8 @@ fn run(options: Options) {
   for year in options.ages.years {
     growth.run_until(rock, year)
     censuses.push(Census.of(growth.ground, u16(year)))
-    save(options, "year-{year.zero_pad(3)}.ppm", portrait(view).to_ppm())
+    picture = portrait(view, Survey.of(rock, growth.ground, year))
+    save(options, "year-{year.zero_pad(3)}.ppm", picture.to_ppm())
   }
 
   save(options, "cover.csv", cover_csv(growth.ground, censuses))

@@ -3,12 +3,18 @@ import parallel
 import shading { Rgb, Vec2, black, gray, smoothstep, vec2 }
 import ./camera { Camera, Exposure, to_sun }
 import ./picture { Picture }
+import ./survey { Survey }
+import ./texture { coat_of }
 import ./view { Coat, Spot, View }
 
-pub fn portrait(view: View) -> Picture {
+pub fn portrait(view: View, survey: Survey) -> Picture {
   camera = view.camera
   coats = parallel.map(view.sights, sight => match sight {
-    :rock(spot) => spot.stone
+    :rock(spot) => if survey.thallus_at(spot) is some(thallus) {
+      coat_of(thallus, spot)
+    } else {
+      spot.stone
+    }
     :turf(color) => Coat { color, height: 0 }
   })
 

@@ -3,13 +3,22 @@ import parallel
 import shading { Rgb, Vec3, mix, rgb, saturate, smoothstep, vec3 }
 import ./camera { Camera, Exposure, Side, to_sun }
 import ./noise
-import ./rock { Rock }
+import ./rock { Rock, reach }
 import ./shape { Shape }
 
 // What covers a point of the rock. The height is in millimeters.
 pub data Coat { color: Rgb, height: F32 }
 
-pub data Spot { position: Vec3, normal: Vec3, exposure: Exposure, stone: Coat }
+// A patch's share in how a point looks.
+pub data Share { patch: u32, weight: F32 }
+
+pub data Spot {
+  position: Vec3,
+  normal: Vec3,
+  exposure: Exposure,
+  stone: Coat,
+  shares: [Share; 4],  // nearest first, with weights that add up to 1, or 0 if none is in reach
+}
 
 // The turf is already lit, as it never changes.
 pub type Sight = turf(Rgb) | rock(Spot)
@@ -40,7 +49,37 @@ fn spot_at(rock: Rock, position: Vec3) -> Spot {
     sky: shape.openness(position, normal).powi(2) * (1 - 0.5 * foot),
   }
 
-  Spot { position, normal, exposure, stone: granite(position, foot) }
+  Spot {
+    position,
+    normal,
+    exposure,
+    stone: granite(position, foot),
+    shares: shares_at(rock, position),
+  }
+}
+
+// The weights fall to 0 at the fifth nearest site, so that they don't jump from pixel to pixel.
+fn shares_at(rock: Rock, position: Vec3) -> [Share; 4] {
+  var nearest = [(reach * reach, Size(0)); 5]
+  rock.grid.each_within(position, reach, (patch, squared) => {
+    var entry = (squared, patch)
+    for edit kept in nearest {
+      if entry.0 < kept.0 { swap(edit entry, edit kept) }
+    }
+  })
+
+  var shares = [Share { patch: 0, weight: 0 }; 4], total = F32(0)
+  for k in 0..4 {
+    (squared, patch) = nearest[k]
+    shares[k] = Share { patch: u32(patch), weight: (nearest[4].0.sqrt() - squared.sqrt()).powi(2) }
+    total += shares[k].weight
+  }
+
+  if total > 0 {
+    for edit share in shares { share.weight /= total }
+  }
+
+  shares
 }
 
 // A gray stone with pink stains, pale and dark crystals, and a darker foot where it's wet.
