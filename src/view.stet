@@ -9,6 +9,10 @@ import ./shape { Shape }
 // What covers a point of the rock. The height is in millimeters.
 pub data Coat { color: Rgb, height: F32 }
 
+pub fn Coat.mix(self, other: Coat, share: F32) -> Coat {
+  Coat { color: @color.mix(other.color, share), height: mix(@height, other.height, share) }
+}
+
 // A patch's share in how a point looks.
 pub data Share { patch: u32, weight: F32 }
 
