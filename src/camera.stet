@@ -56,6 +56,9 @@ pub fn Camera.through(self, x: Int, y: Int) -> Vec3 {
   @center + (@right * across + @down * below) * @pixel_size
 }
 
+// Follows the line of sight through a point to the turf.
+pub fn Camera.on_turf(self, point: Vec3) -> Vec3 { point - @forward * (point.z / @forward.z) }
+
 // Returns where a point appears, in pixels from the top left corner.
 pub fn Camera.project(self, point: Vec3) -> Vec2 {
   offset = (point - @center) / @pixel_size

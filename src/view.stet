@@ -2,9 +2,9 @@
 import parallel
 import shading { Rgb, Vec3, mix, rgb, saturate, smoothstep, vec3 }
 import ./camera { Camera, Exposure, Side, to_sun }
+import ./grass { draw_blades, soil_color }
 import ./noise
 import ./rock { Rock, reach }
-import ./shape { Shape }
 
 // What covers a point of the rock. The height is in millimeters.
 pub data Coat { color: Rgb, height: F32 }
@@ -31,13 +31,22 @@ pub data View { camera: Camera, sights: List<Sight> }
 
 pub fn View.new(rock: Rock, side: Side, width: Size) -> View {
   camera = Camera.new(rock, side, width)
-  sights = parallel.filled_by(camera.width * camera.height, index => {
+  var sights = parallel.filled_by(camera.width * camera.height, index => {
     through = camera.through(index % width, index / width)
     eye = through - camera.forward * (2 * rock.shape.radius)
     if rock.shape.hit(eye, camera.forward) is some(position) {
       Sight.rock(spot_at(rock, position))
     } else {
-      Sight.turf(turf_color(rock.shape, through - camera.forward * (through.z / camera.forward.z)))
+      Sight.turf(soil_color(rock.shape, camera.on_turf(through)))
+    }
+  })
+
+  draw_blades(rock.shape, camera, dab => {
+    match sights[dab.index] {
+      :turf(behind) => sights[dab.index] = :turf(behind.mix(dab.color, dab.coverage))
+      :rock(spot) => if dab.coverage > 0.5 and dab.depth < spot.position.dot(camera.forward) {
+        sights[dab.index] = :turf(dab.color)
+      }
     }
   })
 
@@ -97,17 +106,6 @@ fn granite(position: Vec3, foot: F32) -> Coat {
   Coat { color: color * mix(1, 0.6, foot), height: 0.2 * crystal }
 }
 
-fn turf_color(shape: Shape, point: Vec3) -> Rgb {
-  moss = smoothstep(-0.3, 0.3, noise.layered(point / 70, 3))
-  color = rgb(0.045, 0.035, 0.02).mix(rgb(0.05, 0.075, 0.02), moss)
-  exposure = Exposure {
-    sun: shape.light_from(to_sun, point),
-    sky: mix(0.3, 1, smoothstep(0, 0.4, shape.distance(point) / shape.radius)),
-  }
-
-  color * exposure.light(vec3(0, 0, 1)) * (1 + 0.8 * noise.layered(point / 4, 2))
-}
-
 test "the whole boulder is in the frame, and fills a good part of it" {
   view = View.new(Rock.new(50, each(0..8)), each(Side.east, Side.north, Side.southwest), 40)
   for index, sight in view.sights {
@@ -116,4 +114,19 @@ test "the whole boulder is in the frame, and fills a good part of it" {
   }
 
   expect view.sights.count(sight => sight is :rock(_)) > view.sights.size / 3
+}
+
+test "grass hides a little of the boulder's foot, and nothing higher" {
+  rock = Rock.new(50, 1)
+  view = View.new(rock, Side.south, 240)
+  var hidden = 0
+  for index, sight in view.sights {
+    eye = view.camera.through(index % 240, index / 240) - view.camera.forward * 50
+    if sight is :turf(_) and rock.shape.hit(eye, view.camera.forward) is some(point) {
+      expect point.z < 5
+      hidden += 1
+    }
+  }
+
+  expect 0 < hidden < view.sights.size / 50
 }
