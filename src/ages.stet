@@ -3,7 +3,7 @@ import ./growth { Year }
 
 pub type Ages { pub readonly years: List<Year> }  // in order, with no repeats
 
-pub const default_ages = Ages { years: [30, 75, 150, 300] }
+pub const default_ages = Ages { years: [40, 90, 160, 300] }
 
 pub Ages is Shown {
   fn text(self) -> Text { @years.map(year => "{year}").join(",") }

@@ -68,9 +68,9 @@ pub fn Camera.project(self, point: Vec3) -> Vec2 {
 // Every portrait is taken just after noon, with the sun a little west of south.
 pub const to_sun = vec3(-0.12, -0.65, 0.75)
 
-const sunlight = rgb(1.08, 0.97, 0.8)
-const skylight = rgb(0.34, 0.39, 0.47)
-const turf_light = rgb(0.13, 0.14, 0.08)
+const sunlight = rgb(0.98, 0.88, 0.72)
+const skylight = rgb(0.46, 0.5, 0.57)
+const turf_light = rgb(0.2, 0.2, 0.13)
 
 // How much of the sun and of the sky reaches a point, each from 0 to 1.
 pub data Exposure { sun: F32, sky: F32 }

@@ -22,7 +22,7 @@ data Options {
   ages: Ages = default_ages,  // the years to show
   seed: Int = 1,              // each seed gives another boulder and history
   size: Centimeters = 60,     // about how wide the boulder is
-  from: Side = :southeast,    // the side that the portraits show
+  from: Side = :east,         // the side that the portraits show
   width: Pixels = 1600,       // how wide the portraits are
 }
 

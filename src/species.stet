@@ -10,9 +10,9 @@ pub type Form = crust | rosette | powder
 
 // How many spores land on a square meter of rock in a century.
 pub table Spores | per_century: F64 {
-  rare           | 14.0
-  common         | 30.0
-  abundant       | 70.0
+  rare           | 25.0
+  common         | 70.0
+  abundant       | 180.0
 }
 
 pub type GrowthRate = F64 where it.is_finite() and it > 0.0, "must be more than 0"
