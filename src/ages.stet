@@ -5,6 +5,15 @@ pub type Ages { pub readonly years: List<Year> }  // in order, with no repeats
 
 pub const default_ages = Ages { years: [40, 90, 160, 300] }
 
+// Adds enough years, from 0 to the last age, to draw a smooth chart.
+pub fn Ages.with_years_between(self) -> List<Year> {
+  last = @years.last() else return []
+  var years = @years + List.filled_by(150, step => Year(last * step / 150))
+  years.sort()
+  years.dedup()
+  years
+}
+
 pub Ages is Shown {
   fn text(self) -> Text { @years.map(year => "{year}").join(",") }
 }
@@ -21,6 +30,8 @@ pub Ages is FromText {
   }
 }
 
+expect Ages { years: [3] }.with_years_between() == [0, 1, 2, 3]
+expect Ages { years: [7, 300] }.with_years_between()[..6] == [0, 2, 4, 6, 7, 8]
 expect Ages.read("300, 0,50,300") == Ages { years: [0, 50, 300] }
 expect Ages.read("10000") == Ages { years: [10_000] }
 

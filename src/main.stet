@@ -5,6 +5,7 @@ import system
 import ./ages { Ages, default_ages }
 import ./camera { Side }
 import ./census { Census, colonies_csv, cover_csv, text_table }
+import ./display { Panel, display_svg }
 import ./growth { Growth }
 import ./portrait { portrait }
 import ./rock { Rock }
@@ -60,14 +61,22 @@ fn run(options: Options) {
 
   rock = Rock.new(F32(options.size * 10), options.seed)
   view = View.new(rock, options.from, options.width)
-  var growth = Growth.new(rock, list, options.seed), censuses = List<Census>()
-  for year in options.ages.years {
+  var growth = Growth.new(rock, list, options.seed)
+  var timeline = List<Census>(), panels = List<Panel>()
+  for year in options.ages.with_years_between() {
     growth.run_until(rock, year)
-    censuses.push(Census.of(growth.ground, u16(year)))
-    picture = portrait(view, Survey.of(rock, growth.ground, year))
-    save(options, "year-{year.zero_pad(3)}.ppm", picture.to_ppm())
+    census = Census.of(growth.ground, u16(year))
+    if options.ages.years.has(year) {
+      picture = portrait(view, Survey.of(rock, growth.ground, year))
+      save(options, "year-{year.zero_pad(3)}.ppm", picture.to_ppm())
+      panels.push(Panel.new(census, picture))
+    }
+
+    timeline.push(census)
   }
 
+  censuses = panels.map(panel => panel.census)
+  save(options, "display.svg", display_svg(growth.ground, options.from, panels, timeline))
   save(options, "cover.csv", cover_csv(growth.ground, censuses))
   save(options, "colonies.csv", colonies_csv(growth.ground, censuses))
   io.write_stdout(censuses.map(census => text_table(growth.ground, census)).join("\n"))

@@ -71,6 +71,8 @@ test "there's a portrait of each age, of the size that was asked for" with scena
       ppm = read_file_bytes("out/{name}.ppm") else panic("{name} wasn't saved")
       expect ppm.strip_prefix("P6\n32 24\n255\n")?.size == 32 * 24 * 3
     }
+
+    expect read_file("out/display.svg")?.count("<image ") == 2
   })
 }
 

@@ -1,0 +1,138 @@
+// A poster for the wall: the portraits with their figures, a chart of the years, and the species.
+import codec
+import markup
+import ./camera { Side }
+import ./census { Census }
+import ./ground { Ground }
+import ./picture { Picture }
+import ./species { Species }
+
+const margin = 60
+const gap = 40
+const panel_width = 800
+const panel_height = 600
+const full_width = 2 * panel_width + gap
+const line_height = 32
+const chart_height = 340
+
+pub type Panel { pub readonly census: Census, picture: Url }
+
+pub fn Panel.new(take census: Census, portrait: Picture) -> Panel {
+  bmp = portrait.shrunk(1000).to_bmp()
+  picture =
+    Url.picture("data:image/bmp;base64,{codec.base64(bmp)}") else panic("a BMP is a picture")
+  Panel { census, picture }
+}
+
+// The timeline runs from year 0 to the last panel's year.
+pub fn display_svg(ground: Ground, side: Side, panels: [Panel], timeline: [Census]) -> Text {
+  var sections = List<Html>(), top = 180
+  panel_step = panel_height + 90 + (ground.species.size + 2).ceil_div(3) * line_height
+  for index, panel in panels {
+    left = margin + index % 2 * (panel_width + gap)
+    sections.push(placed(left, top + index / 2 * panel_step, panel_svg(ground, panel)))
+  }
+
+  top += panels.size.ceil_div(2) * panel_step + 30
+  if timeline.size > 1 {
+    sections.push(placed(margin, top, chart_svg(ground, timeline)))
+    top += chart_height + 130
+  }
+
+  sections.push(placed(margin, top, species_svg(ground.species)))
+  (width, height) = (full_width + 2 * margin, top + ground.species.size * line_height + 20 + margin)
+  svg: Html = """
+    <svg xmlns="http://www.w3.org/2000/svg" viewBox="0 0 {width} {height}" font-family="Georgia, serif" font-size="19" fill="#ece7d8">
+    <rect width="{width}" height="{height}" fill="#1d211c"/>
+    <text x="{margin}" y="100" font-size="58">Lichens on a Boulder</text>
+    <text x="{margin}" y="142" font-size="22" fill="#a9ad9c">Seen from the {side.name}. The figures are for the whole boulder, including its far side.</text>
+    {sections}</svg>
+
+    """
+  svg.text()
+}
+
+fn placed(left: Int, top: Int, content: Html) -> Html {
+  "<g transform=\"translate({left} {top})\">\n{content}</g>\n"
+}
+
+fn fill_of(kind: Species) -> Text { "#{Int(kind.color).hex(6)}" }
+
+// These are in the order of `Census.holders`.
+fn fills(ground: Ground) -> List<Text> { ground.species.map(fill_of) + ["#6b5b43", "#45484a"] }
+
+fn key_svg(fill: Str, name: Str) -> Html {
+  "<circle cx=\"9\" cy=\"-6\" r=\"9\" fill=\"{fill}\"/><text x=\"27\">{name}</text>"
+}
+
+fn panel_svg(ground: Ground, panel: Panel) -> Html {
+  colors = fills(ground)
+  var figures = List<Html>()
+  for index, holder in panel.census.holders(ground) {
+    figure: Html = """
+      {key_svg(colors[index], holder.name)}<text x="245" text-anchor="end">{panel.census.percent(holder.patches)}%</text>
+      """
+    figures.push(placed(index % 3 * 277, panel_height + 78 + index / 3 * line_height, figure))
+  }
+
+  """
+    <image width="{panel_width}" height="{panel_height}" href="{panel.picture}"/>
+    <text y="{panel_height + 42}" font-size="32">Year {panel.census.year}</text>
+    {figures}
+    """
+}
+
+// Stacks the holders' shares. Each band is filled down to the axis, so the highest is drawn first.
+fn chart_svg(ground: Ground, timeline: [Census]) -> Html {
+  last_year = timeline[timeline.size - 1].year
+  colors = fills(ground)
+  var outlines = List.filled(colors.size, Text("0,{chart_height}"))
+  for census in timeline {
+    var stacked = 0
+    for index, holder in census.holders(ground) {
+      stacked += holder.patches
+      y = F64(chart_height) * (1.0 - F64(stacked) / F64(census.total()))
+      outlines[index].add(" {full_width * census.year / last_year},{y.to_fixed(1)}")
+    }
+  }
+
+  var marks = List<Html>()
+  for index, outline in reverse outlines {
+    marks.push(
+      "<polygon points=\"{outline} {full_width},{chart_height}\" fill=\"{colors[index]}\"/>\n"
+    )
+  }
+
+  tick = [1, 5, 10, 25, 50, 100, 250].first_where(step => last_year <= 10 * step) else 1000
+  for year in 0..=last_year by tick {
+    x = full_width * year / last_year
+    marks.push("""
+      <path d="M{x} 0v{chart_height + 8}" stroke="#1d211c" stroke-opacity="0.3"/><text x="{x}" y="{chart_height + 30}" text-anchor="middle">{year}</text>
+
+      """)
+  }
+
+  "<text font-size=\"32\">Who holds the rock, year by year</text>\n{placed(0, 22, "{marks}")}"
+}
+
+fn species_svg(list: [Species]) -> Html {
+  var lines = List<Html>()
+  for index, kind in list {
+    line: Html = "{key_svg(fill_of(kind), kind.name)}<text x=\"277\" fill=\"#a9ad9c\">{habits(kind, list)}</text>"
+    lines.push(placed(0, 40 + index * line_height, line))
+  }
+
+  "<text font-size=\"32\">The lichens</text>\n{lines}"
+}
+
+fn habits(kind: Species, list: [Species]) -> Text {
+  liking = match kind.likes {
+    :sun => "likes sun"
+    :damp => "likes damp"
+    :either => "grows in sun or damp"
+  }
+
+  rivals = kind.overgrows.map(rival => list[rival].name).join(", ")
+  overgrowth = if rivals.is_empty() { "" } else { " Overgrows {rivals}." }
+  "A {kind.form.name} that {liking}. Spreads up to {kind.growth} mm a year, and dies back after {kind.lifespan.with_noun("year", "years")}.{overgrowth}"
+}
