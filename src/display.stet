@@ -15,6 +15,9 @@ const full_width = 2 * panel_width + gap
 const line_height = 32
 const chart_height = 340
 
+// A generous guess, since the viewer chooses the font.
+const letter_width = 10
+
 pub type Panel { pub readonly census: Census, picture: Url }
 
 pub fn Panel.new(take census: Census, portrait: Picture) -> Panel {
@@ -27,7 +30,9 @@ pub fn Panel.new(take census: Census, portrait: Picture) -> Panel {
 // The timeline runs from year 0 to the last panel's year.
 pub fn display_svg(ground: Ground, side: Side, panels: [Panel], timeline: [Census]) -> Text {
   var sections = List<Html>(), top = 180
-  panel_step = panel_height + 90 + (ground.species.size + 2).ceil_div(3) * line_height
+  panel_step = panel_height
+    + 90
+    + (ground.species.size + 2).ceil_div(figure_columns(ground.species)) * line_height
   for index, panel in panels {
     left = margin + index % 2 * (panel_width + gap)
     sections.push(placed(left, top + index / 2 * panel_step, panel_svg(ground, panel)))
@@ -39,8 +44,9 @@ pub fn display_svg(ground: Ground, side: Side, panels: [Panel], timeline: [Censu
     top += chart_height + 130
   }
 
-  sections.push(placed(margin, top, species_svg(ground.species)))
-  (width, height) = (full_width + 2 * margin, top + ground.species.size * line_height + 20 + margin)
+  (key, key_height) = species_svg(ground.species)
+  sections.push(placed(margin, top, key))
+  (width, height) = (full_width + 2 * margin, top + key_height + margin)
   svg: Html = """
     <svg xmlns="http://www.w3.org/2000/svg" viewBox="0 0 {width} {height}" font-family="Georgia, serif" font-size="19" fill="#ece7d8">
     <rect width="{width}" height="{height}" fill="#1d211c"/>
@@ -65,14 +71,30 @@ fn key_svg(fill: Str, name: Str) -> Html {
   "<circle cx=\"9\" cy=\"-6\" r=\"9\" fill=\"{fill}\"/><text x=\"27\">{name}</text>"
 }
 
+fn key_width(list: [Species]) -> Int {
+  var letters = "Dead crust".size
+  for kind in list { letters = max(letters, kind.name.char_count()) }
+  27 + letters * letter_width
+}
+
+fn figure_columns(list: [Species]) -> Int { (panel_width / (key_width(list) + 85)).clamp(1, 3) }
+
 fn panel_svg(ground: Ground, panel: Panel) -> Html {
   colors = fills(ground)
+  columns = figure_columns(ground.species)
+  column_step = (panel_width + 31) / columns
   var figures = List<Html>()
   for index, holder in panel.census.holders(ground) {
     figure: Html = """
-      {key_svg(colors[index], holder.name)}<text x="245" text-anchor="end">{panel.census.percent(holder.patches)}%</text>
+      {key_svg(colors[index], holder.name)}<text x="{column_step - 32}" text-anchor="end">{panel.census.percent(holder.patches)}%</text>
       """
-    figures.push(placed(index % 3 * 277, panel_height + 78 + index / 3 * line_height, figure))
+    figures.push(
+      placed(
+        index % columns * column_step,
+        panel_height + 78 + index / columns * line_height,
+        figure,
+      )
+    )
   }
 
   """
@@ -115,14 +137,32 @@ fn chart_svg(ground: Ground, timeline: [Census]) -> Html {
   "<text font-size=\"32\">Who holds the rock, year by year</text>\n{placed(0, 22, "{marks}")}"
 }
 
-fn species_svg(list: [Species]) -> Html {
-  var lines = List<Html>()
-  for index, kind in list {
-    line: Html = "{key_svg(fill_of(kind), kind.name)}<text x=\"277\" fill=\"#a9ad9c\">{habits(kind, list)}</text>"
-    lines.push(placed(0, 40 + index * line_height, line))
+// Returns the section and its height.
+fn species_svg(list: [Species]) -> (Html, Int) {
+  left = key_width(list) + gap
+  var lines = List<Html>(), top = 40
+  for kind in list {
+    lines.push(placed(0, top, key_svg(fill_of(kind), kind.name)))
+    for line in wrapped(habits(kind, list), (full_width - left) / letter_width) {
+      lines.push(placed(left, top, "<text fill=\"#a9ad9c\">{line}</text>"))
+      top += line_height
+    }
   }
 
-  "<text font-size=\"32\">The lichens</text>\n{lines}"
+  ("<text font-size=\"32\">The lichens</text>\n{lines}", top - line_height)
+}
+
+fn wrapped(text: Str, max_letters: Int) -> List<Text> {
+  var lines = List<Text>()
+  for word in text.words() {
+    if lines.last() is some(line) and line.char_count() + 1 + word.char_count() <= max_letters {
+      lines[lines.size - 1].add(" {word}")
+    } else {
+      lines.push(word)
+    }
+  }
+
+  lines
 }
 
 fn habits(kind: Species, list: [Species]) -> Text {

@@ -31,3 +31,9 @@ test "a name can't add markup" {
   svg = poster("<b>&")
   expect svg.contains("&lt;b&gt;&amp;") and not svg.contains("<b>")
 }
+
+test "a long name gets a wider column" {
+  expect poster("Xanthoparmelia conspersa").contains(`conspersa</text><text x="383" `)
+}
+
+expect wrapped("one two three seventeen a", 7) == ["one two", "three", "seventeen", "a"]
