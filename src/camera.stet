@@ -65,10 +65,10 @@ pub fn Camera.project(self, point: Vec3) -> Vec2 {
   vec2(offset.dot(@right) + F32(@width) / 2, offset.dot(@down) + F32(@height) / 2)
 }
 
-// Every portrait is taken just after noon, with the sun a little west of south.
-pub const to_sun = vec3(-0.12, -0.65, 0.75)
+// Every portrait is taken just before noon, with the sun a little east of south.
+pub const to_sun = vec3(0.16, -0.64, 0.75)
 
-const sunlight = rgb(0.98, 0.88, 0.72)
+const sunlight = rgb(1.05, 0.95, 0.78)
 const skylight = rgb(0.46, 0.5, 0.57)
 const turf_light = rgb(0.2, 0.2, 0.13)
 
