@@ -106,7 +106,8 @@ fn Growth.plan_creep(edit self, rock: Rock, colony: Size, from: Size, to: Size) 
 
   // The uneven footing gives a colony its lobed outline.
   footing = 1.0 - 0.45 * unevenness(target.position / 9, colony)
-  years = millimeters / (kind.growth * vigor(kind.likes, target) * footing)
+  strength = stamina(kind, @today - @ground.colonies[colony].landed)
+  years = millimeters / (kind.growth * vigor(kind.likes, target) * footing * strength)
   wait = if @ground.patches[to] is :living(_, _) { 1.0 + years / overgrowing_pace } else { years }
   @plan(wait * F64(days_per_year), :creep(colony, @see(from), @see(to)))
 }
@@ -132,6 +133,13 @@ fn vigor(likes: Liking, site: Site) -> F64 {
   }
 
   0.05 + 0.95 * F64(comfort)
+}
+
+// A colony slows after one and a half lifespans, and stops after three. Otherwise the remains of
+// old rings would chase each other around the rock in spirals for ever.
+fn stamina(kind: Species, days_old: Int) -> F64 {
+  lifespans = F32(days_old) / days_per_year / F32(kind.lifespan)
+  F64(smoothstep(3, 1.5, lifespans))
 }
 
 // Returns a value from 0 to 1 that varies smoothly over the rock, and differently for each colony.

@@ -66,6 +66,19 @@ test "an old colony is a ring around a dead center" {
   }
 }
 
+test "a ring stops spreading after three lifespans, and dies out" {
+  rock = Rock.new(160, 1)
+  var growth = planted(rock, [lichen(1.0, lifespan: 20)], [(0, 0)])
+  growth.run_until(rock, 60)
+  expect held(growth, 0) > 0
+
+  growth.run_until(rock, 120)
+  expect held(growth, 0) == 0
+  for at, patch in growth.ground.patches {
+    if from_summit(rock, at) > 60 { expect patch == :bare }
+  }
+}
+
 test "a rival that can't overgrow moves in once the dead crust has flaked off" {
   rock = Rock.new(80, 1)
   list = [lichen(2.0, lifespan: 60), lichen(2.0)]
@@ -91,15 +104,15 @@ test "sun lovers end up on sunnier rock than damp lovers" {
 test "on a crowded rock, each patch that a colony gains touches one that it held" {
   rock = Rock.new(70, 2)
   list = [
-    lichen(1.0, lifespan: 15, overgrows: [1]),
-    lichen(0.7, lifespan: 40, overgrows: [0, 2]),
-    lichen(0.4, lifespan: 25),
+    lichen(1.0, lifespan: 50, overgrows: [1]),
+    lichen(0.7, lifespan: 70, overgrows: [0, 2]),
+    lichen(0.4, lifespan: 60),
   ]
   spores = List.filled_by(12, i => (Size(i % 3), Size(i * rock.sites.size / 12)))
   var growth = planted(rock, list, spores), gains = 0
 
   // At these rates, no colony can cross two patches in a year.
-  for year in 1..=120 {
+  for year in 1..=240 {
     before = copy growth.ground.patches
     growth.run_until(rock, year)
     for at, patch in growth.ground.patches {
