@@ -42,7 +42,7 @@ pub type Ground {
         spec loser = (old @colonies)[owner].species
         match @patches[at] {
           :bare => false
-          :living(taker, _) => taker == owner
+          :living(taker, day) => (taker == owner and day == since)
             or (@colonies[taker].species != loser
               and @species[@colonies[taker].species].overgrows.has(loser))
           :dead(whose, day) =>
