@@ -18,3 +18,8 @@ awk -F, '
     exit wrong || total[300] < 100000
   }
 ' first/colonies.csv first/cover.csv
+
+for year in 040 090 160 300; do
+  test "$(wc -c < "first/year-$year.ppm")" -eq $((17 + 1600 * 1200 * 3))
+done
+test "$(grep -c '<image ' first/display.svg)" -eq 4
