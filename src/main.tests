@@ -14,8 +14,17 @@ fn with_tool(scene: fn()) {
     ("two.csv", two_lichens),
     ("cover.csv", two_lichens),
     ("bad.csv", "name,color,growth,likes\nA,red,1,sun\n"),
+    ("slow.csv", "name,color,growth,likes,lifespan,spores\nRing,#e8922e,0.3,either,40,rare\n"),
+    ("brief.csv", "name,color,growth,likes,lifespan,spores\nRing,#e8922e,0.5,either,20,rare\n"),
+    ("sun.csv", "name,color,growth,likes,lifespan,spores\nRing,#e8922e,1.0,sun,55,rare\n"),
   ]
   scenarios.run(main, autostart: false, files: files, scene)
+}
+
+fn printed(arguments: Str) -> Text {
+  run = run_command(arguments)
+  expect run.exit_code == 0
+  run.stdout
 }
 
 fn saved_rows(path: Str) -> List<List<Text>> {
@@ -61,6 +70,81 @@ test "a year's table is the same whichever other ages are chosen" with scenarios
     expect alone.starts_with("Year 120 ")
       and among.starts_with("Year 0 ")
       and among.ends_with(alone)
+  })
+}
+
+test "colonies that stopped spreading long ago are gone from the table" with scenarios {
+  with_tool(() => {
+    expect printed("slow.csv --out out --size 8 --width 16 --seed 5 --ages 350") == """
+      Year 350    colonies  patches  percent
+      Ring               0        0      0.0
+      Dead crust                  0      0.0
+      Bare rock                2402    100.0
+
+      """
+
+    expect printed("brief.csv --out out --size 6 --width 16 --seed 22 --ages 140") == """
+      Year 140    colonies  patches  percent
+      Ring               0        0      0.0
+      Dead crust                  0      0.0
+      Bare rock                1320    100.0
+
+      """
+
+    expect printed("sun.csv --out out --size 10 --width 16 --seed 1 --ages 350") == """
+      Year 350    colonies  patches  percent
+      Ring               0        0      0.0
+      Dead crust                  0      0.0
+      Bare rock                3586    100.0
+
+      """
+  })
+}
+
+test "a seed gives its known history while the colonies are young" with scenarios {
+  with_tool(() => {
+    expect printed("slow.csv --out out --size 8 --width 16 --seed 5 --ages 200,260,285") == """
+      Year 200    colonies  patches  percent
+      Ring               1       45      1.9
+      Dead crust                  0      0.0
+      Bare rock                2357     98.1
+
+      Year 260    colonies  patches  percent
+      Ring               1      150      6.2
+      Dead crust                 23      1.0
+      Bare rock                2229     92.8
+
+      Year 285    colonies  patches  percent
+      Ring               1      111      4.6
+      Dead crust                 26      1.1
+      Bare rock                2265     94.3
+
+      """
+
+    expect printed("--out out --size 20 --width 16 --ages 90,160") == """
+      Year 90          colonies  patches  percent
+      Map lichen              4     1157      8.0
+      Sunburst lichen         3     1272      8.8
+      Rock shield             0        0      0.0
+      Rim lichen              2     1454     10.1
+      Rusty tile              4      467      3.2
+      Salted shield           1      381      2.6
+      Dust lichen             1     1034      7.2
+      Dead crust                       0      0.0
+      Bare rock                     8687     60.1
+
+      Year 160         colonies  patches  percent
+      Map lichen              6     1625     11.2
+      Sunburst lichen         3     3865     26.7
+      Rock shield             0        0      0.0
+      Rim lichen              2     3021     20.9
+      Rusty tile              2      365      2.5
+      Salted shield           1     1587     11.0
+      Dust lichen             1     1028      7.1
+      Dead crust                     895      6.2
+      Bare rock                     2066     14.3
+
+      """
   })
 }
 
