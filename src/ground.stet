@@ -26,6 +26,14 @@ pub type Ground {
     if patch is :living(id, _) { id < @colonies.size }
   }
 
+  // No colony holds a patch that it gained when it was three lifespans old, or older.
+  claim every patch in @patches {
+    if patch is :living(id, since) {
+      spec colony = @colonies[id]
+      since - colony.landed < 3 * @species[colony.species].lifespan * days_per_year
+    }
+  }
+
   // The list never changes, and colonies are never merged, renamed or forgotten.
   claim every method {
     identical(@species, old @species)

@@ -79,6 +79,48 @@ test "a ring stops spreading after three lifespans, and dies out" {
   }
 }
 
+type TenthsOfMillimeters = Int where 1 <= it <= 40
+type ShortLifespan = Int where 1 <= it <= 30
+data Habits { rate: TenthsOfMillimeters, lifespan: ShortLifespan, likes: Liking, overgrows: Bool }
+
+test "whatever their habits, colonies gain nothing after three lifespans, and die in their time" (
+  habits: [Habits; 3],
+) {
+  rock = Rock.new(50, 1)
+  list = List.filled_by(3, kind => {
+    Habits { rate, lifespan, likes, overgrows } = habits[kind]
+    rivals: List<Int> = if overgrows { [(kind + 1) % 3] } else { [] }
+    Species { ..lichen(F64(rate) / 10.0, lifespan, rivals), likes }
+  })
+
+  // The last spore lands in year 45, and no colony outlasts 3 + 1.34 lifespans.
+  var growth = planted(rock, list, [(0, 0)])
+  for year in 1..=176 {
+    before = copy growth.ground.patches
+    growth.run_until(rock, year)
+    for at, patch in growth.ground.patches {
+      if patch == before[at] { continue }
+      match patch {
+        :living(colony, gained) => {
+          expect (year - 1) * 365 < gained <= year * 365
+          age = gained - growth.ground.colonies[colony].landed
+          expect age < 3 * 365 * growth.ground.species_of(colony).lifespan
+        }
+        :dead(colony, died) => {
+          :living(_, gained) = before[at] else panic("only a living patch dies")
+          lifespan = 365 * growth.ground.species_of(colony).lifespan
+          expect lifespan <= died - gained <= (lifespan * 134).ceil_div(100)
+        }
+        :bare => panic("a patch never simply vanishes")
+      }
+    }
+
+    if year <= 45 and year % 5 == 0 { growth.sow(rock, year % 3, year * rock.sites.size / 50) }
+  }
+
+  expect growth.ground.patches.all(patch => patch.owner() is none)
+}
+
 test "a rival that can't overgrow moves in once the dead crust has flaked off" {
   rock = Rock.new(80, 1)
   list = [lichen(2.0, lifespan: 60), lichen(2.0)]
