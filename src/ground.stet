@@ -7,6 +7,10 @@ pub const days_per_year = 365
 // A dead crust stays on the rock this long, and nothing can grow there until it has flaked off.
 pub const flaking_days = 9 * days_per_year
 
+// A colony gains no patch from the day that it's this many of its species' lifespans old. Otherwise
+// the remains of old rings would chase each other around the rock in spirals for ever.
+pub const spreading_lifespans = 3
+
 pub type Day = Size
 
 // A colony's id is its position in `Ground.colonies`.
@@ -96,7 +100,14 @@ pub fn Ground.settle(edit self, kind: Size, at: Size, today: Day) -> Bool {
   true
 }
 
+fn Ground.has_stopped(self, colony: Size, today: Day) -> Bool {
+  // This divides the age, since a lifespan may be too large to multiply.
+  years_old = (today - @colonies[colony].landed) / days_per_year
+  years_old / spreading_lifespans >= @species_of(colony).lifespan
+}
+
 pub fn Ground.may_take(self, colony: Size, at: Size, today: Day) -> Bool {
+  if @has_stopped(colony, today) { return false }
   match @patches[at] {
     :bare => true
     // A colony doesn't grow back into its own dead center, which is why old ones are rings.
@@ -112,11 +123,18 @@ pub fn Ground.spread(edit self, colony: Size, at: Size, today: Day) -> Bool {
   require colony < @colonies.size, at < @patches.size
   claim if result { @patches[at] == :living(colony, today) } else { identical(self, old self) }
 
-  // Bare rock is never refused, and nor is a rival that the list allows.
-  claim if (old @patches)[at] is :bare { result }
+  // Until it's three lifespans old, a colony is never refused bare rock, ground that another's dead
+  // crust has flaked off, or a rival that the list allows. From then on it's refused them all.
+  spec days_old = today - (old @colonies)[colony].landed
+  spec is_young = days_old < 3 * (old self).species_of(colony).lifespan * days_per_year
+  claim if (old @patches)[at] is :bare { result == is_young }
+  claim if (old @patches)[at] is :dead(whose, since) {
+    result == (is_young and whose != colony and today - since >= flaking_days)
+  }
+
   claim if (old @patches)[at] is :living(owner, _) {
     spec (mine, theirs) = (@colonies[colony].species, @colonies[owner].species)
-    result == (mine != theirs and @species[mine].overgrows.has(theirs))
+    result == (is_young and mine != theirs and @species[mine].overgrows.has(theirs))
   }
 
   if not @may_take(colony, at, today) { return false }

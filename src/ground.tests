@@ -36,3 +36,25 @@ test "a patch dies at its lifespan, flakes off, and is then open to all but its 
   expect not ground.spread(0, 0, flaked)
   expect ground.spread(1, 0, flaked)
 }
+
+test "a colony takes bare, cleared or a rival's ground until the day that it's three lifespans old" {
+  var ground = three_patches()
+  expect ground.settle(1, 0, 77)
+  target = each("bare", "cleared", "rival")
+  if target != "bare" { expect ground.settle(0, 1, 77) }
+  if target == "cleared" { expect ground.wither(1, 5000) }
+
+  stopped = 77 + 300 * 365
+  expect not ground.spread(0, 1, stopped)
+  expect ground.spread(0, 1, stopped - 1)
+
+  // That last patch still has its whole life.
+  expect not ground.wither(1, stopped - 2 + 100 * 365)
+  expect ground.wither(1, stopped - 1 + 100 * 365)
+}
+
+test "a colony that has stopped can still be overgrown" {
+  var ground = three_patches()
+  expect ground.settle(0, 0, 0) and ground.settle(1, 2, 0) and ground.spread(0, 1, 29 * 365)
+  expect ground.spread(1, 1, 31 * 365)
+}

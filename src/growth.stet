@@ -2,7 +2,7 @@
 // This module decides when each is tried, and the ground decides whether it's allowed.
 import random
 import shading { Vec3, saturate, smoothstep, vec3 }
-import ./ground { Day, Ground, Patch, days_per_year, flaking_days }
+import ./ground { Day, Ground, Patch, days_per_year, flaking_days, spreading_lifespans }
 import ./noise
 import ./rock { Rock, Site, patch_area }
 import ./species { Liking, Species }
@@ -135,11 +135,11 @@ fn vigor(likes: Liking, site: Site) -> F64 {
   0.05 + 0.95 * F64(comfort)
 }
 
-// A colony slows after one and a half lifespans, and stops after three. Otherwise the remains of
-// old rings would chase each other around the rock in spirals for ever.
+// A colony slows after one and a half lifespans. A creep keeps the pace that it set out with, so it
+// may arrive after its colony has stopped, and then the ground refuses it.
 fn stamina(kind: Species, days_old: Int) -> F64 {
   lifespans = F32(days_old) / days_per_year / F32(kind.lifespan)
-  F64(smoothstep(3, 1.5, lifespans))
+  F64(smoothstep(spreading_lifespans, 1.5, lifespans))
 }
 
 // Returns a value from 0 to 1 that varies smoothly over the rock, and differently for each colony.
