@@ -13,6 +13,8 @@
 5. Once its spore has landed, a colony only creeps onto patches that touch its own, and no faster than its species grows.
 6. Unless it's overgrown, a patch lives out its species' lifespan, so a colony dies from its old middle outward.
 7. The same list, seed and size give the same history, whichever ages are pictured.
+8. From the day that a colony is three of its species' lifespans old, counted from when its spore landed, it gains no patch, whether bare, cleared or a rival's.
+9. Stopping costs a colony no ground: the patches that it holds live, die and can be overgrown like any others.
 
 ## Other rules
 - The tables cover the whole boulder above the turf, including the side that a portrait doesn't show. A percentage is a share of the patches, which are of nearly equal size, and is rounded by itself.
@@ -21,7 +23,7 @@
 - Overgrowing a patch takes a year's wait, and then goes at 45% of the usual pace.
 - A patch dies up to about a third later than its lifespan. Its dead crust blocks everyone for nine years, and then counts as bare rock.
 - A colony doesn't grow back over ground where it was the last to die.
-- A colony slows after one and a half lifespans, and stops spreading after three.
+- A colony slows after one and a half lifespans.
 - A colony that's cut into pieces is still one colony. Colonies are numbered from 1 in the order that they landed.
 - Names in the list are matched without regard to case. An unknown column, an unknown rival or a repeated name is refused.
 - A run replaces the files that it writes, and leaves others in the folder, such as portraits of other ages. It never replaces its own species list.

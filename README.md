@@ -48,12 +48,14 @@ The rock is divided into patches about 2 mm across. A patch has room for only on
 Proved, for every change to a patch (src/ground.stet):
 - A living patch passes to another colony only if the list lets that species overgrow its owner's.
 - It never passes to another colony of the same species, and colonies are never merged or renumbered.
-- Unless it's overgrown, it lives for at least its species' lifespan.
+- Unless it's overgrown, it lives for at least its species' lifespan, however old its colony is.
+- No colony gains a patch from the day that it's three of its species' lifespans old.
 
 Proved of the count (src/census.stet): the figure for each colony, each species and dead crust is
 exactly the number of such patches, and with bare rock they cover the boulder once.
 
 Only tested: reading the list; writing the counts into the tables and the poster, with their
 percentages and numbers of colonies; that colonies creep only onto touching patches, and no faster
-than their rate; sun and damp; that centers do die first; that a seed repeats its history; and the
-pictures. Indexes and arithmetic that aren't proved safe are checked as the program runs.
+than their rate; sun and damp; that each change is given the right date; that centers do die first,
+and that a colony dies out once it has stopped; that a seed repeats its history; and the pictures.
+Indexes and arithmetic that aren't proved safe are checked as the program runs.
