@@ -1,9 +1,7 @@
 # Notes
 
 ## Open questions
-- **May two species each overgrow the other?** The spec doesn't say. The list may say so, and their border then moves both ways.
-- **May a species overgrow itself?** That would let one colony swallow another of its kind, so such a list is refused.
-- **Is "who" in the table a species or a colony?** Both are given.
+None.
 
 ## Rules that must always hold
 1. Each patch of rock has one living owner at most.
@@ -17,9 +15,12 @@
 9. Stopping costs a colony no ground: the patches that it holds live, die and can be overgrown like any others.
 
 ## Other rules
+- The table is given both by species and by colony.
 - The tables cover the whole boulder above the turf, including the side that a portrait doesn't show. A percentage is a share of the patches, which are of nearly equal size, and is rounded by itself.
 - A lichen that likes sun or damp grows at down to a twentieth of its rate elsewhere, and its spores take hold there as seldom.
 - Spores land all through the years, and take hold only on clear rock, even if their species could overgrow what's there.
+- Two species may each overgrow the other, and their border then moves both ways.
+- A list in which a species overgrows itself is refused.
 - Overgrowing a patch takes a year's wait, and then goes at 45% of the usual pace.
 - A patch dies up to about a third later than its lifespan. Its dead crust blocks everyone for nine years, and then counts as bare rock.
 - A colony doesn't grow back over ground where it was the last to die.
