@@ -27,7 +27,7 @@ pub type Ground {
 }
   claim every colony in @colonies { colony.species < @species.size }
   claim every patch in @patches {
-    if patch is :living(id, _) { id < @colonies.size }
+    if patch is :living(id, _) | :dead(id, _) { id < @colonies.size }
   }
 
   // No colony holds a patch that it gained when it was three lifespans old, or older.
@@ -64,7 +64,23 @@ pub type Ground {
     }
   }
 
+  // Bare or dead ground changes only by coming to life. A dead crust blocks everyone for nine
+  // years, and the colony that died there for good.
+  claim every method {
+    every at, before in old @patches {
+      @patches[at] == before or match before {
+        :bare => @patches[at] is :living(_, _)
+        :dead(whose, died) =>
+          @patches[at] is :living(taker, day) and taker != whose and day - died >= 9 * 365
+        :living(_, _) => true
+      }
+    }
+  }
+
 pub fn Ground.new(take list: List<Species>, patch_count: Size) -> Ground {
+  claim identical(result.species, old list) and result.colonies.is_empty()
+  claim result.patches.size == patch_count and every patch in result.patches { patch is :bare }
+
   Ground { species: list, colonies: [], patches: List.filled(patch_count, Patch.bare) }
 }
 
@@ -77,6 +93,8 @@ pub fn Patch.owner(self) -> Size? {
 
 // Whether there's neither a living crust nor a dead one on the patch.
 pub fn Patch.is_clear(self, today: Day) -> Bool {
+  claim result == (self is :bare or (self is :dead(_, died) and today - died >= 9 * 365))
+
   match self {
     :bare => true
     :living(_, _) => false
@@ -89,8 +107,10 @@ pub fn Ground.settle(edit self, kind: Size, at: Size, today: Day) -> Bool {
   require kind < @species.size, at < @patches.size
   claim result == (old @patches)[at].is_clear(today)
   claim if result {
-    @patches[at] == :living((old @colonies).size, today)
+    @patches == (old @patches).with_item_at(at, :living((old @colonies).size, today))
       and @colonies == old @colonies + [Colony { species: kind, origin: at, landed: today }]
+  } else {
+    identical(self, old self)
   }
 
   if not @patches[at].is_clear(today) { return false }
@@ -121,7 +141,12 @@ pub fn Ground.may_take(self, colony: Size, at: Size, today: Day) -> Bool {
 
 pub fn Ground.spread(edit self, colony: Size, at: Size, today: Day) -> Bool {
   require colony < @colonies.size, at < @patches.size
-  claim if result { @patches[at] == :living(colony, today) } else { identical(self, old self) }
+  claim if result {
+    @patches == (old @patches).with_item_at(at, :living(colony, today))
+      and @colonies == old @colonies
+  } else {
+    identical(self, old self)
+  }
 
   // Until it's three lifespans old, a colony is never refused bare rock, ground that another's dead
   // crust has flaked off, or a rival that the list allows. From then on it's refused them all.
@@ -145,6 +170,16 @@ pub fn Ground.spread(edit self, colony: Size, at: Size, today: Day) -> Bool {
 // Kills the patch if it has lived out its species' lifespan.
 pub fn Ground.wither(edit self, at: Size, today: Day) -> Bool {
   require at < @patches.size
+
+  // Only the patch's own age matters, and not whether its colony has stopped.
+  claim if (old @patches)[at] is :living(owner, born)
+      and today - born >= (old self).species_of(owner).lifespan * 365 {
+    result
+      and @patches == (old @patches).with_item_at(at, :dead(owner, today))
+      and @colonies == old @colonies
+  } else {
+    not result and identical(self, old self)
+  }
 
   :living(colony, since) = @patches[at] else return false
   if (today - since) / days_per_year < @species_of(colony).lifespan { return false }
