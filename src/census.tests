@@ -1,3 +1,4 @@
+import ./layouts { huddle }
 import ./species { Species }
 
 // By year 12, the second colony has lost its only patch, and one patch has died.
@@ -6,7 +7,7 @@ fn eight_patches() -> Ground {
     Species { name: "Map, yellow", color: 0, growth: 1.0, lifespan: 10 },
     Species { name: "Shield", color: 0, growth: 1.0, overgrows: [0] },
   ]
-  var ground = Ground.new(list, 8)
+  var ground = Ground.new(list, huddle(8))
   expect ground.settle(0, 0, 0) and ground.settle(0, 1, 0)
   expect ground.settle(1, 2, 400) and ground.settle(1, 3, 800)
   expect ground.spread(2, 1, 900) and ground.spread(0, 4, 1000) and ground.wither(0, 3650)

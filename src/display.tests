@@ -1,4 +1,5 @@
 import shading
+import ./layouts { huddle }
 
 // The first species holds one of four patches in year 10.
 fn poster(name: Str) -> Text {
@@ -6,7 +7,7 @@ fn poster(name: Str) -> Text {
     Species { name, color: 0x00ff07, growth: 0.5, likes: :sun, overgrows: [1] },
     Species { name: "Other", color: 0xffffff, growth: 1.0 },
   ]
-  var ground = Ground.new(list, 4)
+  var ground = Ground.new(list, huddle(4))
   start = Census.of(ground, 0)
   expect ground.settle(0, 0, 5)
   census = Census.of(ground, 10)

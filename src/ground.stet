@@ -1,5 +1,6 @@
 // Who holds each patch of the rock. Every change of hands goes through this module, so the rules
 // that are claimed here hold whatever the simulation tries.
+import ./rock { Site }
 import ./species { Species }
 
 pub const days_per_year = 365
@@ -22,9 +23,11 @@ pub type Patch = bare | living(colony: Size, since: Day) | dead(colony: Size, si
 
 pub type Ground {
   pub readonly species: List<Species>,
+  pub readonly sites: Frozen<List<Site>>,  // shared with the rock
   pub readonly colonies: List<Colony>,
   pub readonly patches: List<Patch>,
 }
+  claim @patches.size == @sites.size
   claim every colony in @colonies { colony.species < @species.size }
   claim every patch in @patches {
     if patch is :living(id, _) | :dead(id, _) { id < @colonies.size }
@@ -38,9 +41,10 @@ pub type Ground {
     }
   }
 
-  // The list never changes, and colonies are never merged, renamed or forgotten.
+  // The list and the rock never change, and colonies are never merged, renamed or forgotten.
   claim every method {
     identical(@species, old @species)
+      and identical(@sites, old @sites)
       and @patches.size == (old @patches).size
       and @colonies.size >= (old @colonies).size
       and every id in 0..(old @colonies).size { @colonies[id] == (old @colonies)[id] }
@@ -77,11 +81,30 @@ pub type Ground {
     }
   }
 
-pub fn Ground.new(take list: List<Species>, patch_count: Size) -> Ground {
-  claim identical(result.species, old list) and result.colonies.is_empty()
-  claim result.patches.size == patch_count and every patch in result.patches { patch is :bare }
+  // A colony gains only the patch that its spore lands on, and ones that touch its living ground.
+  claim every method {
+    every at, before in old @patches {
+      if @patches[at] != before and @patches[at] is :living(id, day) {
+        if id < (old @colonies).size {
+          is_within_reach(old self, id, at)
+        } else {
+          @colonies[id].origin == at and @colonies[id].landed == day
+        }
+      }
+    }
+  }
 
-  Ground { species: list, colonies: [], patches: List.filled(patch_count, Patch.bare) }
+spec fn is_within_reach(ground: Ground, colony: Int, at: Int) -> Bool {
+  ground.sites.get(at) is some(target) and any from in target.neighbors {
+    ground.patches.get(from) is some(:living(owner, _)) and owner == colony
+  }
+}
+
+pub fn Ground.new(take list: List<Species>, sites: Frozen<List<Site>>) -> Ground {
+  claim identical(result.species, old list) and identical(result.sites, sites)
+  claim result.colonies.is_empty() and every patch in result.patches { patch is :bare }
+
+  Ground { species: list, sites, colonies: [], patches: List.filled(sites.size, Patch.bare) }
 }
 
 pub fn Ground.species_of(self, colony: Size) -> read Species { @species[@colonies[colony].species] }
@@ -139,6 +162,10 @@ pub fn Ground.may_take(self, colony: Size, at: Size, today: Day) -> Bool {
   }
 }
 
+fn Ground.has_reached(self, colony: Size, at: Size) -> Bool {
+  @sites[at].neighbors.any(from => @patches[from].owner() == colony)
+}
+
 pub fn Ground.spread(edit self, colony: Size, at: Size, today: Day) -> Bool {
   require colony < @colonies.size, at < @patches.size
   claim if result {
@@ -149,20 +176,22 @@ pub fn Ground.spread(edit self, colony: Size, at: Size, today: Day) -> Bool {
   }
 
   // Until it's three lifespans old, a colony is never refused bare rock, ground that another's dead
-  // crust has flaked off, or a rival that the list allows. From then on it's refused them all.
+  // crust has flaked off, or a rival that the list allows, once it has reached them. From then on
+  // it's refused them all.
   spec days_old = today - (old @colonies)[colony].landed
   spec is_young = days_old < 3 * (old self).species_of(colony).lifespan * days_per_year
-  claim if (old @patches)[at] is :bare { result == is_young }
+  spec is_able = is_young and is_within_reach(old self, colony, at)
+  claim if (old @patches)[at] is :bare { result == is_able }
   claim if (old @patches)[at] is :dead(whose, since) {
-    result == (is_young and whose != colony and today - since >= flaking_days)
+    result == (is_able and whose != colony and today - since >= flaking_days)
   }
 
   claim if (old @patches)[at] is :living(owner, _) {
     spec (mine, theirs) = (@colonies[colony].species, @colonies[owner].species)
-    result == (is_young and mine != theirs and @species[mine].overgrows.has(theirs))
+    result == (is_able and mine != theirs and @species[mine].overgrows.has(theirs))
   }
 
-  if not @may_take(colony, at, today) { return false }
+  if not @may_take(colony, at, today) or not @has_reached(colony, at) { return false }
   @patches[at] = :living(colony, today)
   true
 }

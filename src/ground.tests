@@ -1,3 +1,5 @@
+import ./layouts { huddle, row }
+
 // Species 1 overgrows species 0. Species 2 names itself, which a list read from CSV never does.
 fn three_patches() -> Ground {
   list = [
@@ -5,7 +7,7 @@ fn three_patches() -> Ground {
     Species { name: "bold", color: 0, growth: 1.0, overgrows: [0] },
     Species { name: "cannibal", color: 0, growth: 1.0, overgrows: [2] },
   ]
-  Ground.new(list.map(kind => kind), 3)
+  Ground.new(list.map(kind => kind), huddle(3))
 }
 
 test "of all pairs of species, only the listed one overgrows" {
@@ -57,4 +59,19 @@ test "a colony that has stopped can still be overgrown" {
   var ground = three_patches()
   expect ground.settle(0, 0, 0) and ground.settle(1, 2, 0) and ground.spread(0, 1, 29 * 365)
   expect ground.spread(1, 1, 31 * 365)
+}
+
+// At 1 mm a year, it takes 730 days to go from one patch to the next.
+fn five_in_a_row() -> Ground {
+  Ground.new([Species { name: "lichen", color: 0, growth: 1.0, lifespan: 10 }], row(5))
+}
+
+test "a colony can't jump a gap, or set out from another's patch or a dead one" {
+  var ground = five_in_a_row()
+  expect ground.settle(0, 0, 0) and ground.settle(0, 4, 0)
+  expect not ground.spread(0, 2, 3650) and not ground.spread(0, 3, 3650)
+  expect ground.spread(0, 1, 3650)
+
+  expect ground.wither(4, 3650)
+  expect not ground.spread(1, 3, 5000)
 }

@@ -31,7 +31,7 @@ pub type Growth { pub readonly ground: Ground, today: Day, queue: Heap<Planned>,
 
 pub fn Growth.new(rock: Rock, list: [Species], seed: Int) -> Growth {
   var growth = Growth {
-    ground: Ground.new(copy list, rock.sites.size),
+    ground: Ground.new(copy list, rock.sites),
     today: 0,
     queue: Heap(),
     rng: random.stream(seed, 1),

@@ -25,7 +25,7 @@ pub data Site {
 
 pub type Rock {
   pub readonly shape: Shape,
-  pub readonly sites: List<Site>,
+  pub readonly sites: Frozen<List<Site>>,
   pub readonly grid: PointGrid,
 }
 
@@ -46,7 +46,7 @@ pub fn Rock.new(width: F32, seed: Int) -> Rock {
     }
   })
 
-  Rock { shape, sites, grid }
+  Rock { shape, sites: Frozen.of(sites), grid }
 }
 
 // Starts at the summit, and rings each site with new ones until there's no room above the turf.

@@ -1,5 +1,6 @@
 import ./camera { Side }
 import ./portrait { portrait }
+import ./rock { Site }
 import ./species { Species }
 import ./view { View }
 
@@ -9,7 +10,16 @@ fn halves(rock: Rock, eastern_kind: Size) -> Ground {
     Species { name: "red", color: 0xff0000, growth: 1.0 },
     Species { name: "blue", color: 0x0000ff, growth: 1.0 },
   ]
-  var ground = Ground.new(list, rock.sites.size)
+
+  // Each half is covered on day 0, so the ground is told that every patch is at the spores' spot.
+  origins = [false, true].map(is_east => {
+    Size(
+      rock.sites.find_where(site => (site.position.x > 0) == is_east) else panic("a half is empty")
+    )
+  })
+
+  sites = rock.sites.map(site => Site { ..site, position: Vec3.zero(), neighbors: origins })
+  var ground = Ground.new(list, Frozen.of(sites))
   for colony, kind in [Size(0), eastern_kind] {
     for at, site in rock.sites {
       if Int(site.position.x > 0) != colony { continue }
