@@ -81,12 +81,13 @@ pub type Ground {
     }
   }
 
-  // A colony gains only the patch that its spore lands on, and ones that touch its living ground.
+  // A colony gains only the patch that its spore lands on, and ones that it has had time to creep
+  // to.
   claim every method {
     every at, before in old @patches {
       if @patches[at] != before and @patches[at] is :living(id, day) {
         if id < (old @colonies).size {
-          is_within_reach(old self, id, at)
+          is_within_reach(old self, id, at, day)
         } else {
           @colonies[id].origin == at and @colonies[id].landed == day
         }
@@ -94,9 +95,18 @@ pub type Ground {
     }
   }
 
-spec fn is_within_reach(ground: Ground, colony: Int, at: Int) -> Bool {
-  ground.sites.get(at) is some(target) and any from in target.neighbors {
-    ground.patches.get(from) is some(:living(owner, _)) and owner == colony
+// Whether the colony holds a patch that touches this one, and has held it for as long as its
+// species takes to cross from the one's site to the other's, at its full rate.
+spec fn is_within_reach(ground: Ground, colony: Int, at: Int, today: Day) -> Bool {
+  require 0 <= colony < ground.colonies.size, 0 <= at < ground.patches.size
+
+  millimeters_a_year = ground.species[ground.colonies[colony].species].growth
+  any from in ground.sites[at].neighbors {
+    ground.patches.get(from) is some(:living(owner, since))
+      and owner == colony
+      and F64(today - since)
+        >= F64((ground.sites[at].position - ground.sites[from].position).length())
+          / millimeters_a_year * 365.0
   }
 }
 
@@ -162,8 +172,13 @@ pub fn Ground.may_take(self, colony: Size, at: Size, today: Day) -> Bool {
   }
 }
 
-fn Ground.has_reached(self, colony: Size, at: Size) -> Bool {
-  @sites[at].neighbors.any(from => @patches[from].owner() == colony)
+fn Ground.has_reached(self, colony: Size, at: Size, today: Day) -> Bool {
+  @sites[at].neighbors.any(from => {
+    :living(owner, since) = @patches[from] else return false
+    if owner != colony { return false }
+    years = @sites[from].millimeters_to(@sites[at]) / @species_of(colony).growth
+    F64(today - since) >= years * F64(days_per_year)
+  })
 }
 
 pub fn Ground.spread(edit self, colony: Size, at: Size, today: Day) -> Bool {
@@ -180,7 +195,7 @@ pub fn Ground.spread(edit self, colony: Size, at: Size, today: Day) -> Bool {
   // it's refused them all.
   spec days_old = today - (old @colonies)[colony].landed
   spec is_young = days_old < 3 * (old self).species_of(colony).lifespan * days_per_year
-  spec is_able = is_young and is_within_reach(old self, colony, at)
+  spec is_able = is_young and is_within_reach(old self, colony, at, today)
   claim if (old @patches)[at] is :bare { result == is_able }
   claim if (old @patches)[at] is :dead(whose, since) {
     result == (is_able and whose != colony and today - since >= flaking_days)
@@ -191,7 +206,7 @@ pub fn Ground.spread(edit self, colony: Size, at: Size, today: Day) -> Bool {
     result == (is_able and mine != theirs and @species[mine].overgrows.has(theirs))
   }
 
-  if not @may_take(colony, at, today) or not @has_reached(colony, at) { return false }
+  if not @may_take(colony, at, today) or not @has_reached(colony, at, today) { return false }
   @patches[at] = :living(colony, today)
   true
 }

@@ -75,3 +75,19 @@ test "a colony can't jump a gap, or set out from another's patch or a dead one" 
   expect ground.wither(4, 3650)
   expect not ground.spread(1, 3, 5000)
 }
+
+test "each step takes its time, counted from when the colony gained the patch that it leaves" {
+  var ground = five_in_a_row()
+  expect ground.settle(0, 0, 100)
+  expect not ground.spread(0, 1, each(0, 100, 829)) and ground.spread(0, 1, 830)
+
+  // Time that it lost on one step isn't made up on the next.
+  expect ground.spread(0, 2, 3000)
+  expect not ground.spread(0, 3, 3729) and ground.spread(0, 3, 3730)
+}
+
+test "cleared ground is reached no sooner than bare rock" {
+  var ground = five_in_a_row()
+  expect ground.settle(0, 0, 0) and ground.wither(0, 3650) and ground.settle(0, 1, 8000)
+  expect not ground.spread(1, 0, 8729) and ground.spread(1, 0, 8730)
+}

@@ -102,7 +102,7 @@ fn Growth.plan_creep(edit self, rock: Rock, colony: Size, from: Size, to: Size) 
   if not @ground.may_take(colony, to, @today) { return }
   kind = @ground.species_of(colony)
   target = rock.sites[to]
-  millimeters = F64((target.position - rock.sites[from].position).length())
+  millimeters = rock.sites[from].millimeters_to(target)
 
   // The uneven footing gives a colony its lobed outline.
   footing = 1.0 - 0.45 * unevenness(target.position / 9, colony)

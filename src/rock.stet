@@ -23,6 +23,8 @@ pub data Site {
   neighbors: List<Size>,  // the patches that touch this one
 }
 
+pub fn Site.millimeters_to(self, other: Site) -> F64 { F64((other.position - @position).length()) }
+
 pub type Rock {
   pub readonly shape: Shape,
   pub readonly sites: Frozen<List<Site>>,
