@@ -144,5 +144,7 @@ fn stamina(kind: Species, days_old: Int) -> F64 {
 
 // Returns a value from 0 to 1 that varies smoothly over the rock, and differently for each colony.
 fn unevenness(at: Vec3, colony: Size) -> F64 {
+  claim 0.0 <= result <= 1.0
+
   F64(saturate(0.5 + 0.8 * noise.smooth(at + vec3(7.3, 3.1, 5.9) * F32(colony % 1000))))
 }

@@ -1,3 +1,4 @@
+import ./history { Gains, History }
 import ./species { parse_list, sample_csv }
 
 fn lichen(growth: F64, lifespan: Int = 5000, take overgrows: List<Int> = []) -> Species {
@@ -166,6 +167,83 @@ test "on a crowded rock, each patch that a colony gains touches one that it held
   }
 
   expect gains > 2 * rock.sites.size
+}
+
+// Sows a spore every three years until year 45, and compares 120 years with the plain model.
+fn checked_run(list: [Species], seed: Int) -> Gains {
+  rock = Rock.new(50, seed)
+  var growth = Growth.new(rock, list, seed), history = History.new(growth.ground)
+  for year in 0..=120 {
+    growth.run_until(rock, year)
+    if year <= 45 and year % 3 == 0 {
+      growth.sow(rock, year / 3 % list.size, year * rock.sites.size / 46)
+    }
+
+    history.record(growth.ground, year)
+
+    // However it got there, no colony is further from its spore than its rate allows.
+    for at, patch in growth.ground.patches {
+      :living(id, gained) = patch else continue
+      colony = growth.ground.colonies[id]
+      millimeters = (rock.sites[at].position - rock.sites[colony.origin].position).length()
+      expect F64(millimeters) <= list[colony.species].growth * F64(gained - colony.landed) / 365.0
+    }
+  }
+
+  history.check_creeps((colony, at) => 1.0 - 0.45 * unevenness(rock.sites[at].position / 9, colony))
+}
+
+test "on bare, cleared and rivals' ground, each creep arrives on the day that it's due" {
+  list = [
+    Species { ..lichen(1.5, lifespan: 25, overgrows: [1]), likes: :sun },
+    lichen(1.2, lifespan: 30, overgrows: [0, 2]),
+    Species { ..lichen(1.0, lifespan: 12), likes: :damp },
+  ]
+  gains = checked_run(list, 1)
+  expect gains.bare > 100 and gains.cleared > 100 and gains.overgrown > 100
+}
+
+// The fast ones go at up to 400 mm a year, and so cross a patch in a few days.
+data Rival {
+  rate: TenthsOfMillimeters,
+  is_fast: Bool,
+  lifespan: ShortLifespan,
+  likes: Liking,
+  overgrows: [Bool; 3],
+}
+
+fn list_of(rivals: [Rival; 3]) -> List<Species> {
+  List.filled_by(3, kind => {
+    Rival { rate, is_fast, lifespan, likes, overgrows } = rivals[kind]
+    growth = F64(rate) * if is_fast { 10.0 } else { 0.1 }
+    others = [0, 1, 2].filter(other => other != kind and overgrows[other])
+    Species { ..lichen(growth, lifespan, others), likes, spores: :abundant }
+  })
+}
+
+test "whatever the list and the seed, each creep arrives on the day that it's due" (
+  rivals: [Rival; 3],
+  seed: Int,
+) {
+  _ = checked_run(list_of(rivals), seed)
+}
+
+test "a lichen keeps a twentieth of its rate in the poorest spot, and all of it in the best" {
+  sunny = Site { position: Vec3.zero(), sun: 1, damp: 0, neighbors: [] }
+  damp = Site { ..sunny, sun: 0, damp: 1 }
+  expect vigor(:sun, damp) == 0.05 and vigor(:damp, sunny) == 0.05
+  expect vigor(:sun, sunny) == 1.0 and vigor(:damp, damp) == 1.0
+  expect vigor(:either, sunny) == 1.0 and vigor(:either, damp) == 1.0
+}
+
+test "a colony has its full pace for one and a half lifespans, and then slows to a stop" {
+  kind = lichen(1.0, lifespan: 20)
+  for year in 0..=30 { expect stamina(kind, year * 365) == 1.0 }
+  for year in 30..60 {
+    expect stamina(kind, (year + 1) * 365) < stamina(kind, year * 365)
+  }
+
+  expect stamina(kind, 45 * 365) == 0.5 and stamina(kind, 60 * 365) == 0.0
 }
 
 test "stopping to look doesn't change the history, but another seed does" {

@@ -1,0 +1,134 @@
+// A plain model of when colonies creep, which looks back over a whole run. It has no queue, and
+// takes its figures from NOTES.md and not from the code.
+import ./ground { Ground, Patch }
+import ./rock { Site }
+import ./species { Liking }
+
+// A stretch of days in which a patch stayed as it was.
+data Spell { patch: Patch, start: Int, end: Int }
+
+pub type History { ground: Ground, spells: List<List<Spell>> }
+
+// How many patches of each kind colonies crept onto.
+pub data Gains { bare: Int = 0, cleared: Int = 0, overgrown: Int = 0 }
+
+// The days on which a creep may arrive. They differ only where rounding could go either way.
+data Arrival { earliest: Int, latest: Int }
+
+pub fn History.new(ground: Ground) -> History {
+  History {
+    ground,
+    spells: List.filled(ground.patches.size, [Spell { patch: :bare, start: 0, end: 0 }]),
+  }
+}
+
+// Call this once a year, which misses nothing, as no patch changes twice within one.
+pub fn History.record(edit self, ground: Ground, year: Int) {
+  @ground = ground
+  for at, patch in ground.patches {
+    edit spells = @spells[at]
+    if patch != spells[spells.size - 1].patch {
+      :living(_, day) | :dead(_, day) = patch else panic("a patch never simply vanishes")
+      expect (year - 1) * 365 < day <= year * 365
+      spells[spells.size - 1].end = day
+      spells.push(Spell { patch, start: day, end: day })
+    }
+
+    spells[spells.size - 1].end = year * 365 + 1
+  }
+}
+
+// Expects that each patch went to the first colony to arrive, on the day that it was due.
+// `footing` gives the share of its pace that a colony keeps on a patch.
+pub fn History.check_creeps(self, footing: fn(Size, Size) -> F64) -> Gains {
+  var gains = Gains {}
+  for to, spells in @spells {
+    for index, target in spells {
+      taker = spells.get(index + 1)?.patch.owner()
+      var is_on_time = false
+      for from in @ground.sites[to].neighbors {
+        for source in @spells[from] {
+          colony = source.patch.owner() else continue
+          due = @arrival(colony, from, source, to, target, footing) else continue
+          stopped = @ground.colonies[colony].landed + 3 * 365 * @ground.species_of(colony).lifespan
+
+          // If two things happen on one day, either may come first.
+          expect due.latest >= min(min(source.end, target.end), stopped)
+          if taker == colony and due.earliest <= target.end <= min(due.latest, source.end) {
+            is_on_time = true
+          }
+        }
+      }
+
+      winner = @ground.colonies[taker else continue]
+      if winner.origin == to and winner.landed == target.end { continue }
+      expect is_on_time
+      match target.patch {
+        :bare => gains.bare += 1
+        :dead(_, _) => gains.cleared += 1
+        :living(_, _) => gains.overgrown += 1
+      }
+    }
+  }
+
+  gains
+}
+
+// Returns none if the colony never sets out.
+fn History.arrival(
+  self,
+  colony: Size,
+  from: Size,
+  source: Spell,
+  to: Size,
+  target: Spell,
+  footing: fn(Size, Size) -> F64,
+) -> Arrival? {
+  start = max(source.start, try @opening_day(colony, target))
+  if start > min(source.end, target.end) { return none }
+
+  kind = @ground.species_of(colony)
+  site = @ground.sites[to]
+  lifespans_old = F64(start - @ground.colonies[colony].landed) / F64(365 * kind.lifespan)
+  pace = kind.growth * footing(colony, to) * share_of_rate(kind.likes, site)
+    * (1.0 - eased(lifespans_old, 1.5, 3.0))
+  millimeters = F64((site.position - @ground.sites[from].position).length())
+  years = if target.patch is :living(_, _) {
+    1.0 + millimeters / (0.45 * pace)
+  } else {
+    millimeters / pace
+  }
+
+  // The code works out some shares in F32, which can be worth up to a tenth of a day.
+  Arrival {
+    earliest: start + (365.0 * years - 0.1).ceil().to_int_clamped(1, 1 << 40),
+    latest: start + (365.0 * years + 0.1).ceil().to_int_clamped(1, 1 << 40),
+  }
+}
+
+fn History.opening_day(self, colony: Size, target: Spell) -> Int? {
+  match target.patch {
+    :bare => 0
+    :dead(whose, died) if whose != colony => died + 9 * 365
+    :living(owner, since)
+      if @ground.species_of(colony).overgrows.has(@ground.colonies[owner].species) => since
+    else => none
+  }
+}
+
+// A twentieth in the poorest spots, and all of it in the best. Where those begin is a matter of
+// tuning, so the four thresholds are copied from the code.
+pub fn share_of_rate(likes: Liking, site: Site) -> F64 {
+  comfort = match likes {
+    :sun => eased(F64(site.sun), 0.05, 0.6)
+    :damp => eased(F64(site.damp), 0.2, 0.7)
+    :either => 1.0
+  }
+
+  (1.0 + 19.0 * comfort) / 20.0
+}
+
+fn eased(value: F64, low: F64, high: F64) -> F64 {
+  share = ((value - low) / (high - low)).clamp(0.0, 1.0)
+  3.0 * share.powi(2) - 2.0 * share.powi(3)
+}
