@@ -1,5 +1,6 @@
-import ./history { Gains, History }
-import ./species { parse_list, sample_csv }
+import ./ground { Colony }
+import ./history { Gains, History, share_of_rate }
+import ./species { Spores, parse_list, sample_csv }
 
 fn lichen(growth: F64, lifespan: Int = 5000, take overgrows: List<Int> = []) -> Species {
   Species { name: "lichen", color: 0, growth, lifespan, overgrows }
@@ -244,6 +245,64 @@ test "a colony has its full pace for one and a half lifespans, and then slows to
   }
 
   expect stamina(kind, 45 * 365) == 0.5 and stamina(kind, 60 * 365) == 0.0
+}
+
+// Returns the colonies that 200 like species start in 100 centuries. They never spread and soon
+// die, so that few spores find their patch taken. An unlike species comes first in the list, to
+// show that each goes by its own habits.
+fn landings(rock: Rock, spores: Spores, likes: Liking) -> List<Colony> {
+  speck = lichen(1e-9, lifespan: 1)
+  var list = List.filled(201, Species { ..speck, spores, likes })
+  list[0] = speck
+  var growth = Growth.new(rock, list, 1)
+  growth.run_until(rock, 10_000)
+  growth.ground.colonies.filter(colony => colony.species != 0)
+}
+
+// A patch is 3.7 square millimeters, and each colony blocks one for about ten of the 10,000 years.
+fn landings_per_patch(per_square_meter_and_century: F64) -> F64 {
+  spores = 200.0 * 100.0 * 3.7e-6 * per_square_meter_and_century
+  spores / (1.0 + spores / 1000.0)
+}
+
+// Allows four standard deviations of a count of chance events.
+fn is_about(count: Int, expected: F64) -> Bool {
+  (F64(count) - expected).abs() <= 4.0 * expected.sqrt()
+}
+
+test "spores land at their species' rate, evenly through the years and over the rock" {
+  rock = Rock.new(100, 1)
+  (spores, per_century) = each((Spores.rare, 25.0), (Spores.common, 70.0), (Spores.abundant, 180.0))
+  expect spores.per_century == per_century
+
+  expected = F64(rock.sites.size) * landings_per_patch(per_century)
+  colonies = landings(rock, spores, :either)
+  expect is_about(colonies.size, expected)
+  for fifth in 0..5 {
+    expect is_about(colonies.count(colony => colony.landed / (2000 * 365) == fifth), expected / 5.0)
+    expect is_about(
+      colonies.count(colony => colony.origin * 5 / rock.sites.size == fifth),
+      expected / 5.0,
+    )
+  }
+
+  expect colonies.map(colony => colony.landed).is_sorted()
+}
+
+test "spores take hold as seldom as their lichen grows slowly" {
+  rock = Rock.new(200, 1)
+  likes = each(Liking.sun, Liking.damp)
+  shares =
+    landings(rock, :abundant, likes).map(colony => share_of_rate(likes, rock.sites[colony.origin]))
+  for (low, high) in [(0.0, 0.06), (0.06, 0.5), (0.5, 0.99), (0.99, 1.0)] {
+    var expected = 0.0
+    for site in rock.sites {
+      share = share_of_rate(likes, site)
+      if low < share <= high { expected += landings_per_patch(180.0 * share) }
+    }
+
+    expect expected > 400.0 and is_about(shares.count(share => low < share <= high), expected)
+  }
 }
 
 test "stopping to look doesn't change the history, but another seed does" {

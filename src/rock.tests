@@ -1,3 +1,5 @@
+import math { pi }
+
 fn small_rock() -> Rock { Rock.new(80, each(0..4)) }
 
 test "patches touch both ways, and all can be reached from the summit" {
@@ -39,4 +41,21 @@ test "the south side is sunnier, and the north side is damper" {
   north = rock.sites.filter(site => site.position.y > 20)
   expect south.count(site => site.sun > site.damp) > south.size / 2
   expect north.count(site => site.damp > site.sun) > north.size * 3 / 4
+}
+
+// The percentages and the rate of spores both count patches in place of measuring the rock.
+test "patches are of the usual size on every side" {
+  rock = small_rock()
+  for side in [
+    vec3(1, 0, 0.6),
+    vec3(0, 1, 0.6),
+    vec3(-1, 0, 0.6),
+    vec3(0, -1, 0.6),
+    vec3(0, 0, 1),
+  ] {
+    toward = side.normalize_or_zero()
+    center = rock.shape.hit(toward * 70, toward * -1) else panic("the ray missed")
+    patches = rock.sites.count(site => (site.position - center).length() < 14)
+    expect (F64(patches) * patch_area / (pi * 14.0 * 14.0) - 1.0).abs() < 0.1
+  }
 }
