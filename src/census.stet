@@ -16,6 +16,8 @@ spec fn is_held_by_species(ground: Ground, patch: Patch, kind: Int) -> Bool {
 }
 
 pub fn Census.of(ground: Ground, year: u16) -> Census {
+  claim result.year == year
+
   // Each figure is exactly the number of such patches.
   claim result.by_colony.size == ground.colonies.size
     and result.by_species.size == ground.species.size
@@ -61,6 +63,21 @@ pub fn Census.total(self) -> Int { @by_species.sum() + @dead + @bare }
 pub data Holder { name: Text, colonies: Int?, patches: Int }
 
 pub fn Census.holders(self, ground: Ground) -> List<Holder> {
+  require @by_species.size == ground.species.size, @by_colony.size <= ground.colonies.size
+
+  spec kinds = ground.species.size
+  claim result.size == kinds + 2
+  claim every kind in 0..kinds {
+    result[kind].name == ground.species[kind].name
+      and result[kind].patches == @by_species[kind]
+      and result[kind].colonies is some(count)
+      and count == range_list(0, @by_colony.size)
+        .count(id => ground.colonies[id].species == kind and @by_colony[id] > 0)
+  }
+
+  claim result[kinds] == Holder { name: "Dead crust", colonies: none, patches: @dead }
+  claim result[kinds + 1] == Holder { name: "Bare rock", colonies: none, patches: @bare }
+
   var colonies = List.filled(@by_species.size, 0)
   for id, patches in @by_colony {
     if patches > 0 { colonies[ground.colonies[id].species] += 1 }
@@ -74,6 +91,30 @@ pub fn Census.holders(self, ground: Ground) -> List<Holder> {
   holders.push(Holder { name: "Dead crust", colonies: none, patches: @dead })
   holders.push(Holder { name: "Bare rock", colonies: none, patches: @bare })
   holders
+}
+
+// A species' number of colonies is how many held a living patch when they were counted, even though
+// the table is written after more have landed.
+pub proof fn table_counts_living_colonies(counted: Ground, later: Ground, year: u16, kind: Size) {
+  require identical(later.species, counted.species), counted.colonies.is_prefix_of(later.colonies)
+  require kind < counted.species.size
+
+  claim Census.of(counted, year).holders(later)[kind].colonies is some(count)
+    and count == range_list(0, counted.colonies.size).count(id => {
+      counted.colonies[id].species == kind
+        and counted.patches.any(patch => patch is :living(owner, _) and owner == id)
+    })
+
+  census = Census.of(counted, year)
+  prove every id in 0..counted.colonies.size {
+    (census.by_colony[id] > 0)
+      == counted.patches.any(patch => patch is :living(owner, _) and owner == id)
+  }
+
+  prove every id in 0..counted.colonies.size { later.colonies[id] == counted.colonies[id] }
+  holders = census.holders(later)
+  prove holders.size == counted.species.size + 2
+  prove holders[kind].patches == census.by_species[kind]
 }
 
 pub fn Census.percent(self, patches: Int) -> Text {
