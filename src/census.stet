@@ -117,11 +117,41 @@ pub proof fn table_counts_living_colonies(counted: Ground, later: Ground, year: 
   prove holders[kind].patches == census.by_species[kind]
 }
 
+spec fn tenths_of_percent(part: Int, whole: Int) -> Int {
+  require 0 <= part <= whole, whole > 0
+
+  // It's off by half a tenth at most, and a tie goes up.
+  claim -whole < 2 * (result * whole - 1000 * part) <= whole
+  claim 0 <= result <= 1000
+
+  (2000 * part + whole) / (2 * whole)
+}
+
+spec fn written_percent(part: Int, whole: Int) -> [u8] {
+  require 0 <= part <= whole, whole > 0
+
+  tenths = tenths_of_percent(part, whole)
+  signed_decimal(tenths / 10) + ['.'] + signed_decimal(tenths % 10)
+}
+
 pub fn Census.percent(self, patches: Int) -> Text {
-  (100.0 * F64(patches) / F64(@total())).to_fixed(1)
+  require 0 <= patches <= @total(), @total() > 0
+  claim result.bytes == written_percent(patches, @by_species.sum() + @dead + @bare)
+
+  total = @total()
+  tenths = patches.mul_div(1000, total, :half_up) else panic("a share is at most the whole")
+  prove -total < 2 * (tenths * total - 1000 * patches) <= total
+  prove tenths == tenths_of_percent(patches, total)
+  "{tenths / 10}.{tenths % 10}"
 }
 
 fn Census.cells(self, holder: Holder) -> List<Text> {
+  require 0 <= holder.patches <= @total(), @total() > 0
+  claim result.size == 4 and result[0] == holder.name
+  claim result[1].bytes == if holder.colonies is some(count) { signed_decimal(count) } else { [] }
+  claim result[2].bytes == signed_decimal(holder.patches)
+  claim result[3].bytes == written_percent(holder.patches, @by_species.sum() + @dead + @bare)
+
   colonies = if holder.colonies is some(count) { "{count}" } else { "" }
   [holder.name, colonies, "{holder.patches}", @percent(holder.patches)]
 }

@@ -52,3 +52,17 @@ test "colonies of one species are listed apart, and one that's gone isn't listed
 
     """
 }
+
+fn percent_of(patches: Int, total: Int) -> Text {
+  Census { year: 0, by_colony: [], by_species: [], dead: 0, bare: total }.percent(patches)
+}
+
+// The last two are ties. In floats, 0.15 would round down.
+test percent_of {
+  0, 3    => "0.0"
+  1, 3    => "33.3"
+  2, 3    => "66.7"
+  3, 3    => "100.0"
+  3, 2000 => "0.2"
+  5, 2000 => "0.3"
+}
