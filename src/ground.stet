@@ -194,7 +194,8 @@ pub fn Ground.spread(edit self, colony: Size, at: Size, today: Day) -> Bool {
   // crust has flaked off, or a rival that the list allows, once it has reached them. From then on
   // it's refused them all.
   spec days_old = today - (old @colonies)[colony].landed
-  spec is_young = days_old < 3 * (old self).species_of(colony).lifespan * days_per_year
+  spec lifespan = (old @species)[(old @colonies)[colony].species].lifespan
+  spec is_young = days_old < 3 * lifespan * 365
   spec is_able = is_young and is_within_reach(old self, colony, at, today)
   claim if (old @patches)[at] is :bare { result == is_able }
   claim if (old @patches)[at] is :dead(whose, since) {
@@ -217,7 +218,7 @@ pub fn Ground.wither(edit self, at: Size, today: Day) -> Bool {
 
   // Only the patch's own age matters, and not whether its colony has stopped.
   claim if (old @patches)[at] is :living(owner, born)
-      and today - born >= (old self).species_of(owner).lifespan * 365 {
+      and today - born >= @species[(old @colonies)[owner].species].lifespan * 365 {
     result
       and @patches == (old @patches).with_item_at(at, :dead(owner, today))
       and @colonies == old @colonies
