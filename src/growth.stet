@@ -1,5 +1,7 @@
 // The passing of the years. Spores land, colonies creep and old patches die, as events in a queue.
 // This module decides when each is tried, and the ground decides whether it's allowed.
+part pausing
+
 import random
 import shading { Vec3, saturate, smoothstep, vec3 }
 import ./ground { Day, Ground, Patch, days_per_year, flaking_days, spreading_lifespans }
@@ -41,17 +43,34 @@ pub fn Growth.new(rock: Rock, list: [Species], seed: Int) -> Growth {
   growth
 }
 
-pub fn Growth.run_until(edit self, rock: Rock, year: Year) {
+// Returns how many events there were.
+pub fn Growth.run_until(edit self, rock: Rock, year: Year) -> ignorable Size {
   require year * days_per_year >= @today
 
+  // It handles each event that's due, and does nothing else but set the date.
+  claim replayed(old self, rock, year * 365, result) is some(end)
+    and identical(self, Growth { ..end, today: year * 365 })
+  claim not @has_event_by(year * 365)
+
   last_day = year * days_per_year
-  while @queue.peek() is some(next) and next.day <= last_day {
-    Planned { day, event } = @queue.pop(is_sooner) else panic("the queue isn't empty")
-    @today = day
-    @handle(rock, event)
+  var events: Size = 0
+  while @has_event_by(last_day) {
+    invariant replayed(old self, rock, last_day, events) is some(now) and identical(self, now)
+
+    @step(rock)
+    events += 1
   }
 
   @today = last_day
+  events
+}
+
+fn Growth.has_event_by(self, day: Day) -> Bool { @queue.peek() is some(next) and next.day <= day }
+
+fn Growth.step(edit self, rock: Rock) {
+  Planned { day, event } = @queue.pop(is_sooner) else panic("the queue isn't empty")
+  @today = day
+  @handle(rock, event)
 }
 
 fn Growth.handle(edit self, rock: Rock, event: Event) {
