@@ -30,6 +30,28 @@ data Planned { day: Day, event: Event }
 fn is_sooner(a: Planned, b: Planned) -> Bool { a.day < b.day }
 
 pub type Growth { pub readonly ground: Ground, today: Day, queue: Heap<Planned>, rng: random.Rng }
+  // No event is overdue, and nothing on the ground is dated in the future.
+  claim is_heap(@queue.items(), is_sooner)
+  claim every planned in @queue.items() { planned.day >= @today }
+  claim every patch in @ground.patches {
+    if patch is :living(_, day) | :dead(_, day) { day <= @today }
+  }
+
+  // Colonies are numbered in the order that they landed.
+  claim every colony in @ground.colonies { colony.landed <= @today }
+  claim every id in 1..@ground.colonies.size {
+    @ground.colonies[id - 1].landed <= @ground.colonies[id].landed
+  }
+
+  // Time never runs backward, and no change is backdated.
+  claim every method {
+    @today >= old @today
+      and @ground.patches.size == (old @ground).patches.size
+      and every at, patch in @ground.patches {
+        patch == (old @ground).patches[at]
+          or (patch is :living(_, day) | :dead(_, day) and day >= old @today)
+      }
+  }
 
 pub fn Growth.new(rock: Rock, list: [Species], seed: Int) -> Growth {
   var growth = Growth {
@@ -74,6 +96,9 @@ fn Growth.step(edit self, rock: Rock) {
 }
 
 fn Growth.handle(edit self, rock: Rock, event: Event) {
+  // With the type's claims, this dates each change on the day of its event.
+  claim @today == old @today
+
   match event {
     :spore(kind) => {
       @plan_spore(rock, kind)
