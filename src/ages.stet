@@ -1,12 +1,18 @@
 // The ages at which the boulder is shown.
 import ./growth { Year }
 
-pub type Ages { pub readonly years: List<Year> }  // in order, with no repeats
+pub type Ages { pub readonly years: List<Year> }
+  claim every at in 1..@years.size { @years[at - 1] < @years[at] }
 
 pub const default_ages = Ages { years: [40, 90, 160, 300] }
 
 // Adds enough years, from 0 to the last age, to draw a smooth chart.
 pub fn Ages.with_years_between(self) -> List<Year> {
+  // A run visits each age once, and ends at the last.
+  claim every year in @years { result.has(year) }
+  claim every at in 1..result.size { result[at - 1] < result[at] }
+  claim result.last() == @years.last()
+
   last = @years.last() else return []
   var years = @years + List.filled_by(150, step => Year(last * step / 150))
   years.sort()
