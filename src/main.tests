@@ -1,5 +1,6 @@
 // These tests run the real main on a simulated machine.
-import server/scenarios { CommandResult, read_file, read_file_bytes, run_command }
+import server/scenarios { CommandResult, read_file, read_file_bytes, run_command, write_file }
+import ./species { Liking }
 
 const two_lichens = """
   name,color,growth,likes,overgrows,spores
@@ -26,6 +27,8 @@ fn printed(arguments: Str) -> Text {
   expect run.exit_code == 0
   run.stdout
 }
+
+fn saved_bytes(path: Str) -> List<u8> { read_file_bytes(path) else panic("{path} wasn't saved") }
 
 fn saved_rows(path: Str) -> List<List<Text>> {
   text = read_file(path) else panic("{path} wasn't saved")
@@ -70,6 +73,42 @@ test "a year's table is the same whichever other ages are chosen" with scenarios
     expect alone.starts_with("Year 120 ")
       and among.starts_with("Year 0 ")
       and among.ends_with(alone)
+  })
+}
+
+data Habits { rate: u8, lifespan: u8, likes: Liking, overgrows: [Bool; 3] }
+
+fn csv_of(list: [Habits; 3]) -> Text {
+  var text = "name,color,growth,likes,overgrows,lifespan,spores\n"
+  for kind, habits in list {
+    rivals = [0, 1, 2].filter(other => other != kind and habits.overgrows[other])
+    names = rivals.map(rival => "L{rival}").join(";")
+    (growth, lifespan) = ((F64(habits.rate) + 1.0) / 20.0, Int(habits.lifespan) + 1)
+    text.add("L{kind},#80c0{kind}0,{growth},{habits.likes.name},{names},{lifespan},abundant\n")
+  }
+
+  text
+}
+
+test "whatever the list and the seed, other ages, sides and widths show the same history" (
+  list: [Habits; 3],
+  seed: Int,
+  other_ages: [u8; 2],
+  side: Side,
+) with scenarios {
+  with_tool(() => {
+    write_file("list.csv", csv_of(list))
+    common = "list.csv --seed={seed} --size 7"
+    alone = printed("{common} -o alone --ages 150 --width 16")
+    among = printed("{common} -o among --ages {other_ages[0]},150,{other_ages[1]} --width 16")
+    expect among.contains(alone)
+    expect printed("{common} -o turned --ages 150 --width 20 --from {side.name}") == alone
+    expect saved_bytes("among/year-150.ppm") == saved_bytes("alone/year-150.ppm")
+    for name in ["cover.csv", "colonies.csv"] {
+      rows = saved_rows("alone/{name}")
+      expect saved_rows("among/{name}").filter(row => row[0] == "150") == rows
+      expect saved_rows("turned/{name}") == rows
+    }
   })
 }
 
