@@ -91,3 +91,12 @@ test "a pixel's ray is drawn at that pixel, and up is up" {
 test "seen from the east, the north is on the right" {
   expect Camera.new(Rock.new(60, 1), :east, 400).project(vec3(0, 20, 0)).x > 200
 }
+
+test "each side is seen from where its name says" {
+  side = each(Side.all)
+  east = Int(side.name.contains("east")) - Int(side.name.contains("west"))
+  north = Int(side.name.contains("north")) - Int(side.name.contains("south"))
+  forward = Camera.new(Rock.new(60, 1), side, 400).forward
+  heading = vec2(forward.x, forward.y).normalize_or_zero()
+  expect (heading + vec2(F32(east), F32(north)).normalize_or_zero()).length() < 0.001
+}
