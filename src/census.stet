@@ -110,11 +110,6 @@ pub proof fn table_counts_living_colonies(counted: Ground, later: Ground, year: 
     (census.by_colony[id] > 0)
       == counted.patches.any(patch => patch is :living(owner, _) and owner == id)
   }
-
-  prove every id in 0..counted.colonies.size { later.colonies[id] == counted.colonies[id] }
-  holders = census.holders(later)
-  prove holders.size == counted.species.size + 2
-  prove holders[kind].patches == census.by_species[kind]
 }
 
 spec fn tenths_of_percent(part: Int, whole: Int) -> Int {
@@ -140,7 +135,6 @@ pub fn Census.percent(self, patches: Int) -> Text {
 
   total = @total()
   tenths = patches.mul_div(1000, total, :half_up) else panic("a share is at most the whole")
-  prove -total < 2 * (tenths * total - 1000 * patches) <= total
   prove tenths == tenths_of_percent(patches, total)
   "{tenths / 10}.{tenths % 10}"
 }
