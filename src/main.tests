@@ -92,6 +92,14 @@ fn csv_of(list: [Habits; 3]) -> Text {
   text
 }
 
+test "a list allows just the overgrowth that it names" (list: [Habits; 3]) {
+  for kind, species in parse_list(csv_of(list)) {
+    for rival in 0..3 {
+      expect species.overgrows.has(rival) == (rival != kind and list[kind].overgrows[rival])
+    }
+  }
+}
+
 test "whatever the list and the seed, other ages, sides and widths show the same history" (
   list: [Habits; 3],
   seed: Int,
