@@ -16,15 +16,17 @@ None.
 
 ## Other rules
 - The table is given both by species and by colony.
-- The tables cover the whole boulder above the turf, including the side that a portrait doesn't show. A percentage is a share of the patches, which are of nearly equal size, and is rounded by itself.
+- The tables cover the whole boulder above the turf, including the side that a portrait doesn't show. A percentage is a share of the patches, which are of nearly equal size, and is rounded by itself to the nearest tenth, with a tie going up.
 - A lichen that likes sun or damp grows at down to a twentieth of its rate elsewhere, and its spores take hold there as seldom.
+- On a square meter in a century, about 25 spores of a rare lichen land, 70 of a common one and 180 of an abundant one.
 - Spores land all through the years, and take hold only on clear rock, even if their species could overgrow what's there.
 - Two species may each overgrow the other, and their border then moves both ways.
 - A list in which a species overgrows itself is refused.
 - Overgrowing a patch takes a year's wait, and then goes at 45% of the usual pace.
 - A patch dies up to about a third later than its lifespan. Its dead crust blocks everyone for nine years, and then counts as bare rock.
 - A colony doesn't grow back over ground where it was the last to die.
-- A colony slows after one and a half lifespans.
+- A colony slows after one and a half lifespans. A creep onto the next patch keeps the pace that it set out with.
+- Uneven footing costs a colony up to 45% of its pace, which makes its outline lobed.
 - A colony that's cut into pieces is still one colony. Colonies are numbered from 1 in the order that they landed.
 - Names in the list are matched without regard to case. An unknown column, an unknown rival or a repeated name is refused.
 - A run replaces the files that it writes, and leaves others in the folder, such as portraits of other ages. It never replaces its own species list.

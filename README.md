@@ -50,12 +50,36 @@ Proved, for every change to a patch (src/ground.stet):
 - It never passes to another colony of the same species, and colonies are never merged or renumbered.
 - Unless it's overgrown, it lives for at least its species' lifespan, however old its colony is.
 - No colony gains a patch from the day that it's three of its species' lifespans old.
+- Apart from where its spore lands, a colony gains only a patch that touches a living one of its own,
+  and only once it has held that one long enough to cross between their centers at its species' rate.
+  Finding which patches touch is only tested.
+- Dead crust blocks everyone for nine years, and a colony never regains a patch where it was the last
+  to die.
+- A landing, a creep or a death changes that one patch and no other. A refused one changes no ground.
 
-Proved of the count (src/census.stet): the figure for each colony, each species and dead crust is
-exactly the number of such patches, and with bare rock they cover the boulder once.
+Proved of the passing years (src/growth.stet, src/pausing.stet and src/ages.stet):
+- Events happen in order of date, each change bears its event's date, and colonies are numbered in
+  the order that they landed.
+- For any list, seed and boulder, a run that pauses on the way ends exactly as one that doesn't.
+- The years at which a run pauses are in order, and have each chosen age once.
 
-Only tested: reading the list; writing the counts into the tables and the poster, with their
-percentages and numbers of colonies; that colonies creep only onto touching patches, and no faster
-than their rate; sun and damp; that each change is given the right date; that centers do die first,
-and that a colony dies out once it has stopped; that a seed repeats its history; and the pictures.
-Indexes and arithmetic that aren't proved safe are checked as the program runs.
+Proved of the table (src/census.stet):
+- The figure for each colony, each species and dead crust is exactly the number of such patches, and
+  with bare rock they cover the boulder once.
+- A species' number of colonies is how many of them hold a living patch.
+- Each line's cells have its own name and figures, and its share to the nearest tenth of a percent.
+  The proofs stop at those cells, so putting them in the files, the printout and the poster is only
+  tested, as is writing `colonies.csv`.
+
+Only tested, on generated lists and seeds:
+- That colonies do creep. Each arrival is compared with a plain model's day (src/history.tests),
+  which covers overgrowing, sun and damp, and slowing with age.
+- That patches do die in their time, and that a colony dies out once it has stopped.
+- That the command shows the same history whatever the ages, side and width.
+
+Only tested, mostly on fixed cases: reading the list; that patches are of about equal size; how often
+spores land and take hold; that centers die first; that each portrait and panel shows its own year
+from the side that was asked for; that the chart agrees with the table; and how the pictures look.
+
+The proofs don't say that a run finishes. Indexes and arithmetic that aren't proved safe are checked
+as the program runs.
