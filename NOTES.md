@@ -24,7 +24,7 @@ None.
 - A list in which a species overgrows itself is refused.
 - Overgrowing a patch takes a year's wait, and then goes at 45% of the usual pace.
 - A patch dies up to about a third later than its lifespan. Its dead crust blocks everyone for nine years, and then counts as bare rock.
-- A colony doesn't grow back over ground where it was the last to die.
+- A colony doesn't grow back over ground where it was the last to die. Once a rival has moved in, that ground is the rival's, and can be overgrown like the rest of it.
 - A colony slows after one and a half lifespans. A creep onto the next patch keeps the pace that it set out with.
 - Uneven footing costs a colony up to 45% of its pace, which makes its outline lobed.
 - A colony that's cut into pieces is still one colony. Colonies are numbered from 1 in the order that they landed.

@@ -53,15 +53,16 @@ Proved, for every change to a patch (src/ground.stet):
 - Apart from where its spore lands, a colony gains only a patch that touches a living one of its own,
   and only once it has held that one long enough to cross between their centers at its species' rate.
   Finding which patches touch is only tested.
-- Dead crust blocks everyone for nine years, and a colony never regains a patch where it was the last
-  to die.
+- Dead crust blocks everyone for nine years, and the colony that died there is never the next to
+  hold the patch.
 - A landing, a creep or a death changes that one patch and no other. A refused one changes no ground.
 
 Proved of the passing years (src/growth.stet, src/pausing.stet and src/ages.stet):
 - Events happen in order of date, each change bears its event's date, and colonies are numbered in
   the order that they landed.
 - For any list, seed and boulder, a run that pauses on the way ends exactly as one that doesn't.
-- The years at which a run pauses are in order, and have each chosen age once.
+- The list of years to pause at is in order, and has each chosen age once. That the command follows
+  it is only tested.
 
 Proved of the table (src/census.stet):
 - The figure for each colony, each species and dead crust is exactly the number of such patches, and

@@ -61,6 +61,13 @@ test "a colony that has stopped can still be overgrown" {
   expect ground.spread(1, 1, 31 * 365)
 }
 
+test "a rival that has moved into a colony's dead center can be overgrown there" {
+  var ground = three_patches()
+  expect ground.settle(1, 0, 0) and ground.spread(0, 1, 50 * 365) and ground.wither(0, 100 * 365)
+  expect not ground.spread(0, 0, 110 * 365)
+  expect ground.settle(0, 0, 110 * 365) and ground.spread(0, 0, 115 * 365)
+}
+
 // At 1 mm a year, it takes 730 days to go from one patch to the next.
 fn five_in_a_row() -> Ground {
   Ground.new([Species { name: "lichen", color: 0, growth: 1.0, lifespan: 10 }], row(5))

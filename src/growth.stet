@@ -90,6 +90,12 @@ pub fn Growth.run_until(edit self, rock: Rock, year: Year) -> ignorable Size {
 fn Growth.has_event_by(self, day: Day) -> Bool { @queue.peek() is some(next) and next.day <= day }
 
 fn Growth.step(edit self, rock: Rock) {
+  claim (old @queue).peek() is some(next) and @today == next.day
+  claim every at, patch in @ground.patches {
+    patch == (old @ground).patches[at]
+      or (patch is :living(_, since) | :dead(_, since) and since == @today)
+  }
+
   Planned { day, event } = @queue.pop(is_sooner) else panic("the queue isn't empty")
   @today = day
   @handle(rock, event)
