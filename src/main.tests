@@ -310,3 +310,14 @@ test "the species list is never overwritten" with scenarios {
     expect read_file("cover.csv") == two_lichens
   })
 }
+
+test "a run that's refused for its list's name leaves the earlier display alone" with scenarios {
+  with_tool(() => {
+    _ = printed("-o out --ages 61 {small}")
+    names = ["year-061.ppm", "display.svg", "cover.csv"]
+    earlier = names.map(name => saved_bytes("out/{name}"))
+    write_file("out/colonies.csv", two_lichens)
+    expect run_command("out/colonies.csv -o out --ages 61 {small}").exit_code == 2
+    for index, name in names { expect saved_bytes("out/{name}") == earlier[index] }
+  })
+}
