@@ -56,6 +56,9 @@ fn save(options: Options, name: Str, contents: [u8]) {
 }
 
 fn run(options: Options) {
+  // A run that's refused has saved nothing.
+  claim if fails BadInput(_) { io.save never called }
+
   list = read_species(options.species)
   io.make_folders(options.out.path())
 

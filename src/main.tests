@@ -1,6 +1,8 @@
 // These tests run the real main on a simulated machine.
 import codec
-import server/scenarios { CommandResult, read_file, read_file_bytes, run_command, write_file }
+import server/scenarios {
+  CommandResult, main_host, read_file, read_file_bytes, run_command, write_file,
+}
 import ./picture { Picture }
 import ./species { Liking }
 
@@ -319,5 +321,36 @@ test "a run that's refused for its list's name leaves the earlier display alone"
     write_file("out/colonies.csv", two_lichens)
     expect run_command("out/colonies.csv -o out --ages 61 {small}").exit_code == 2
     for index, name in names { expect saved_bytes("out/{name}") == earlier[index] }
+  })
+}
+
+fn files_in(folder: Str) -> Map<Text, List<u8>> {
+  var files = Map<Text, List<u8>>()
+  main_host().edit_disk(disk => {
+    for path, contents in disk.files {
+      if path.strip_prefix("{folder}/") is some(name) { files[name] = contents }
+    }
+  })
+
+  files
+}
+
+test "whichever saved file the list is named after, the run is refused and changes none"
+    with scenarios {
+  with_tool(() => {
+    _ = printed("-o out --ages 5,61 {small}")
+    earlier = files_in("out")
+    expect earlier.size == 5
+    for name, contents in earlier {
+      write_file("out/{name}", two_lichens)
+      before = files_in("out")
+      expect run_command("out/{name} -o out --ages 5,61 {small}") == CommandResult {
+        exit_code: 2,
+        stderr: "lichens: {name} would overwrite the species list, so choose another folder\n",
+      }
+
+      expect files_in("out") == before
+      write_file("out/{name}", contents)
+    }
   })
 }
