@@ -6,7 +6,7 @@ import ./ages { Ages, default_ages }
 import ./camera { Side }
 import ./census { Census, colonies_csv, cover_csv, text_table }
 import ./display { Panel, display_svg }
-import ./growth { Growth }
+import ./growth { Growth, Year }
 import ./portrait { portrait }
 import ./rock { Rock }
 import ./species { Species, parse_list, sample_csv }
@@ -46,13 +46,23 @@ fn read_species(file: cli.File?) -> List<Species> {
   }
 }
 
-fn save(options: Options, name: Str, contents: [u8]) {
-  path: Path = "{options.out.path()}/{name}"
-  if options.species is some(list) and io.is_same_file(list.path(), path) {
-    fail BadInput { message: "{name} would overwrite the species list, so choose another folder" }
-  }
+const poster_name = "display.svg"
+const cover_name = "cover.csv"
+const colonies_name = "colonies.csv"
 
-  io.save(path, contents)
+fn portrait_name(year: Year) -> Text { "year-{year.zero_pad(3)}.ppm" }
+
+fn refuse_to_overwrite_list(options: Options) {
+  list = options.species else return
+  for name in options.ages.years.map(portrait_name) + [poster_name, cover_name, colonies_name] {
+    if io.is_same_file(list.path(), "{options.out.path()}/{name}") {
+      fail BadInput { message: "{name} would overwrite the species list, so choose another folder" }
+    }
+  }
+}
+
+fn save(options: Options, name: Str, contents: [u8]) {
+  io.save("{options.out.path()}/{name}", contents)
 }
 
 fn run(options: Options) {
@@ -61,6 +71,7 @@ fn run(options: Options) {
 
   list = read_species(options.species)
   io.make_folders(options.out.path())
+  refuse_to_overwrite_list(options)
 
   rock = Rock.new(F32(options.size * 10), options.seed)
   view = View.new(rock, options.from, options.width)
@@ -71,7 +82,7 @@ fn run(options: Options) {
     census = Census.of(growth.ground, u16(year))
     if options.ages.years.has(year) {
       picture = portrait(view, Survey.of(rock, growth.ground, year))
-      save(options, "year-{year.zero_pad(3)}.ppm", picture.to_ppm())
+      save(options, portrait_name(year), picture.to_ppm())
       panels.push(Panel.new(census, picture))
     }
 
@@ -79,9 +90,9 @@ fn run(options: Options) {
   }
 
   censuses = panels.map(panel => panel.census)
-  save(options, "display.svg", display_svg(growth.ground, options.from, panels, timeline))
-  save(options, "cover.csv", cover_csv(growth.ground, censuses))
-  save(options, "colonies.csv", colonies_csv(growth.ground, censuses))
+  save(options, poster_name, display_svg(growth.ground, options.from, panels, timeline))
+  save(options, cover_name, cover_csv(growth.ground, censuses))
+  save(options, colonies_name, colonies_csv(growth.ground, censuses))
   io.write_stdout(censuses.map(census => text_table(growth.ground, census)).join("\n"))
 }
 
