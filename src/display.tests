@@ -33,6 +33,11 @@ test "a name can't add markup" {
   expect svg.contains("&lt;b&gt;&amp;") and not svg.contains("<b>")
 }
 
+test "a name can't put a character in the poster that XML forbids" {
+  forbidden = each("\u{b}", "\u{c}", "\u{fffe}", "\u{ffff}")
+  expect not poster("Map lichen{forbidden}").contains(forbidden)
+}
+
 test "a long name gets a wider column" {
   expect poster("Xanthoparmelia conspersa").contains(`conspersa</text><text x="383" `)
 }
