@@ -55,7 +55,7 @@ pub fn display_svg(ground: Ground, side: Side, panels: [Panel], timeline: [Censu
     {sections}</svg>
 
     """
-  svg.text()
+  svg.xml()
 }
 
 fn placed(left: Int, top: Int, content: Html) -> Html {
