@@ -43,6 +43,10 @@ test "a lichen may overgrow one that's listed later, in any spelling" {
   expect list.map(species => species.overgrows) == [[2, 1], [0], []]
 }
 
+test "a line break at the end of a name's cell isn't part of the name" {
+  expect parse_list(header + "\"Map lichen\n\",#000000,1,sun,,,,")[0].name == "Map lichen"
+}
+
 test "a mistake is refused with its line" {
   expect refusal("") == "1: the list has no lichens"
   expect refusal("A,#000000,1,sun,,,,\na,#000000,1,sun,,,,") == "3: a is listed twice"
