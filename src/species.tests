@@ -47,6 +47,35 @@ test "a line break at the end of a name's cell isn't part of the name" {
   expect parse_list(header + "\"Map lichen\n\",#000000,1,sun,,,,")[0].name == "Map lichen"
 }
 
+table Piece    | text: Str  | is_space: Bool | is_printable: Bool {
+  word         | "Map"      | false          | true
+  accented     | "È"        | false          | true
+  space        | " "        | true           | true
+  hard_space   | "\u{a0}"   | true           | true
+  tab          | "\t"       | true           | false
+  line_feed    | "\n"       | true           | false
+  vertical_tab | "\u{b}"    | true           | false
+  separator    | "\u{2028}" | true           | false
+  escape       | "\u{1b}"   | false          | false
+  reversal     | "\u{202e}" | false          | false
+}
+
+type Pieces = List<Piece> where it.size <= 5
+
+test "a name is kept without the space around it, or refused if that can't be printed" (
+  pieces: Pieces,
+) {
+  row = "\"{pieces.map(piece => piece.text).join("")}\",#000000,1,sun,,,,"
+  first = pieces.find_where(piece => not piece.is_space) else 0
+  last = pieces.find_last_where(piece => not piece.is_space) else -1
+  kept = pieces[first..last + 1]
+  if kept.is_empty() or kept.any(piece => not piece.is_printable) {
+    expect parse_list(header + row) fails InvalidList { line: 2, .. }
+  } else {
+    expect parse_list(header + row)[0].name == kept.map(piece => piece.text).join("")
+  }
+}
+
 test "a mistake is refused with its line" {
   expect refusal("") == "1: the list has no lichens"
   expect refusal("A,#000000,1,sun,,,,\na,#000000,1,sun,,,,") == "3: a is listed twice"
