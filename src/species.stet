@@ -69,8 +69,8 @@ pub fn parse_list(text: Str) -> List<Species> {
 
   var positions = Map<Text, Int>()
   for position, (line, row) in rows {
+    if name_problem(row.name) is some(reason) { fail InvalidList { line, reason } }
     key = unicode.name_key(row.name)
-    if name_problem(key) is some(reason) { fail InvalidList { line, reason } }
     if positions.has(key) {
       fail InvalidList { line, reason: "{row.name} is listed twice" }
     }
@@ -115,14 +115,19 @@ fn read_rows(text: Str) -> List<(Int, Row)> {
 
   options = csv.RecordOptions { allow_missing: optional_columns, trim_cells: true }
   var rows = List<(Int, Row)>()
-  while reader.next() { rows.push((reader.line, reader.decode<Row>(options))) }
+  while reader.next() {
+    // The reader trims only spaces and tabs.
+    row = reader.decode<Row>(options)
+    rows.push((reader.line, Row { ..row, name: unicode.trim(row.name) }))
+  }
+
   rows
 }
 
-fn name_problem(key: Str) -> Str? {
-  if key.is_empty() { return "a lichen needs a name" }
-  if key.has(';') { return "a name can't have a semicolon" }
-  if key.chars.any(c => c.is_unsafe_to_print()) { return "a name can't have control characters" }
+fn name_problem(name: Str) -> Str? {
+  if name.is_empty() { return "a lichen needs a name" }
+  if name.has(';') { return "a name can't have a semicolon" }
+  if name.chars.any(c => c.is_unsafe_to_print()) { return "a name can't have control characters" }
   none
 }
 
