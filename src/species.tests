@@ -94,6 +94,18 @@ test "a mistake is refused with its line" {
   expect refusal("A,#000000,1").starts_with("2: ")
 }
 
+test "a missing column is blamed on the header, in a sentence" {
+  expect parse_list("name,color,growth\nA,#000000,1") fails InvalidList {
+    line: 1,
+    reason: "the column \"likes\" is missing",
+  }
+}
+
+test "a word that isn't allowed is refused with those that are" {
+  reason = refusal("A,#000000,1,Sun,,,,")
+  expect ["sun", "damp", "either"].all(word => reason.contains(word))
+}
+
 test "a misspelled column is refused" {
   expect parse_list("name,color,growth,likes,overgrow\nA,#000000,1,sun,") fails InvalidList {
     line: 1,
