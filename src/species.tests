@@ -1,7 +1,9 @@
 const header = "name,color,growth,likes,overgrows,form,lifespan,spores\n"
 
-fn refusal(rows: Str) -> Text {
-  _ = parse_list(header + rows) catch e { return "{e.line}: {e.reason}" }
+fn refusal(rows: Str) -> Text { refusal_of(header + rows) }
+
+fn refusal_of(text: Str) -> Text {
+  _ = parse_list(text) catch e { return "{e.line}: {e.reason}" }
   "accepted"
 }
 
@@ -104,6 +106,45 @@ test "a missing column is blamed on the header, in a sentence" {
 test "a word that isn't allowed is refused with those that are" {
   reason = refusal("A,#000000,1,Sun,,,,")
   expect ["sun", "damp", "either"].all(word => reason.contains(word))
+}
+
+type BlankLines = Int where 0 <= it <= 3
+
+test "whichever column has a mistake, the refusal gives its line and its name" (
+  above: BlankLines,
+  below: BlankLines,
+) {
+  columns: List<Text> = header.trim().split(',').map(name => "{name}")
+  cells: List<Text> = ["A", "#000000", "1", "sun", "", "crust", "9", "rare"]
+  at = each(0..8)
+  var headings = copy columns, row = copy cells, line = above + 1
+  var words: List<Text> = [columns[at]]
+  match each("misspelled", "missing", "wrong cell") {
+    "misspelled" => {
+      headings[at].add("x")
+      words.push(headings[at])
+    }
+    "missing" => {
+      if at >= 4 { return }  // These are optional.
+      headings.remove(at)
+      row.remove(at)
+    }
+    else => {
+      row[at] = "x;y"
+      line += below + 1
+      match columns[at] {
+        "likes" => words += Liking.all.map(likes => "{likes.name}")
+        "form" => words += Form.all.map(form => "{form.name}")
+        "spores" => words += Spores.all.map(spores => "{spores.name}")
+        "overgrows" => words = ["x isn't"]  // This one names the rival.
+        else => {}
+      }
+    }
+  }
+
+  text = "\n".repeat(above) + headings.join(",") + "\n".repeat(below + 1) + row.join(",")
+  message = refusal_of(text)
+  expect message.starts_with("{line}: ") and words.all(word => message.contains(word))
 }
 
 test "a misspelled column is refused" {
