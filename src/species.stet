@@ -55,9 +55,9 @@ pub fn parse_list(text: Str) -> List<Species> {
   rows = read_rows(text) catch e {
     fail match e {
       csv.ParseError(error) => InvalidList { line: error.line, reason: "{error.kind.message()}" }
-      csv.RecordError(error) => InvalidList {
-        line: error.line,
-        reason: "{error.column} {error.message}",
+      csv.RecordError(error) => {
+        hint = if error.hint.is_empty() { "" } else { " ({error.hint})" }
+        InvalidList { line: error.line, reason: "{error.column} {error.message}{hint}" }
       }
       InvalidList(invalid) => invalid
     }
@@ -105,12 +105,20 @@ pub fn parse_list(text: Str) -> List<Species> {
 // Returns each row with its line number.
 fn read_rows(text: Str) -> List<(Int, Row)> {
   var reader = csv.named_reader(text, ',')
+  if reader.names.is_empty() { return [] }
   reader.rename_columns(name => name.trim().lower_ascii())
 
   // A misspelled optional column would otherwise be ignored without a word.
   known = csv.column_names<Row>()
   if reader.names.first_where(name => not known.has(name)) is some(name) {
-    fail InvalidList { line: 1, reason: "the column \"{name}\" isn't one of {known.join(", ")}" }
+    reason = "the column \"{name}\" isn't one of {known.join(", ")}"
+    fail InvalidList { line: reader.line, reason }
+  }
+
+  for name in known {
+    if not reader.names.has(name) and not optional_columns.has(name) {
+      fail InvalidList { line: reader.line, reason: "the column \"{name}\" is missing" }
+    }
   }
 
   options = csv.RecordOptions { allow_missing: optional_columns, trim_cells: true }

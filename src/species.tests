@@ -80,6 +80,7 @@ test "a name is kept without the space around it, or refused if that can't be pr
 
 test "a mistake is refused with its line" {
   expect refusal("") == "1: the list has no lichens"
+  expect refusal_of("") == "1: the list has no lichens"
   expect refusal("A,#000000,1,sun,,,,\na,#000000,1,sun,,,,") == "3: a is listed twice"
   expect refusal("A,#000000,1,sun,B,,,") == "2: B isn't in the list"
   expect refusal("A,#000000,1,sun,a,,,") == "2: A can't overgrow itself"
