@@ -42,4 +42,29 @@ test "a long name gets a wider column" {
   expect poster("Xanthoparmelia conspersa").contains(`conspersa</text><text x="383" `)
 }
 
+// The widths of the characters from space to ~, in thousandths of the font's size, as Chromium
+// measures them in its usual serif font.
+const ascii_widths: [Int] = [
+  250, 333, 408, 500, 500, 833, 778, 180, 333, 333, 500, 564, 250, 333, 250, 278, 500, 500, 500,
+  500, 500, 500, 500, 500, 500, 500, 278, 278, 564, 564, 564, 444, 921, 722, 667, 667, 722, 611,
+  556, 722, 722, 333, 389, 722, 611, 889, 722, 722, 556, 722, 667, 556, 611, 722, 722, 944, 722,
+  722, 611, 333, 278, 333, 469, 500, 333, 444, 500, 444, 500, 444, 333, 500, 500, 278, 278, 500,
+  278, 778, 500, 500, 500, 500, 333, 389, 278, 500, 500, 722, 500, 500, 444, 480, 200, 480, 541,
+]
+
+// Any other character is taken to be square, as a Japanese one is.
+fn measured(text: Str, size: F64) -> F64 {
+  var thousandths = 0
+  for c in text.chars { thousandths += ascii_widths.get(Int(c) - 32) else 1000 }
+  F64(thousandths) * size / 1000.0
+}
+
+test "a name in capitals ends before its description begins" {
+  name = "XANTHOPARMELIA CONSPERSA"
+  above = poster(name).cut_text("<text fill=\"#a9ad9c\">A crust").0
+  place = above.split_text("translate(").last() else panic("the description is placed")
+  left = place.cut(' ').0.to_float() else panic("that's a number")
+  expect 27.0 + measured(name, 19.0) < left
+}
+
 expect wrapped("one two three seventeen a", 7) == ["one two", "three", "seventeen", "a"]
