@@ -67,4 +67,79 @@ test "a name in capitals ends before its description begins" {
   expect 27.0 + measured(name, 19.0) < left
 }
 
+// Where a line of text lies on the poster.
+data Label { left: F64, right: F64, baseline: F64 }
+
+fn attribute(tag: Str, name: Str) -> Str? { (try tag.cut_text(" {name}=\"").1).cut('"').0 }
+fn number(tag: Str, name: Str) -> F64? { (try attribute(tag, name)).to_float() }
+
+fn labels(svg: Str) -> List<Label> {
+  var found = List<Label>(), origins: List<(F64, F64)> = [(0.0, 0.0)], opening = ""
+  for piece in svg.split('<') {
+    (tag, some(text)) = piece.cut('>') else continue
+    (x, y) = origins[origins.size - 1]
+    if attribute(tag, "transform") is some(transform) {
+      shift = transform.trim_prefix("translate(").trim_suffix(")").words()
+      [some(right), some(down)] = shift.map(word => word.to_float()) else panic("that's a shift")
+      origins.push((x + right, y + down))
+    }
+
+    if tag == "/g" { _ = origins.pop() }
+    if tag.starts_with("text") { opening = tag }
+    if text.is_blank() { continue }
+
+    width = measured(text, number(tag, "font-size") else 19.0)
+    overhang = match attribute(opening, "text-anchor") else "start" {
+      "end" => width
+      "middle" => width / 2.0
+      else => 0.0
+    }
+
+    left = x + (number(opening, "x") else 0.0) - overhang
+    found.push(Label { left, right: left + width, baseline: y + (number(opening, "y") else 0.0) })
+  }
+
+  found
+}
+
+table Syllable | text: Str {
+  small        | "lich"
+  capitals     | "XANTHO"
+  broad        | "WM@"
+  japanese     | "キゴケ"
+  word         | "Common shield "
+  figures      | "(1803) "
+}
+
+type Repeats = Int where 1 <= it <= 30
+data Name { syllable: Syllable, repeats: Repeats }
+
+test "whatever the names, no text runs into another or off the poster" (names: [Name; 3]) {
+  list = List.filled_by(3, kind => Species {
+    name: names[kind].syllable.text.repeat(names[kind].repeats).trim(),
+    color: 0,
+    growth: 1.0,
+    overgrows: [0, 1, 2].filter(rival => rival != kind),
+  })
+
+  var ground = Ground.new(list, huddle(1))
+  start = Census.of(ground, 0)
+  expect ground.settle(0, 0, 5)
+  census = Census.of(ground, 10)
+  picture = Picture { width: 1, height: 1, pixels: [shading.white] }
+  panels = [Panel.new(start, picture), Panel.new(census, picture)]
+  svg = display_svg(ground, Side.north, panels, [start, census])
+  expect list.all(kind => svg.count(">{kind.name}<") >= 3)
+
+  all = labels(svg)
+  for at, label in all {
+    expect 0.0 < label.left and label.right < 1760.0
+    for other in all[..at] {
+      if other.baseline == label.baseline {
+        expect other.right < label.left or label.right < other.left
+      }
+    }
+  }
+}
+
 expect wrapped("one two three seventeen a", 7) == ["one two", "three", "seventeen", "a"]
