@@ -29,4 +29,5 @@ None.
 - Uneven footing costs a colony up to 45% of its pace, which makes its outline lobed.
 - A colony that's cut into pieces is still one colony. Colonies are numbered from 1 in the order that they landed.
 - Names in the list are matched without regard to case, and spaces and line breaks around them are dropped. An unknown column, an unknown rival, a repeated name or a control character inside a name is refused.
+- On the poster, a name that's too long for a panel is set in smaller type.
 - A run replaces the files that it writes, and leaves others in the folder, such as portraits of other ages. If one of them is its own species list, it's refused before it saves anything.

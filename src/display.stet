@@ -1,6 +1,8 @@
 // A poster for the wall: the portraits with their figures, a chart of the years, and the species.
 import codec
 import markup
+import unicode
+import unicode/wrapping
 import ./camera { Side }
 import ./census { Census }
 import ./ground { Ground }
@@ -14,9 +16,12 @@ const panel_height = 600
 const full_width = 2 * panel_width + gap
 const line_height = 32
 const chart_height = 340
+const font_size = 19
 
-// A generous guess, since the viewer chooses the font.
-const letter_width = 10
+// A name has a dot of its color before it, and in a panel a percentage after it.
+const dot_width = 27
+const percent_width = 85
+const max_name_width = panel_width - dot_width - percent_width
 
 pub type Panel { pub readonly census: Census, picture: Url }
 
@@ -48,7 +53,7 @@ pub fn display_svg(ground: Ground, side: Side, panels: [Panel], timeline: [Censu
   sections.push(placed(margin, top, key))
   (width, height) = (full_width + 2 * margin, top + key_height + margin)
   svg: Html = """
-    <svg xmlns="http://www.w3.org/2000/svg" viewBox="0 0 {width} {height}" font-family="Georgia, serif" font-size="19" fill="#ece7d8">
+    <svg xmlns="http://www.w3.org/2000/svg" viewBox="0 0 {width} {height}" font-family="Georgia, serif" font-size="{font_size}" fill="#ece7d8">
     <rect width="{width}" height="{height}" fill="#1d211c"/>
     <text x="{margin}" y="100" font-size="58">Lichens on a Boulder</text>
     <text x="{margin}" y="142" font-size="22" fill="#a9ad9c">Seen from the {side.name}. The figures are for the whole boulder, including its far side.</text>
@@ -67,17 +72,43 @@ fn fill_of(kind: Species) -> Text { "#{Int(kind.color).hex(6)}" }
 // These are in the order of `Census.holders`.
 fn fills(ground: Ground) -> List<Text> { ground.species.map(fill_of) + ["#6b5b43", "#45484a"] }
 
+// A guess that's generous for most serif fonts, since the viewer chooses the font.
+fn text_width(text: Str) -> Int {
+  var width = 0
+  for letter in text.chars {
+    width += match letter {
+      ' ' | '(' | ')' | ',' | '-' | '.' | 'f' | 'i' | 'j' | 'l' | 'r' | 't' => 7
+      '%' | '@' | 'M' | 'W' | 'm' | 'w' => font_size
+      'a'..='z' | '0'..='9' => 11
+      else => if unicode.char_width(letter) == 2 { font_size } else { 16 }
+    }
+  }
+
+  width
+}
+
+// Text that's too wide for its room is set in smaller type.
+fn fitted(text: Str, room: Int) -> Html {
+  width = text_width(text)
+  if width <= room { return "{text}" }
+  size = F64(font_size * room) / F64(width)
+  "<tspan font-size=\"{size.to_fixed(2)}\">{text}</tspan>"
+}
+
 fn key_svg(fill: Str, name: Str) -> Html {
-  "<circle cx=\"9\" cy=\"-6\" r=\"9\" fill=\"{fill}\"/><text x=\"27\">{name}</text>"
+  label = fitted(name, max_name_width)
+  "<circle cx=\"9\" cy=\"-6\" r=\"9\" fill=\"{fill}\"/><text x=\"{dot_width}\">{label}</text>"
 }
 
 fn key_width(list: [Species]) -> Int {
-  var letters = "Dead crust".size
-  for kind in list { letters = max(letters, kind.name.char_count()) }
-  27 + letters * letter_width
+  var widest = text_width("Dead crust")
+  for kind in list { widest = max(widest, text_width(kind.name)) }
+  dot_width + min(widest, max_name_width)
 }
 
-fn figure_columns(list: [Species]) -> Int { (panel_width / (key_width(list) + 85)).clamp(1, 3) }
+fn figure_columns(list: [Species]) -> Int {
+  min(panel_width / (key_width(list) + percent_width), 3)
+}
 
 fn panel_svg(ground: Ground, panel: Panel) -> Html {
   colors = fills(ground)
@@ -140,29 +171,17 @@ fn chart_svg(ground: Ground, timeline: [Census]) -> Html {
 // Returns the section and its height.
 fn species_svg(list: [Species]) -> (Html, Int) {
   left = key_width(list) + gap
+  room = full_width - left
   var lines = List<Html>(), top = 40
   for kind in list {
     lines.push(placed(0, top, key_svg(fill_of(kind), kind.name)))
-    for line in wrapped(habits(kind, list), (full_width - left) / letter_width) {
-      lines.push(placed(left, top, "<text fill=\"#a9ad9c\">{line}</text>"))
+    for line in wrapping.at_spaces(habits(kind, list), F64(room), word => F64(text_width(word))) {
+      lines.push(placed(left, top, "<text fill=\"#a9ad9c\">{fitted(line, room)}</text>"))
       top += line_height
     }
   }
 
   ("<text font-size=\"32\">The lichens</text>\n{lines}", top - line_height)
-}
-
-fn wrapped(text: Str, max_letters: Int) -> List<Text> {
-  var lines = List<Text>()
-  for word in text.words() {
-    if lines.last() is some(line) and line.char_count() + 1 + word.char_count() <= max_letters {
-      lines[lines.size - 1].add(" {word}")
-    } else {
-      lines.push(word)
-    }
-  }
-
-  lines
 }
 
 fn habits(kind: Species, list: [Species]) -> Text {

@@ -141,5 +141,3 @@ test "whatever the names, no text runs into another or off the poster" (names: [
     }
   }
 }
-
-expect wrapped("one two three seventeen a", 7) == ["one two", "three", "seventeen", "a"]
