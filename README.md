@@ -25,7 +25,8 @@ A run takes about ten seconds. It prints who holds how much rock at each age, an
 | `--width` | 1600 | the portraits' width, from 16 to 6000 pixels |
 
 The largest size takes about two minutes, and the largest width about 3 GB of memory. The exit code
-is 2 for a bad option or species list, and 1 if something couldn't be saved.
+is 2 for a bad option or species list. It's 1 if something couldn't be saved, and the folder may then
+hold a mix of new files and earlier ones.
 
 ## The species list
 It's a CSV file with a row for each lichen. [species.csv](species.csv) is the one that's built in,
@@ -33,7 +34,7 @@ and its habits were chosen to make a good display and aren't field measurements.
 
 | Column | What it has | If it's blank or missing |
 |-|-|-|
-| `name` | any name without a semicolon | |
+| `name` | any name without a semicolon or a control character | |
 | `color` | such as `#bcc24e` | |
 | `growth` | the most millimeters that its edge moves in a year | |
 | `likes` | `sun`, `damp` or `either` | |
@@ -54,7 +55,7 @@ Proved, for every change to a patch (src/ground.stet):
   and only once it has held that one long enough to cross between their centers at its species' rate.
   Finding which patches touch is only tested.
 - Dead crust blocks everyone for nine years, and the colony that died there is never the next to
-  hold the patch.
+  hold the patch. It may get the patch back once another has held it.
 - A landing, a creep or a death changes that one patch and no other. A refused one changes no ground.
 
 Proved of the passing years (src/growth.stet, src/pausing.stet and src/ages.stet):
@@ -72,11 +73,15 @@ Proved of the table (src/census.stet):
   The proofs stop at those cells, so putting them in the files, the printout and the poster is only
   tested, as is writing `colonies.csv`.
 
+Proved of the command (src/main.stet): a run that's refused for its species list has saved no file.
+That it's refused whenever it would overwrite that list is only tested.
+
 Only tested, on generated lists and seeds:
 - That colonies do creep. Each arrival is compared with a plain model's day (src/history.tests),
   which covers overgrowing, sun and damp, and slowing with age.
 - That patches do die in their time, and that a colony dies out once it has stopped.
 - That the command shows the same history whatever the ages, side and width.
+- That no text on the poster overlaps, in a font as wide as Times.
 
 Only tested, mostly on fixed cases: reading the list; that patches are of about equal size; how often
 spores land and take hold; that centers die first; that each portrait and panel shows its own year
