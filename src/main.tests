@@ -354,3 +354,14 @@ test "whichever saved file the list is named after, the run is refused and chang
     }
   })
 }
+
+const utf8_mark: [u8] = [0xef, 0xbb, 0xbf]
+
+test "a table with an accented name tells Excel that it's UTF-8" with scenarios {
+  with_tool(() => {
+    write_file("list.csv", "name,color,growth,likes\nLécanore,#dddad0,1,either\n")
+    _ = printed("list.csv -o out --ages 0 {small}")
+    expect saved_bytes("out/cover.csv")
+      .starts_with(concat([utf8_mark, "year,holder,colonies,patches,percent\n0,Lécanore,"]))
+  })
+}
