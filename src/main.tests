@@ -365,3 +365,21 @@ test "a table with an accented name tells Excel that it's UTF-8" with scenarios 
       .starts_with(concat([utf8_mark, "year,holder,colonies,patches,percent\n0,Lécanore,"]))
   })
 }
+
+test "whatever the name, each CSV file begins with one mark, and nothing else does" with scenarios {
+  name = each("Map", "Lécanore", "地衣", "\u{feff}Map", "=Map")
+  list_mark = each("", "\u{feff}")
+  with_tool(() => {
+    write_file("list.csv", "{list_mark}name,color,growth,likes\n{name},#dddad0,1,either\n")
+    expect printed("list.csv -o out --ages 0,90 --size 7 --width 16").starts_with("Year 0 ")
+    files = files_in("out")
+    expect files.has("cover.csv") and files.has("colonies.csv")
+    for file, contents in files {
+      if file.ends_with(".csv") {
+        expect contents.starts_with(concat([utf8_mark, "year,"]))
+      } else {
+        expect not contents.starts_with(utf8_mark)
+      }
+    }
+  })
+}
