@@ -6,7 +6,6 @@
 - Should a lichen that's too slow to cross a 2 mm patch in one lifespan be refused? Today it's accepted without a word, and stays as specks, as with 0.02 mm a year and the usual 100 years.
 - Should a lichen named "Dead crust" or "Bare rock" be refused? Today the table then has two rows of that name, and only the lichen's has a number of colonies.
 - Should a run remove portraits of other ages from its folder? Today they stay, even if they show another boulder.
-- Are the CSV files meant for Excel? They're UTF-8 with no byte-order mark, which suits scripts, but Excel needs the mark to show accented names.
 
 ## Rules that must always hold
 1. Each patch of rock has one living owner at most.

@@ -16,6 +16,8 @@ A run takes about ten seconds. It prints who holds how much rock at each age, an
 | `cover.csv` | the patches held by each species, by dead crust and by nothing, at each age |
 | `colonies.csv` | the patches held by each living colony, at each age |
 
+Both CSV files begin with a UTF-8 byte-order mark, so that Excel shows accented names properly.
+
 | Option | Default | |
 |-|-|-|
 | `--ages` | 40,90,160,300 | the years to show, from 0 to 10000 |

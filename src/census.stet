@@ -157,6 +157,9 @@ pub fn text_table(ground: Ground, census: Census) -> Text {
   unicode.format_table(rows, [:left, :right, :right, :right])
 }
 
+// Without this, Excel doesn't read a CSV file as UTF-8.
+const byte_order_mark = "\u{feff}"
+
 pub fn cover_csv(ground: Ground, censuses: [Census]) -> Text {
   var out = csv.Writer.for_people(',', line_ending: :lf)
   out.write_row(["year", "holder", "colonies", "patches", "percent"])
@@ -168,7 +171,7 @@ pub fn cover_csv(ground: Ground, censuses: [Census]) -> Text {
     }
   }
 
-  out.take_text()
+  byte_order_mark + out.take_text()
 }
 
 // Lists the colonies that are alive. They're numbered from 1, in the order that they landed.
@@ -189,5 +192,5 @@ pub fn colonies_csv(ground: Ground, censuses: [Census]) -> Text {
     }
   }
 
-  out.take_text()
+  byte_order_mark + out.take_text()
 }

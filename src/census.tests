@@ -29,7 +29,7 @@ test "the printed table" {
 test "dead crust counts as bare rock once it has flaked off" {
   ground = eight_patches()
   expect cover_csv(ground, [Census.of(ground, 18), Census.of(ground, 19)]) == """
-    year,holder,colonies,patches,percent
+    \u{feff}year,holder,colonies,patches,percent
     18,"Map, yellow",1,1,12.5
     18,Shield,2,3,37.5
     18,Dead crust,,1,12.5
@@ -45,7 +45,7 @@ test "dead crust counts as bare rock once it has flaked off" {
 test "colonies of one species are listed apart, and one that's gone isn't listed" {
   ground = eight_patches()
   expect colonies_csv(ground, [Census.of(ground, 12)]) == """
-    year,colony,species,landed,patches
+    \u{feff}year,colony,species,landed,patches
     12,1,"Map, yellow",0,1
     12,3,Shield,1,2
     12,4,Shield,2,1
