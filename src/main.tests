@@ -383,3 +383,39 @@ test "whatever the name, each CSV file begins with one mark, and nothing else do
     }
   })
 }
+
+fn run_list(file: Str, text: Str) -> CommandResult {
+  write_file(file, text)
+  run_command("{file} --out out --size 15 --width 16 --ages 200")
+}
+
+test "a spreadsheet's empty rows are skipped" with scenarios {
+  sheet = "\u{feff}name,color,growth,likes\r\n,,,\r\nLécanore,#dddad0,1,either\r\n , ,\"\",\r\n"
+    + "Sunburst,#e8922e,1,sun\r\n,,,\r\n"
+  stdout = """
+    Year 200    colonies  patches  percent
+    Lécanore           1     4376     54.1
+    Sunburst           3     1588     19.6
+    Dead crust                547      6.8
+    Bare rock                1578     19.5
+
+    """
+  with_tool(() => {
+    expect run_list("sheet.csv", sheet) == CommandResult { exit_code: 0, stdout }
+  })
+}
+
+test "an empty row counts as a line, but not as a lichen" with scenarios {
+  with_tool(() => {
+    expect run_list("sheet.csv", "name,color,growth,likes\nRim,#dddad0,1,either\n,,,\n,,,sun\n")
+      == CommandResult {
+        exit_code: 2,
+        stderr: "lichens: sheet.csv, line 4: growth is empty, but must be a number\n",
+      }
+
+    expect run_list("sheet.csv", "name,color,growth,likes\n,,,\n,,,\n") == CommandResult {
+      exit_code: 2,
+      stderr: "lichens: sheet.csv, line 1: the list has no lichens\n",
+    }
+  })
+}
