@@ -155,6 +155,50 @@ test "a misspelled column is refused" {
   }
 }
 
+table Blank  | cell: Str {
+  empty      | ""
+  quoted     | "\"\""
+  spaces     | " \t"
+  hard_space | "\u{a0}"
+  line_break | "\"\r\n \""
+}
+
+type EmptyRow = List<Blank> where it.size <= 10
+type Gap = List<EmptyRow> where it.size <= 3
+
+test "empty rows of any width, anywhere below the header, change only line numbers" (
+  above: BlankLines,
+  gaps: [Gap; 3],
+  is_crlf: Bool,
+) {
+  // The middle line of the last name looks like an empty row, but isn't one.
+  rows = [header.trim(), "A,#000000,1,sun,,,,", "\"\n,,,\n\",#ffffff,2,damp,A,powder,9,rare"]
+  ending = if is_crlf { "\r\n" } else { "\n" }
+  var text = ending.repeat(above)
+  for at, row in rows {
+    text += row + ending
+    for cells in gaps[at] { text += cells.map(blank => blank.cell).join(",") + ending }
+  }
+
+  list = parse_list(text)
+  expect list.map(species => species.name) == ["A", ",,,"]
+  expect list == parse_list(rows.join("\n"))
+  for mistake in ["B,red,1,sun,,,,", "B,#000000,0,sun,,,,", "B,#000000", "\"B"] {
+    reason = refusal(mistake).trim_prefix("2: ")
+    expect refusal_of(text + mistake) == "{text.count("\n") + 1}: {reason}"
+  }
+}
+
+test "a row with anything in any cell isn't skipped" {
+  var cells = List.filled(each(1..11), Text(""))
+  cells[each(0..cells.size)] = "x"
+  expect refusal("A,#000000,1,sun,,,,\n" + cells.join(",")).starts_with("3: ")
+}
+
+test "a wrong cell is reported before a stray quote that's further down" {
+  expect refusal(",,\nA,#000000,0,sun,,,,\n\"B") == "3: growth must be more than 0"
+}
+
 test "a damaged list is refused, or names only other lichens that it has" (
   position: u16,
   byte: u8,
