@@ -17,6 +17,7 @@
 7. The same list, seed and size give the same history, whichever ages are pictured.
 8. From the day that a colony is three of its species' lifespans old, counted from when its spore landed, it gains no patch, whether bare, cleared or a rival's.
 9. Stopping costs a colony no ground: the patches that it holds live, die and can be overgrown like any others.
+10. Empty rows below the list's header change nothing but line numbers.
 
 ## Other rules
 - The table is given both by species and by colony.
@@ -33,5 +34,6 @@
 - Uneven footing costs a colony up to 45% of its pace, which makes its outline lobed.
 - A colony that's cut into pieces is still one colony. Colonies are numbered from 1 in the order that they landed.
 - Names in the list are matched without regard to case, and spaces and line breaks around them are dropped. An unknown column, an unknown rival, a repeated name or a control character inside a name is refused.
+- An empty row may have any number of cells, and they may hold spaces of any kind or line breaks. Above the header, only an empty line is skipped.
 - On the poster, a name that's too long for a panel is set in smaller type.
 - A run replaces the files that it writes, and leaves others in the folder, such as portraits of other ages. If one of them is its own species list, it's refused before it saves anything.

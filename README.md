@@ -32,7 +32,8 @@ hold a mix of new files and earlier ones.
 
 ## The species list
 It's a CSV file with a row for each lichen. [species.csv](species.csv) is the one that's built in,
-and its habits were chosen to make a good display and aren't field measurements.
+and its habits were chosen to make a good display and aren't field measurements. A row below the
+header whose cells are all blank is skipped, though it counts for line numbers.
 
 | Column | What it has | If it's blank or missing |
 |-|-|-|

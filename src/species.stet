@@ -104,7 +104,7 @@ pub fn parse_list(text: Str) -> List<Species> {
 
 // Returns each row with its line number.
 fn read_rows(text: Str) -> List<(Int, Row)> {
-  var reader = csv.named_reader(text, ',')
+  var reader = csv.named_reader(with_blank_rows_emptied(text), ',')
   if reader.names.is_empty() { return [] }
   reader.rename_columns(name => name.trim().lower_ascii())
 
@@ -130,6 +130,24 @@ fn read_rows(text: Str) -> List<(Int, Row)> {
   }
 
   rows
+}
+
+// Turns each row of blank cells below the header into as many empty lines as it spans. That has to
+// be done first, since a reader with column names stops for good at a row of the wrong width.
+fn with_blank_rows_emptied(text: Str) -> Text {
+  var lines = text.split('\n').list(), reader = csv.reader(text, ','), is_header = true
+
+  // Malformed CSV is left for `read_rows` to report in its turn.
+  while reader.next() catch _ { false } {
+    if not is_header and reader.row.all(cell => cell.is_blank()) {
+      line_breaks = reader.row.sum(cell => cell.count("\n"))
+      for line in reader.line..=reader.line + line_breaks { lines[line - 1] = "" }
+    }
+
+    is_header = false
+  }
+
+  lines.join("\n")
 }
 
 fn name_problem(name: Str) -> Str? {
