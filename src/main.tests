@@ -419,3 +419,41 @@ test "an empty row counts as a line, but not as a lichen" with scenarios {
     }
   })
 }
+
+fn slow_warning(line: Int, name: Str) -> Text {
+  "lichens: slow.csv, line {line}: {name} grows 2 mm or less in a lifespan, "
+    + "so it may stay as specks; raise its growth or lifespan\n"
+}
+
+test "a lichen that may stay as specks gets a warning, and the run goes on" with scenarios {
+  with_tool(() => {
+    usual = run_list("slow.csv", "name,color,growth,likes\nArctic map,#bcc24e,0.02,either\n")
+    expect usual.exit_code == 0 and usual.stderr == slow_warning(2, "Arctic map")
+    expect usual.stdout == """
+      Year 200    colonies  patches  percent
+      Arctic map         3        5      0.1
+      Dead crust                  0      0.0
+      Bare rock                8084     99.9
+
+      """
+
+    given = run_list(
+      "slow.csv",
+      """
+        name,color,growth,likes,lifespan
+        Arctic map,#bcc24e,0.02,either,5000
+        Brief dust,#8fc096,0.5,either,4
+
+        """,
+    )
+    expect given.exit_code == 0 and given.stderr == slow_warning(3, "Brief dust")
+    expect given.stdout == """
+      Year 200    colonies  patches  percent
+      Arctic map         4        9      0.1
+      Brief dust         0        0      0.0
+      Dead crust                  0      0.0
+      Bare rock                8080     99.9
+
+      """
+  })
+}
