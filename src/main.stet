@@ -66,8 +66,9 @@ fn save(options: Options, name: Str, contents: [u8]) {
 }
 
 fn run(options: Options) {
-  // A run that's refused has saved nothing.
+  // A run that's refused has saved nothing, and given no warning.
   claim if fails BadInput(_) { io.save never called }
+  claim if fails BadInput(_) { Log.line never called }
 
   list = read_species(options.species)
   io.make_folders(options.out.path())

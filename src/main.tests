@@ -457,3 +457,46 @@ test "a lichen that may stay as specks gets a warning, and the run goes on" with
       """
   })
 }
+
+// Its growth is `excess` millionths of a millimeter above the most that makes 2 mm in a lifespan.
+data NearLimit { lifespan: Years?, excess: Excess, likes: Liking, follows_empty_row: Bool }
+type Years = Int where 1 <= it <= 100_000
+type Excess = Int where -2 <= it <= 2
+
+test "just the lichens that grow 2 mm or less in a lifespan get a warning, in order" (
+  list: [NearLimit; 4],
+) with scenarios {
+  var text = "name,color,growth,likes,lifespan\n", warnings = ""
+  for at, lichen in list {
+    years = lichen.lifespan else 100
+    millionths = 2_000_000 / years + lichen.excess
+    growth = "{millionths / 1_000_000}.{(millionths % 1_000_000).zero_pad(6)}"
+    lifespan = if lichen.lifespan is none { "" } else { "{years}" }
+    name = "Lécanore {list.size - at}"
+    if lichen.follows_empty_row { text += ",,,,\n" }
+    text += " {name} ,#bcc24e,{growth},{lichen.likes.name},{lifespan}\n"
+    if millionths * years <= 2_000_000 { warnings += slow_warning(text.count("\n"), name) }
+  }
+
+  with_tool(() => {
+    write_file("slow.csv", text)
+    run = run_command("slow.csv -o out --size 5 --width 16 --ages 0,1")
+    expect run.exit_code == 0 and run.stderr == warnings
+  })
+}
+
+test "a run that's refused gives only its refusal, even with a slow lichen" with scenarios {
+  slow = "name,color,growth,likes\nArctic map,#bcc24e,0.02,either\n"
+  with_tool(() => {
+    expect run_list("slow.csv", slow + "Rim,red,1,sun\n") == CommandResult {
+      exit_code: 2,
+      stderr: "lichens: slow.csv, line 3: color must look like #b9c93a\n",
+    }
+
+    write_file("cover.csv", slow)
+    expect run_command("cover.csv -o . {small}") == CommandResult {
+      exit_code: 2,
+      stderr: "lichens: cover.csv would overwrite the species list, so choose another folder\n",
+    }
+  })
+}
