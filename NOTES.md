@@ -3,7 +3,6 @@
 ## Open questions
 - May a colony win back its own dead center once a rival has moved in? Today it may, and does so some 30 to 190 times in a default run of 130,000 patches. Forbidding it would change the history that a seed gives.
 - Must the very middle die first? A patch's life varies by a third, so in about 1 colony of 200 the first patch to die is in the outer half. Less variation would give neater rings, and other histories.
-- Should a lichen that's too slow to cross a 2 mm patch in one lifespan be refused? Today it's accepted without a word, and stays as specks, as with 0.02 mm a year and the usual 100 years.
 - Should a lichen named "Dead crust" or "Bare rock" be refused? Today the table then has two rows of that name, and only the lichen's has a number of colonies.
 - Should a run remove portraits of other ages from its folder? Today they stay, even if they show another boulder.
 
@@ -35,5 +34,6 @@
 - A colony that's cut into pieces is still one colony. Colonies are numbered from 1 in the order that they landed.
 - Names in the list are matched without regard to case, and spaces and line breaks around them are dropped. An unknown column, an unknown rival, a repeated name or a control character inside a name is refused.
 - An empty row may have any number of cells, and they may hold spaces of any kind or line breaks. Above the header, only an empty line is skipped.
+- Warnings of slow lichens come in the list's order, before the growing starts. Only growth and lifespan decide them. A run that's refused gives only its refusal.
 - On the poster, a name that's too long for a panel is set in smaller type.
 - A run replaces the files that it writes, and leaves others in the folder, such as portraits of other ages. If one of them is its own species list, it's refused before it saves anything.

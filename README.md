@@ -46,6 +46,9 @@ header whose cells are all blank is skipped, though it counts for line numbers.
 | `lifespan` | the years that a patch lives before it can die | 100 |
 | `spores` | `rare`, `common` or `abundant` | `common` |
 
+If a lichen's growth times its lifespan is 2 mm or less, it may stay as specks, since a patch of rock
+is about that wide. Each such lichen gets a warning on standard error, and the run goes on.
+
 ## What's proved, and what's tested
 The rock is divided into patches about 2 mm across. A patch has room for only one owner, by its type.
 

@@ -38,11 +38,20 @@ Options is cli.Cli {
 
 data BadInput { message: Text }
 
+fn located(file: cli.File, line: Int, message: Str) -> Text {
+  "{file.text()}, line {line}: {message}"
+}
+
 fn read_species(file: cli.File?) -> List<Species> {
   named = file else return parse_list(sample_csv) catch _ { panic("the built-in list is valid") }
   text = io.read_text(named.path()) catch e { fail BadInput { message: "{e}" } }
-  parse_list(text) catch e {
-    fail BadInput { message: "{named.text()}, line {e.line}: {e.reason}" }
+  parse_list(text) catch e { fail BadInput { message: located(named, e.line, e.reason) } }
+}
+
+fn log_warnings(file: cli.File, list: [Species]) {
+  for kind in list {
+    warning = kind.warning() else continue
+    Log.line("lichens: {system.unquoted_line(located(file, kind.line, warning))}")
   }
 }
 
@@ -73,6 +82,7 @@ fn run(options: Options) {
   list = read_species(options.species)
   io.make_folders(options.out.path())
   refuse_to_overwrite_list(options)
+  if options.species is some(file) { log_warnings(file, list) }
 
   rock = Rock.new(F32(options.size * 10), options.seed)
   view = View.new(rock, options.from, options.width)

@@ -31,6 +31,16 @@ pub data Species {
   form: Form = default_form,
   lifespan: Lifespan = default_lifespan,  // years that a patch lives, at the least
   spores: Spores = default_spores,
+  line: Int = 0,  // where its row starts, if it was read from CSV
+}
+
+// In millimeters. It's about the width of a patch.
+const speck_limit = 2.0
+
+pub fn Species.warning(self) -> Text? {
+  if @growth * F64(@lifespan) > speck_limit { return none }
+  "{@name} grows {speck_limit} mm or less in a lifespan, so it may stay as specks; "
+    + "raise its growth or lifespan"
 }
 
 pub data InvalidList { line: Int, reason: Text }
@@ -96,6 +106,7 @@ pub fn parse_list(text: Str) -> List<Species> {
       form: row.form else default_form,
       lifespan: row.lifespan else default_lifespan,
       spores: row.spores else default_spores,
+      line,
     })
   }
 

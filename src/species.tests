@@ -19,6 +19,7 @@ test "every column is read" {
       likes: :sun,
       lifespan: 400,
       spores: :abundant,
+      line: 2,
     },
     Species {
       name: "Shield",
@@ -29,12 +30,13 @@ test "every column is read" {
       form: :rosette,
       lifespan: 50,
       spores: :rare,
+      line: 3,
     },
   ]
 }
 
 test "the last four columns may be missing or blank" {
-  expected = Species { name: "Map", color: 0x102030, growth: 1.0, likes: :either }
+  expected = Species { name: "Map", color: 0x102030, growth: 1.0, likes: :either, line: 2 }
   expect parse_list("Name, Color, Growth, Likes\r\nMap, #102030, 1, either\r\n") == [expected]
   expect parse_list(header + "Map,#102030,1,either,,,,") == [expected]
 }
@@ -166,6 +168,8 @@ table Blank  | cell: Str {
 type EmptyRow = List<Blank> where it.size <= 10
 type Gap = List<EmptyRow> where it.size <= 3
 
+fn without_line(species: Species) -> Species { Species { ..species, line: 0 } }
+
 test "empty rows of any width, anywhere below the header, change only line numbers" (
   above: BlankLines,
   gaps: [Gap; 3],
@@ -182,7 +186,7 @@ test "empty rows of any width, anywhere below the header, change only line numbe
 
   list = parse_list(text)
   expect list.map(species => species.name) == ["A", ",,,"]
-  expect list == parse_list(rows.join("\n"))
+  expect list.map(without_line) == parse_list(rows.join("\n")).map(without_line)
   for mistake in ["B,red,1,sun,,,,", "B,#000000,0,sun,,,,", "B,#000000", "\"B"] {
     reason = refusal(mistake).trim_prefix("2: ")
     expect refusal_of(text + mistake) == "{text.count("\n") + 1}: {reason}"
@@ -212,3 +216,4 @@ test "a damaged list is refused, or names only other lichens that it has" (
 }
 
 expect parse_list(sample_csv).size == 7
+expect parse_list(sample_csv).all(species => species.warning() is none)
