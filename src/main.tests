@@ -500,3 +500,26 @@ test "a run that's refused gives only its refusal, even with a slow lichen" with
     }
   })
 }
+
+test "a lichen can't take the name of one of the table's own rows" with scenarios {
+  header = "name,color,growth,likes\n"
+  reason = "is a row of the table, so choose another name\n"
+  with_tool(() => {
+    expect run_list("names.csv", header + "Rim,#dddad0,1,either\nBare rock,#aabbcc,1,either\n")
+      == CommandResult { exit_code: 2, stderr: "lichens: names.csv, line 3: Bare rock {reason}" }
+    expect run_list("names.csv", header + " dead CRUST ,#aabbcc,1,either\n")
+      == CommandResult { exit_code: 2, stderr: "lichens: names.csv, line 2: dead CRUST {reason}" }
+    expect files_in("out").is_empty()
+
+    longer = header + "Bare rock lichen,#aabbcc,1,either\nDead crusts,#aabb00,1,either\n"
+    stdout = """
+      Year 200          colonies  patches  percent
+      Bare rock lichen         1     3850     47.6
+      Dead crusts              3     2107     26.0
+      Dead crust                      558      6.9
+      Bare rock                      1574     19.5
+
+      """
+    expect run_list("names.csv", longer) == CommandResult { exit_code: 0, stdout }
+  })
+}
