@@ -2,6 +2,7 @@
 import csv
 import unicode
 import ./ground { Ground, Patch, days_per_year }
+import ./species { has_distinct_names }
 
 pub data Census {
   year: Int,
@@ -77,6 +78,13 @@ pub fn Census.holders(self, ground: Ground) -> List<Holder> {
 
   claim result[kinds] == Holder { name: "Dead crust", colonies: none, patches: @dead }
   claim result[kinds + 1] == Holder { name: "Bare rock", colonies: none, patches: @bare }
+
+  // No two rows have the same name.
+  claim if has_distinct_names(ground.species) {
+    every row in 0..result.size {
+      every earlier in 0..row { result[earlier].name != result[row].name }
+    }
+  }
 
   var colonies = List.filled(@by_species.size, 0)
   for id, patches in @by_colony {

@@ -61,7 +61,18 @@ Row is csv.Csv
 
 const optional_columns: [Str] = ["overgrows", "form", "lifespan", "spores"]
 
+// No lichen shares its name with another, or with one of the table's own rows.
+pub spec fn has_distinct_names(list: [Species]) -> Bool {
+  every at in 0..list.size {
+    list[at].name != "Dead crust"
+      and list[at].name != "Bare rock"
+      and every earlier in 0..at { list[earlier].name != list[at].name }
+  }
+}
+
 pub fn parse_list(text: Str) -> List<Species> {
+  claim if succeeds { has_distinct_names(result) }
+
   rows = read_rows(text) catch e {
     fail match e {
       csv.ParseError(error) => InvalidList { line: error.line, reason: "{error.kind.message()}" }

@@ -80,6 +80,13 @@ test "a name is kept without the space around it, or refused if that can't be pr
   }
 }
 
+test "the name of a row is refused in any case, and with any space around it" {
+  name = each("Bare rock", "BARE ROCK", "Dead crust", "dead Crust")
+  space = each("", " ", "\u{a0}", "\n")
+  expect refusal("\"{space}{name}{space}\",#000000,1,sun,,,,")
+    == "2: {name} is a row of the table, so choose another name"
+}
+
 test "a mistake is refused with its line" {
   expect refusal("") == "1: the list has no lichens"
   expect refusal_of("") == "1: the list has no lichens"
