@@ -3,7 +3,6 @@
 ## Open questions
 - May a colony win back its own dead center once a rival has moved in? Today it may, and does so some 30 to 190 times in a default run of 130,000 patches. Forbidding it would change the history that a seed gives.
 - Must the very middle die first? A patch's life varies by a third, so in about 1 colony of 200 the first patch to die is in the outer half. Less variation would give neater rings, and other histories.
-- Should a lichen named "Dead crust" or "Bare rock" be refused? Today the table then has two rows of that name, and only the lichen's has a number of colonies.
 - Should a run remove portraits of other ages from its folder? Today they stay, even if they show another boulder.
 
 ## Rules that must always hold
@@ -17,6 +16,7 @@
 8. From the day that a colony is three of its species' lifespans old, counted from when its spore landed, it gains no patch, whether bare, cleared or a rival's.
 9. Stopping costs a colony no ground: the patches that it holds live, die and can be overgrown like any others.
 10. Empty rows below the list's header change nothing but line numbers.
+11. At each age, no two rows of the table by species have the same name.
 
 ## Other rules
 - The table is given both by species and by colony.
@@ -32,7 +32,7 @@
 - A colony slows after one and a half lifespans. A creep onto the next patch keeps the pace that it set out with.
 - Uneven footing costs a colony up to 45% of its pace, which makes its outline lobed.
 - A colony that's cut into pieces is still one colony. Colonies are numbered from 1 in the order that they landed.
-- Names in the list are matched without regard to case, and spaces and line breaks around them are dropped. An unknown column, an unknown rival, a repeated name or a control character inside a name is refused.
+- Names in the list are matched without regard to case, and spaces and line breaks around them are dropped. An unknown column, an unknown rival, a repeated name or a control character inside a name is refused, and so is a name that matches Bare rock or Dead crust.
 - An empty row may have any number of cells, and they may hold spaces of any kind or line breaks. Above the header, only an empty line is skipped.
 - Warnings of slow lichens come in the list's order, before the growing starts. Only growth and lifespan decide them. A run that's refused gives only its refusal.
 - On the poster, a name that's too long for a panel is set in smaller type.

@@ -37,7 +37,7 @@ header whose cells are all blank is skipped, though it counts for line numbers.
 
 | Column | What it has | If it's blank or missing |
 |-|-|-|
-| `name` | any name without a semicolon or a control character | |
+| `name` | any name without a semicolon or a control character, except Bare rock and Dead crust | |
 | `color` | such as `#bcc24e` | |
 | `growth` | the most millimeters that its edge moves in a year | |
 | `likes` | `sun`, `damp` or `either` | |

@@ -2,7 +2,7 @@
 import csv
 import unicode
 import ./ground { Ground, Patch, days_per_year }
-import ./species { has_distinct_names }
+import ./species { bare_name, dead_name, has_distinct_names }
 
 pub data Census {
   year: Int,
@@ -96,8 +96,8 @@ pub fn Census.holders(self, ground: Ground) -> List<Holder> {
     holders.push(Holder { name: ground.species[kind].name, colonies: colonies[kind], patches })
   }
 
-  holders.push(Holder { name: "Dead crust", colonies: none, patches: @dead })
-  holders.push(Holder { name: "Bare rock", colonies: none, patches: @bare })
+  holders.push(Holder { name: dead_name, colonies: none, patches: @dead })
+  holders.push(Holder { name: bare_name, colonies: none, patches: @bare })
   holders
 }
 

@@ -7,7 +7,7 @@ import ./camera { Side }
 import ./census { Census }
 import ./ground { Ground }
 import ./picture { Picture }
-import ./species { Species }
+import ./species { Species, dead_name }
 
 const margin = 60
 const gap = 40
@@ -101,7 +101,7 @@ fn key_svg(fill: Str, name: Str) -> Html {
 }
 
 fn key_width(list: [Species]) -> Int {
-  var widest = text_width("Dead crust")
+  var widest = text_width(dead_name)
   for kind in list { widest = max(widest, text_width(kind.name)) }
   dot_width + min(widest, max_name_width)
 }

@@ -43,6 +43,9 @@ pub type Growth { pub readonly ground: Ground, today: Day, queue: Heap<Planned>,
     @ground.colonies[id - 1].landed <= @ground.colonies[id].landed
   }
 
+  // The list never changes.
+  claim every method { identical(@ground.species, (old @ground).species) }
+
   // Time never runs backward, and no change is backdated.
   claim every method {
     @today >= old @today
@@ -54,6 +57,8 @@ pub type Growth { pub readonly ground: Ground, today: Day, queue: Heap<Planned>,
   }
 
 pub fn Growth.new(rock: Rock, list: [Species], seed: Int) -> Growth {
+  claim identical(result.ground.species[..], list)
+
   var growth = Growth {
     ground: Ground.new(copy list, rock.sites),
     today: 0,

@@ -9,7 +9,7 @@ import ./display { Panel, display_svg }
 import ./growth { Growth, Year }
 import ./portrait { portrait }
 import ./rock { Rock }
-import ./species { Species, parse_list, sample_csv }
+import ./species { Species, has_distinct_names, parse_list, sample_csv }
 import ./survey { Survey }
 import ./view { View }
 
@@ -43,6 +43,8 @@ fn located(file: cli.File, line: Int, message: Str) -> Text {
 }
 
 fn read_species(file: cli.File?) -> List<Species> {
+  claim if succeeds { has_distinct_names(result) }
+
   named = file else return parse_list(sample_csv) catch _ { panic("the built-in list is valid") }
   text = io.read_text(named.path()) catch e { fail BadInput { message: "{e}" } }
   parse_list(text) catch e { fail BadInput { message: located(named, e.line, e.reason) } }
@@ -79,6 +81,11 @@ fn run(options: Options) {
   claim if fails BadInput(_) { io.save never called }
   claim if fails BadInput(_) { Log.line never called }
 
+  // Its tables are only made for a list that gives each row a name of its own.
+  claim before text_table(ground, _) { has_distinct_names(ground.species) }
+  claim before cover_csv(ground, _) { has_distinct_names(ground.species) }
+  claim before display_svg(ground, _, _, _) { has_distinct_names(ground.species) }
+
   list = read_species(options.species)
   io.make_folders(options.out.path())
   refuse_to_overwrite_list(options)
@@ -89,6 +96,8 @@ fn run(options: Options) {
   var growth = Growth.new(rock, list, options.seed)
   var timeline = List<Census>(), panels = List<Panel>()
   for year in options.ages.with_years_between() {
+    invariant has_distinct_names(growth.ground.species)
+
     growth.run_until(rock, year)
     census = Census.of(growth.ground, u16(year))
     if options.ages.years.has(year) {

@@ -5,6 +5,10 @@ import unicode
 // The list that's used when the naturalist gives none.
 pub const sample_csv: Str = embed "../species.csv"
 
+// The table has these rows as well as one for each lichen.
+pub const dead_name = "Dead crust"
+pub const bare_name = "Bare rock"
+
 pub type Liking = sun | damp | either
 pub type Form = crust | rosette | powder
 
@@ -90,8 +94,17 @@ pub fn parse_list(text: Str) -> List<Species> {
 
   var positions = Map<Text, Int>()
   for position, (line, row) in rows {
+    invariant every at in 0..position {
+      name = rows[at].1.name
+      name != dead_name and name != bare_name and positions.get(unicode.name_key(name)) == at
+    }
+
     if name_problem(row.name) is some(reason) { fail InvalidList { line, reason } }
     key = unicode.name_key(row.name)
+    if key == unicode.name_key(dead_name) or key == unicode.name_key(bare_name) {
+      fail InvalidList { line, reason: "{row.name} is a row of the table, so choose another name" }
+    }
+
     if positions.has(key) {
       fail InvalidList { line, reason: "{row.name} is listed twice" }
     }
@@ -101,6 +114,8 @@ pub fn parse_list(text: Str) -> List<Species> {
 
   var list = List<Species>()
   for position, (line, row) in rows {
+    invariant list.size == position and every at in 0..position { list[at].name == rows[at].1.name }
+
     color = parse_color(row.color)
       else fail InvalidList { line, reason: "color must look like #b9c93a" }
     overgrows = parse_overgrows(row.overgrows, positions, line)
