@@ -18,6 +18,9 @@ A run takes about ten seconds. It prints who holds how much rock at each age, an
 
 Both CSV files begin with a UTF-8 byte-order mark, so that Excel shows accented names properly.
 
+A run replaces the files that it writes. It never removes portraits of other ages, even if they show
+another boulder, so use a folder for each boulder.
+
 | Option | Default | |
 |-|-|-|
 | `--ages` | 40,90,160,300 | the years to show, from 0 to 10000 |
@@ -75,23 +78,28 @@ Proved of the table (src/census.stet):
 - The figure for each colony, each species and dead crust is exactly the number of such patches, and
   with bare rock they cover the boulder once.
 - A species' number of colonies is how many of them hold a living patch.
+- No two rows of an age have exactly the same name, for any list that's accepted. That names which
+  differ only in case or in the spaces around them are refused is only tested.
 - Each line's cells have its own name and figures, and its share to the nearest tenth of a percent.
   The proofs stop at those cells, so putting them in the files, the printout and the poster is only
   tested, as is writing `colonies.csv`.
 
-Proved of the command (src/main.stet): a run that's refused for its species list has saved no file.
-That it's refused whenever it would overwrite that list is only tested.
+Proved of the command (src/main.stet): a run that's refused for its species list has saved no file
+and given no warning. That it's refused whenever it would overwrite that list is only tested.
 
 Only tested, on generated lists and seeds:
 - That colonies do creep. Each arrival is compared with a plain model's day (src/history.tests),
   which covers overgrowing, sun and damp, and slowing with age.
 - That patches do die in their time, and that a colony dies out once it has stopped.
 - That the command shows the same history whatever the ages, side and width.
+- That empty rows change nothing but line numbers.
+- Which lichens get a warning.
 - That no text on the poster overlaps, in a font as wide as Times.
 
 Only tested, mostly on fixed cases: reading the list; that patches are of about equal size; how often
 spores land and take hold; that centers die first; that each portrait and panel shows its own year
-from the side that was asked for; that the chart agrees with the table; and how the pictures look.
+from the side that was asked for; that the chart agrees with the table; the byte-order marks; and
+how the pictures look.
 
 The proofs don't say that a run finishes. Indexes and arithmetic that aren't proved safe are checked
 as the program runs.
