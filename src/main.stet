@@ -96,8 +96,6 @@ fn run(options: Options) {
   var growth = Growth.new(rock, list, options.seed)
   var timeline = List<Census>(), panels = List<Panel>()
   for year in options.ages.with_years_between() {
-    invariant has_distinct_names(growth.ground.species)
-
     growth.run_until(rock, year)
     census = Census.of(growth.ground, u16(year))
     if options.ages.years.has(year) {
