@@ -35,4 +35,5 @@ None.
 - An empty row may have any number of cells, and they may hold spaces of any kind or line breaks. Above the header, only an empty line is skipped.
 - Warnings of slow lichens come in the list's order, before the growing starts. Only growth and lifespan decide them. A run that's refused gives only its refusal.
 - On the poster, a name that's too long for a panel is set in smaller type.
+- A run replaces the files that it writes, and never removes others, such as portraits of other ages.
 - A run that would overwrite its own species list is refused before it saves anything.
