@@ -1,7 +1,7 @@
 # Notes
 
 ## Open questions
-None.
+- Should a smog whose `lichens` cell has only semicolons be refused? It isn't blank and names no lichen, so for now it's refused, and doesn't kill them all.
 
 ## Rules that must always hold
 1. Each patch of rock has one living owner at most.
@@ -9,13 +9,17 @@ None.
 3. A colony takes a rival's living ground only when the species list allows it.
 4. Two colonies of the same species stay two colonies when they meet, and neither takes from the other.
 5. Once its spore has landed, a colony only creeps onto patches that touch its own, and no faster than its species grows.
-6. Unless it's overgrown, a patch lives out its species' lifespan, so a colony dies roughly from its old middle outward.
-7. The same list, seed and size give the same history, whichever ages are pictured.
+6. Unless it's overgrown or an event kills it, a patch lives out its species' lifespan, so a colony dies roughly from its old middle outward.
+7. The same list, story, seed and size give the same history, whichever ages are pictured.
 8. From the day that a colony is three of its species' lifespans old, counted from when its spore landed, it gains no patch, whether bare, cleared or a rival's.
 9. Stopping costs a colony no ground: the patches that it holds live, die and can be overgrown like any others.
-10. Empty rows below the list's header change nothing but line numbers.
+10. Empty rows below the header of a list or a story change nothing but line numbers.
 11. At each age, no two rows of the table by species have the same name.
-12. A list that was accepted, and still is, gives the same history, printout and pictures as before.
+12. Without a story, a list that was accepted, and still is, gives the same history, printout, tables and portraits as before.
+13. Adding an event to a story changes nothing before that event's year.
+14. An event kills only on its own side, or only its named lichens, and hands no patch to any colony.
+15. An event's losses match the patches exactly.
+16. Opposite sides share no patch and miss none.
 
 ## Other rules
 - The table is given both by species and by colony.
@@ -27,13 +31,20 @@ None.
 - A list in which a species overgrows itself is refused.
 - Overgrowing a patch takes a year's wait, and then goes at 45% of the usual pace.
 - A patch dies up to about a third later than its lifespan, so a colony's very middle needn't die first. Its dead crust blocks everyone for nine years, and then counts as bare rock.
-- A colony doesn't grow back over ground where it was the last to die. Once a rival has moved in, that ground is the rival's, so the colony may win back its dead center by overgrowing it.
-- A colony slows after one and a half lifespans. A creep onto the next patch keeps the pace that it set out with.
+- A colony doesn't grow back over ground where it was the last to die, even by fire, unless that ground has been scraped. Once a rival has moved in, that ground is the rival's, so the colony may win back its dead center by overgrowing it.
+- A colony slows after one and a half lifespans. A creep onto the next patch keeps the pace that it set out with, unless shade comes or goes.
 - Uneven footing costs a colony up to 45% of its pace, which makes its outline lobed.
 - A colony that's cut into pieces is still one colony. Colonies are numbered from 1 in the order that they landed.
 - Names in the list are matched without regard to case, and spaces and line breaks around them are dropped. An unknown column, an unknown rival, a repeated name or a control character inside a name is refused, and so is a name that matches Bare rock or Dead crust.
 - An empty row may have any number of cells, and they may hold spaces of any kind or line breaks. Above the header, only an empty line is skipped.
 - Warnings of slow lichens come in the list's order, before the growing starts. Only growth and lifespan decide them. A run that's refused gives only its refusal.
-- On the poster, a name that's too long for a panel is set in smaller type.
+- On the poster, a name or a word that's too long for its place is set in smaller type.
 - A run replaces the files that it writes, and never removes others, such as portraits of other ages.
-- A run that would overwrite its own species list is refused before it saves anything.
+- A run that would overwrite its own species list or story is refused before it saves anything.
+- An empty file is a story with no rows. Spaces and line breaks around a story's cells are dropped, and a caption is then refused for the same characters as a name. Years are whole numbers.
+- A side has the same ragged edge in every event.
+- Crust that was dead before a fire isn't charred by it.
+- After a scrape, survivors set out afresh for each patch that it cleared, unless they're too old to spread. A creep onto rock where nothing had grown carries on.
+- A creep goes by the shade on the patch that it's heading for. When that changes, it keeps the distance that it has covered. The year's wait before overgrowing stays a year.
+- Two shades on a patch are no darker than one, and a span that begins as another ends leaves no gap.
+- On the poster, events are numbered in the order that they happened. A span that outlasts the last age runs to the chart's edge, and is listed with its own `until`.
