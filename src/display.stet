@@ -15,6 +15,8 @@ const panel_width = 800
 const panel_height = 600
 const full_width = 2 * panel_width + gap
 const line_height = 32
+const axis_width = 60
+const chart_width = full_width - axis_width
 const chart_height = 340
 const font_size = 19
 
@@ -46,7 +48,7 @@ pub fn display_svg(ground: Ground, side: Side, panels: [Panel], timeline: [Censu
   top += panels.size.ceil_div(2) * panel_step + 30
   if timeline.size > 1 {
     sections.push(placed(margin, top, chart_svg(ground, timeline)))
-    top += chart_height + 130
+    top += chart_height + 140
   }
 
   (key, key_height) = species_svg(ground.species)
@@ -145,27 +147,35 @@ fn chart_svg(ground: Ground, timeline: [Census]) -> Html {
     for index, holder in census.holders(ground) {
       stacked += holder.patches
       y = F64(chart_height) * (1.0 - F64(stacked) / F64(census.total()))
-      outlines[index].add(" {full_width * census.year / last_year},{y.to_fixed(1)}")
+      outlines[index].add(" {chart_width * census.year / last_year},{y.to_fixed(1)}")
     }
   }
 
   var marks = List<Html>()
   for index, outline in reverse outlines {
     marks.push(
-      "<polygon points=\"{outline} {full_width},{chart_height}\" fill=\"{colors[index]}\"/>\n"
+      "<polygon points=\"{outline} {chart_width},{chart_height}\" fill=\"{colors[index]}\"/>\n"
     )
   }
 
   tick = [1, 5, 10, 25, 50, 100, 250].first_where(step => last_year <= 10 * step) else 1000
   for year in 0..=last_year by tick {
-    x = full_width * year / last_year
+    x = chart_width * year / last_year
     marks.push("""
       <path d="M{x} 0v{chart_height + 8}" stroke="#1d211c" stroke-opacity="0.3"/><text x="{x}" y="{chart_height + 30}" text-anchor="middle">{year}</text>
 
       """)
   }
 
-  "<text font-size=\"32\">Who holds the rock, year by year</text>\n{placed(0, 22, "{marks}")}"
+  for percent in 0..=100 by 25 {
+    y = chart_height * (100 - percent) / 100
+    marks.push("""
+      <path d="M0 {y}h{chart_width}" stroke="#1d211c" stroke-opacity="0.3"/><text x="-10" y="{y + 6}" text-anchor="end">{percent}%</text>
+
+      """)
+  }
+
+  "<text font-size=\"32\">Who holds the rock, year by year</text>\n{placed(axis_width, 32, "{marks}")}"
 }
 
 // Returns the section and its height.

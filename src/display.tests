@@ -21,7 +21,7 @@ test "the poster has each holder's share, in figures and in the chart" {
     `fill="#00ff07"/><text x="27">Map</text><text x="245" text-anchor="end">25.0%<`
   )
   expect svg.contains(`Bare rock</text><text x="245" text-anchor="end">75.0%<`)
-  expect svg.contains(`<polygon points="0,340 0,340.0 1640,255.0 1640,340" fill="#00ff07"/>`)
+  expect svg.contains(`<polygon points="0,340 0,340.0 1580,255.0 1580,340" fill="#00ff07"/>`)
   expect svg.contains(
     "A crust that likes sun. Spreads up to 0.5 mm a year, and dies back after 100 years. Overgrows Other."
   )
@@ -68,7 +68,7 @@ test "a name in capitals ends before its description begins" {
 }
 
 // Where a line of text lies on the poster.
-data Label { left: F64, right: F64, baseline: F64 }
+data Label { text: Text, left: F64, right: F64, baseline: F64, size: F64 }
 
 fn attribute(tag: Str, name: Str) -> Str? { (try tag.cut_text(" {name}=\"").1).cut('"').0 }
 fn number(tag: Str, name: Str) -> F64? { (try attribute(tag, name)).to_float() }
@@ -88,7 +88,8 @@ fn labels(svg: Str) -> List<Label> {
     if tag.starts_with("text") { opening = tag }
     if text.is_blank() { continue }
 
-    width = measured(text, number(tag, "font-size") else 19.0)
+    size = number(tag, "font-size") else 19.0
+    width = measured(text, size)
     overhang = match attribute(opening, "text-anchor") else "start" {
       "end" => width
       "middle" => width / 2.0
@@ -96,10 +97,38 @@ fn labels(svg: Str) -> List<Label> {
     }
 
     left = x + (number(opening, "x") else 0.0) - overhang
-    found.push(Label { left, right: left + width, baseline: y + (number(opening, "y") else 0.0) })
+    baseline = y + (number(opening, "y") else 0.0)
+    found.push(Label { text, left, right: left + width, baseline, size })
   }
 
   found
+}
+
+fn label_of(svg: Str, text: Str) -> Label {
+  labels(svg).first_where(label => label.text == text) else panic("{text} is missing")
+}
+
+fn Label.is_before(self, other: Label) -> Bool {
+  @right < other.left or @baseline + 0.25 * @size < other.baseline - 0.9 * other.size
+}
+
+fn expect_no_overlap(svg: Str) {
+  height = attribute(svg, "viewBox")?.cut_last(' ').1?.to_float() else panic("it has a height")
+  all = labels(svg)
+  for at, label in all {
+    expect 0.0 < label.left and label.right < 1760.0 and label.baseline < height
+    for other in all[..at] { expect other.is_before(label) or label.is_before(other) }
+  }
+}
+
+test "the chart has a percent axis at its left, from its foot to its top" {
+  svg = poster("Map")
+  first_year = label_of(svg, "0")
+  for quarter in 0..=4 {
+    label = label_of(svg, "{25 * quarter}%")
+    expect label.right < first_year.left
+    expect label.baseline == first_year.baseline - 24.0 - 85.0 * F64(quarter)
+  }
 }
 
 table Syllable | text: Str {
@@ -130,14 +159,5 @@ test "whatever the names, no text runs into another or off the poster" (names: [
   panels = [Panel.new(start, picture), Panel.new(census, picture)]
   svg = display_svg(ground, Side.north, panels, [start, census])
   expect list.all(kind => svg.count(">{kind.name}<") >= 3)
-
-  all = labels(svg)
-  for at, label in all {
-    expect 0.0 < label.left and label.right < 1760.0
-    for other in all[..at] {
-      if other.baseline == label.baseline {
-        expect other.right < label.left or label.right < other.left
-      }
-    }
-  }
+  expect_no_overlap(svg)
 }

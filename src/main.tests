@@ -260,7 +260,7 @@ test "the chart's bands are as thick as the table says, at each age" with scenar
       rows = saved_rows("out/cover.csv").filter(row => row[0] == "{year}")
       patches = rows.map(row => row[3].to_int() else panic("that's a count"))
       for index, band in bands {
-        y = between(band, " {1640 * year / 200},", " ").to_float() else panic("that's a number")
+        y = between(band, " {1580 * year / 200},", " ").to_float() else panic("that's a number")
         expect y.is_near(340.0 * F64(patches[index + 1..].sum()) / F64(patches.sum()), 0.051)
       }
     }
