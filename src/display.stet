@@ -41,7 +41,9 @@ pub fn display_svg(ground: Ground, side: Side, panels: [Panel], timeline: [Censu
     + 90
     + (ground.species.size + 2).ceil_div(figure_columns(ground.species)) * line_height
   for index, panel in panels {
-    left = margin + index % 2 * (panel_width + gap)
+    is_alone = index % 2 == 0 and index == panels.size - 1
+    left = margin
+      + if is_alone { (full_width - panel_width) / 2 } else { index % 2 * (panel_width + gap) }
     sections.push(placed(left, top + index / 2 * panel_step, panel_svg(ground, panel)))
   }
 

@@ -161,3 +161,17 @@ test "whatever the names, no text runs into another or off the poster" (names: [
   expect list.all(kind => svg.count(">{kind.name}<") >= 3)
   expect_no_overlap(svg)
 }
+
+test "portraits go in pairs, and an odd last one is centered" {
+  lefts: List<Int> = each([480], [60, 900], [60, 900, 480], [60, 900, 60, 900])
+  ground = Ground.new([Species { name: "Map", color: 0, growth: 1.0 }], huddle(1))
+  picture = Picture { width: 1, height: 1, pixels: [shading.white] }
+  timeline = List.filled_by(lefts.size, year => Census.of(ground, u16(year)))
+  svg = display_svg(
+    ground,
+    Side.north,
+    timeline.map(census => Panel.new(census, picture)),
+    timeline,
+  )
+  for year, left in lefts { expect label_of(svg, "Year {year}").left == F64(left) }
+}
