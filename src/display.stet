@@ -73,8 +73,11 @@ fn placed(left: Int, top: Int, content: Html) -> Html {
 
 fn fill_of(kind: Species) -> Text { "#{Int(kind.color).hex(6)}" }
 
+const dead_fill = "#6b5b43"
+const bare_fill = "#847c73"
+
 // These are in the order of `Census.holders`.
-fn fills(ground: Ground) -> List<Text> { ground.species.map(fill_of) + ["#6b5b43", "#45484a"] }
+fn fills(ground: Ground) -> List<Text> { ground.species.map(fill_of) + [dead_fill, bare_fill] }
 
 // A guess that's generous for most serif fonts, since the viewer chooses the font.
 fn text_width(text: Str) -> Int {

@@ -1,5 +1,9 @@
 import shading
 import ./layouts { huddle }
+import ./portrait { portrait }
+import ./rock { Rock }
+import ./survey { Survey }
+import ./view { View }
 
 // The first species holds one of four patches in year 10.
 fn poster(name: Str) -> Text {
@@ -174,4 +178,19 @@ test "portraits go in pairs, and an odd last one is centered" {
     timeline,
   )
   for year, left in lefts { expect label_of(svg, "Year {year}").left == F64(left) }
+}
+
+test "bare rock's dot is about the color of the rock in a portrait" {
+  rock = Rock.new(200, each(1..=3))
+  view = View.new(rock, Side.east, 80)
+  picture = portrait(view, Survey.of(rock, Ground.new([], rock.sites), 0))
+  var total = shading.black
+  for index, sight in view.sights {
+    if sight is :rock(_) { total += picture.pixels[index].to_srgb() }
+  }
+
+  mean = total / F32(view.sights.count(sight => sight is :rock(_)))
+  digits = poster("Map").cut_text(">Bare rock<").0.cut_last('#').1?.first_bytes(6)
+  dot = shading.srgb(u32(digits?.parse_digits(16) else panic("it has a color"))).to_srgb()
+  expect dot.r.is_near(mean.r, 0.08) and dot.g.is_near(mean.g, 0.08) and dot.b.is_near(mean.b, 0.08)
 }
