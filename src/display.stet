@@ -7,6 +7,7 @@ import ./camera { Side }
 import ./census { Census }
 import ./ground { Ground }
 import ./picture { Picture }
+import ./portrait { sample }
 import ./species { Species, dead_name }
 
 const margin = 60
@@ -20,18 +21,24 @@ const chart_width = full_width - axis_width
 const chart_height = 340
 const font_size = 19
 
-// A name has a dot of its color before it, and in a panel a percentage after it.
-const dot_width = 27
+// In the key, a name has a sample of its lichen before it.
+const sample_width = 72
+
+// In a panel, it has a dot before it and a percentage after it. A lichen's dot shows the middle of
+// its sample.
+const dot_width = 31
 const percent_width = 85
 const max_name_width = panel_width - dot_width - percent_width
 
 pub type Panel { pub readonly census: Census, picture: Url }
 
-pub fn Panel.new(take census: Census, portrait: Picture) -> Panel {
-  bmp = portrait.shrunk(1000).to_bmp()
-  picture =
-    Url.picture("data:image/bmp;base64,{codec.base64(bmp)}") else panic("a BMP is a picture")
-  Panel { census, picture }
+pub fn Panel.new(take census: Census, picture: Picture) -> Panel {
+  Panel { census, picture: url_of(picture.shrunk(1000)) }
+}
+
+fn url_of(picture: Picture) -> Url {
+  Url.picture("data:image/bmp;base64,{codec.base64(picture.to_bmp())}")
+    else panic("a BMP is a picture")
 }
 
 // The timeline runs from year 0 to the last panel's year.
@@ -102,19 +109,32 @@ fn fitted(text: Str, room: Int) -> Html {
   "<tspan font-size=\"{size.to_fixed(2)}\">{text}</tspan>"
 }
 
-fn key_svg(fill: Str, name: Str) -> Html {
-  label = fitted(name, max_name_width)
-  "<circle cx=\"9\" cy=\"-6\" r=\"9\" fill=\"{fill}\"/><text x=\"{dot_width}\">{label}</text>"
+// The sample is centered on the origin of whatever it fills.
+fn sample_pattern(index: Int, kind: Species) -> Html {
+  corner = -sample_width / 2
+  """
+    <pattern id="sample-{index}" patternUnits="userSpaceOnUse" x="{corner}" y="{corner}" width="{sample_width}" height="{sample_width}"><image width="{sample_width}" height="{sample_width}" href="{url_of(sample(kind))}"/></pattern>
+
+    """
 }
 
-fn key_width(list: [Species]) -> Int {
+// The dot is for the holder at this index. Its rim has the color of that holder's band in the
+// chart.
+fn dot_svg(list: [Species], index: Int, color: Str, radius: Int) -> Html {
+  fill: Text = if index < list.size { "url(#sample-{index})" } else { color }
+  placed(radius, -6, """
+    <circle r="{radius}" fill="{fill}" stroke="{color}" stroke-width="{radius / 6}"/>
+    """)
+}
+
+fn name_width(list: [Species]) -> Int {
   var widest = text_width(dead_name)
   for kind in list { widest = max(widest, text_width(kind.name)) }
-  dot_width + min(widest, max_name_width)
+  min(widest, max_name_width)
 }
 
 fn figure_columns(list: [Species]) -> Int {
-  min(panel_width / (key_width(list) + percent_width), 3)
+  min(panel_width / (dot_width + name_width(list) + percent_width), 3)
 }
 
 fn panel_svg(ground: Ground, panel: Panel) -> Html {
@@ -124,7 +144,7 @@ fn panel_svg(ground: Ground, panel: Panel) -> Html {
   var figures = List<Html>()
   for index, holder in panel.census.holders(ground) {
     figure: Html = """
-      {key_svg(colors[index], holder.name)}<text x="{column_step - 32}" text-anchor="end">{panel.census.percent(holder.patches)}%</text>
+      {dot_svg(ground.species, index, colors[index], 12)}<text x="{dot_width}">{fitted(holder.name, max_name_width)}</text><text x="{column_step - 32}" text-anchor="end">{panel.census.percent(holder.patches)}%</text>
       """
     figures.push(
       placed(
@@ -185,15 +205,21 @@ fn chart_svg(ground: Ground, timeline: [Census]) -> Html {
 
 // Returns the section and its height.
 fn species_svg(list: [Species]) -> (Html, Int) {
-  left = key_width(list) + gap
+  name_left = sample_width + 16
+  left = name_left + name_width(list) + gap
   room = full_width - left
-  var lines = List<Html>(), top = 40
-  for kind in list {
-    lines.push(placed(0, top, key_svg(fill_of(kind), kind.name)))
+  var lines = List<Html>(), top = 66
+  for index, kind in list {
+    next_row = top + sample_width + 10
+    lines.push(sample_pattern(index, kind))
+    lines.push(placed(0, top, dot_svg(list, index, fill_of(kind), sample_width / 2 - 1)))
+    lines.push(placed(name_left, top, "<text>{fitted(kind.name, max_name_width)}</text>"))
     for line in wrapping.at_spaces(habits(kind, list), F64(room), word => F64(text_width(word))) {
       lines.push(placed(left, top, "<text fill=\"#a9ad9c\">{fitted(line, room)}</text>"))
       top += line_height
     }
+
+    top = max(top, next_row)
   }
 
   ("<text font-size=\"32\">The lichens</text>\n{lines}", top - line_height)

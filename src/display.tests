@@ -22,7 +22,9 @@ fn poster(name: Str) -> Text {
 test "the poster has each holder's share, in figures and in the chart" {
   svg = poster("Map")
   expect svg.contains(
-    `fill="#00ff07"/><text x="27">Map</text><text x="245" text-anchor="end">25.0%<`
+    `fill="url(#sample-0)" stroke="#00ff07" stroke-width="2"/></g>`
+      + "\n"
+      + `<text x="31">Map</text><text x="245" text-anchor="end">25.0%<`
   )
   expect svg.contains(`Bare rock</text><text x="245" text-anchor="end">75.0%<`)
   expect svg.contains(`<polygon points="0,340 0,340.0 1580,255.0 1580,340" fill="#00ff07"/>`)
@@ -68,7 +70,7 @@ test "a name in capitals ends before its description begins" {
   above = poster(name).cut_text("<text fill=\"#a9ad9c\">A crust").0
   place = above.split_text("translate(").last() else panic("the description is placed")
   left = place.cut(' ').0.to_float() else panic("that's a number")
-  expect 27.0 + measured(name, 19.0) < left
+  expect 88.0 + measured(name, 19.0) < left
 }
 
 // Where a line of text lies on the poster.
@@ -193,4 +195,14 @@ test "bare rock's dot is about the color of the rock in a portrait" {
   digits = poster("Map").cut_text(">Bare rock<").0.cut_last('#').1?.first_bytes(6)
   dot = shading.srgb(u32(digits?.parse_digits(16) else panic("it has a color"))).to_srgb()
   expect dot.r.is_near(mean.r, 0.08) and dot.g.is_near(mean.g, 0.08) and dot.b.is_near(mean.b, 0.08)
+}
+
+test "each lichen's dots show its own sample, in the key and in each panel" {
+  svg = poster("Map")
+  for index, color in [u32(0x00ff07), 0xffffff] {
+    pattern = svg.cut_text("<pattern id=\"sample-{index}\"").1 else panic("it has a sample")
+    bmp = sample(Species { name: "", color, growth: 1.0 }).to_bmp()
+    expect attribute(pattern, "href") == "data:image/bmp;base64,{codec.base64(bmp)}"
+    expect svg.count("fill=\"url(#sample-{index})\"") == 2
+  }
 }

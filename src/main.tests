@@ -13,6 +13,7 @@ const two_lichens = """
   """
 
 const small = "--size 16 --width 32"
+const portrait_tag = `<image width="800" `
 
 fn with_tool(scene: fn()) {
   files: List<(Str, [u8])> = [
@@ -207,7 +208,7 @@ test "there's a portrait of each age, of the size that was asked for" with scena
       expect ppm.strip_prefix("P6\n32 24\n255\n")?.size == 32 * 24 * 3
     }
 
-    expect read_file("out/display.svg")?.count("<image ") == 2
+    expect read_file("out/display.svg")?.count(portrait_tag) == 2
   })
 }
 
@@ -233,7 +234,7 @@ test "each portrait and panel shows its own year, from the side that was asked f
     _ = printed("two.csv -o out --seed 3 --ages 200,61,130 --from {side.name} {small}")
     poster = read_file("out/display.svg") else panic("the poster wasn't saved")
     expect poster.contains("Seen from the {side.name}.")
-    panels = poster.cut_text("Who holds the rock").0.split_text("<image ").list()[1..]
+    panels = poster.cut_text("Who holds the rock").0.split_text(portrait_tag).list()[1..]
     expect panels.size == 3
     for index, year in years {
       expect saved_bytes("out/year-{Int(year).zero_pad(3)}.ppm") == pictures[index].to_ppm()
@@ -241,7 +242,7 @@ test "each portrait and panel shows its own year, from the side that was asked f
       expect between(panels[index], ">Year ", "<") == "{year}"
 
       figures = panels[index].split_text("<circle ").list()[1..].map(figure => {
-        (between(figure, `x="27">`, "<"), between(figure, `"end">`, "%<"))
+        (between(figure, `x="31">`, "<"), between(figure, `"end">`, "%<"))
       })
 
       rows = saved_rows("out/cover.csv").filter(row => row[0] == "{year}")

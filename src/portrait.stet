@@ -1,11 +1,12 @@
 // Lights the boulder, with the fine relief of whatever covers it.
 import parallel
-import shading { Rgb, Vec2, black, gray, smoothstep, vec2 }
+import shading { Rgb, Vec2, Vec3, black, gray, smoothstep, srgb, vec2, vec3 }
 import ./camera { Camera, Exposure, to_sun }
 import ./picture { Picture }
-import ./survey { Survey }
+import ./species { Form, Species }
+import ./survey { Look, Survey, Thallus, max_inset }
 import ./texture { coat_of }
-import ./view { Coat, Spot, View }
+import ./view { Coat, Share, Spot, View, granite }
 
 pub fn portrait(view: View, survey: Survey) -> Picture {
   camera = view.camera
@@ -25,6 +26,50 @@ pub fn portrait(view: View, survey: Survey) -> Picture {
 
   soften_outline(view, edit pixels)
   Picture { width: camera.width, height: camera.height, pixels }
+}
+
+// A square from the middle of a grown colony, on flat rock in the open.
+pub fn sample(kind: Species) -> Picture {
+  width = 96
+  up = vec3(0, 0, 1)
+  camera = Camera {
+    width,
+    height: width,
+    pixel_size: 0.45,
+    center: Vec3.zero(),
+    forward: up * -1,
+    right: vec3(1, 0, 0),
+    down: vec3(0, -1, 0),
+  }
+
+  spots = List.filled_by(width * width, index => {
+    position = camera.through(index % width, index / width)
+    Spot {
+      position,
+      normal: up,
+      exposure: Exposure { sun: 0.8, sky: 1 },
+      stone: granite(position, 0),
+      shares: [Share { patch: 0, weight: 0 }; 4],
+    }
+  })
+
+  lifespan = F32(kind.lifespan)
+  look = Look { color: srgb(kind.color), form: kind.form, origin: Vec3.zero(), lifespan }
+  thallus = Thallus {
+    colony: 0,
+    look,
+    years: 0.4 * lifespan,
+    decay: 0,
+    inset: max_inset,
+    rivalry: 0,
+  }
+
+  coats = parallel.map(spots, spot => coat_of(thallus, spot))
+  pixels = List.filled_by(
+    spots.size,
+    index => lit(camera, coats, index % width, index / width, spots[index]),
+  )
+  Picture { width, height: width, pixels }
 }
 
 // Pixels beyond the frame repeat those at its edge.
@@ -69,4 +114,19 @@ fn soften_outline(view: View, edit pixels: List<Rgb>) {
   }
 
   for (index, color) in blended { pixels[index] = color }
+}
+
+test "a sample has its lichen's color, and a texture that tells the forms apart" {
+  greens = Form.all.map(form => {
+    pixels = sample(Species { name: "", color: 0x20c020, growth: 1.0, form }).pixels
+    expect pixels.count(pixel => pixel.g > 2 * max(pixel.r, pixel.b)) > pixels.size * 9 / 10
+    pixels.map(pixel => pixel.g)
+  })
+
+  for index, one in greens {
+    for other in greens[..index] {
+      unlike = List.filled_by(one.size, at => not one[at].is_near(other[at], 0.05))
+      expect unlike.count(is_unlike => is_unlike) > one.size / 2
+    }
+  }
 }

@@ -24,7 +24,7 @@ data Crust { colony: Size, years: F32, decay: F32, inset: F32 }
 
 pub type Survey { looks: List<Look>, crusts: List<Crust?> }
 
-const max_inset: F32 = 7
+pub const max_inset: F32 = 7
 
 pub fn Survey.of(rock: Rock, ground: Ground, year: Year) -> Survey {
   looks = List.filled_by(ground.colonies.size, id => look_of(rock, ground, id))

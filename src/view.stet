@@ -96,7 +96,7 @@ fn shares_at(rock: Rock, position: Vec3) -> [Share; 4] {
 }
 
 // A gray stone with pink stains, pale and dark crystals, and a darker foot where it's wet.
-fn granite(position: Vec3, foot: F32) -> Coat {
+pub fn granite(position: Vec3, foot: F32) -> Coat {
   stain = noise.layered(position / 90, 4)
   crystal = noise.layered(position / 1.7, 2)
   body = rgb(0.2, 0.2, 0.205).mix(rgb(0.3, 0.24, 0.2), saturate(0.45 + 1.2 * stain))

@@ -22,4 +22,4 @@ awk -F, '
 for year in 040 090 160 300; do
   test "$(wc -c < "first/year-$year.ppm")" -eq $((17 + 1600 * 1200 * 3))
 done
-test "$(grep -c '<image ' first/display.svg)" -eq 4
+test "$(grep -c '<image width="800" ' first/display.svg)" -eq 4
