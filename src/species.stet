@@ -1,6 +1,7 @@
 // The naturalist's list of lichens, and how it's read from CSV.
 import csv
 import unicode
+import ./sheet { InvalidSheet }
 
 // The list that's used when the naturalist gives none.
 pub const sample_csv: Str = embed "../species.csv"
@@ -47,8 +48,6 @@ pub fn Species.warning(self) -> Text? {
     + "raise its growth or lifespan"
 }
 
-pub data InvalidList { line: Int, reason: Text }
-
 // A cell that's blank or missing is none.
 data Row {
   name: Text,
@@ -77,19 +76,9 @@ pub spec fn has_distinct_names(list: [Species]) -> Bool {
 pub fn parse_list(text: Str) -> List<Species> {
   claim if succeeds { has_distinct_names(result) }
 
-  rows = read_rows(text) catch e {
-    fail match e {
-      csv.ParseError(error) => InvalidList { line: error.line, reason: "{error.kind.message()}" }
-      csv.RecordError(error) => {
-        hint = if error.hint.is_empty() { "" } else { " ({error.hint})" }
-        InvalidList { line: error.line, reason: "{error.column} {error.message}{hint}" }
-      }
-      InvalidList(invalid) => invalid
-    }
-  }
-
+  rows = read_rows(text)
   if rows.is_empty() {
-    fail InvalidList { line: 1, reason: "the list has no lichens" }
+    fail InvalidSheet { line: 1, reason: "the list has no lichens" }
   }
 
   var positions = Map<Text, Int>()
@@ -99,14 +88,14 @@ pub fn parse_list(text: Str) -> List<Species> {
       name != dead_name and name != bare_name and positions.get(unicode.name_key(name)) == at
     }
 
-    if name_problem(row.name) is some(reason) { fail InvalidList { line, reason } }
+    if name_problem(row.name) is some(reason) { fail InvalidSheet { line, reason } }
     key = unicode.name_key(row.name)
     if key == unicode.name_key(dead_name) or key == unicode.name_key(bare_name) {
-      fail InvalidList { line, reason: "{row.name} is a row of the table, so choose another name" }
+      fail InvalidSheet { line, reason: "{row.name} is a row of the table, so choose another name" }
     }
 
     if positions.has(key) {
-      fail InvalidList { line, reason: "{row.name} is listed twice" }
+      fail InvalidSheet { line, reason: "{row.name} is listed twice" }
     }
 
     positions[key] = position
@@ -117,10 +106,10 @@ pub fn parse_list(text: Str) -> List<Species> {
     invariant list.size == position and every at in 0..position { list[at].name == rows[at].1.name }
 
     color = parse_color(row.color)
-      else fail InvalidList { line, reason: "color must look like #b9c93a" }
+      else fail InvalidSheet { line, reason: "color must look like #b9c93a" }
     overgrows = parse_overgrows(row.overgrows, positions, line)
     if overgrows.has(position) {
-      fail InvalidList { line, reason: "{row.name} can't overgrow itself" }
+      fail InvalidSheet { line, reason: "{row.name} can't overgrow itself" }
     }
 
     list.push(Species {
@@ -139,52 +128,9 @@ pub fn parse_list(text: Str) -> List<Species> {
   list
 }
 
-// Returns each row with its line number.
 fn read_rows(text: Str) -> List<(Int, Row)> {
-  var reader = csv.named_reader(with_blank_rows_emptied(text), ',')
-  if reader.names.is_empty() { return [] }
-  reader.rename_columns(name => name.trim().lower_ascii())
-
-  // A misspelled optional column would otherwise be ignored without a word.
-  known = csv.column_names<Row>()
-  if reader.names.first_where(name => not known.has(name)) is some(name) {
-    reason = "the column \"{name}\" isn't one of {known.join(", ")}"
-    fail InvalidList { line: reader.line, reason }
-  }
-
-  for name in known {
-    if not reader.names.has(name) and not optional_columns.has(name) {
-      fail InvalidList { line: reader.line, reason: "the column \"{name}\" is missing" }
-    }
-  }
-
-  options = csv.RecordOptions { allow_missing: optional_columns, trim_cells: true }
-  var rows = List<(Int, Row)>()
-  while reader.next() {
-    // The reader trims only spaces and tabs.
-    row = reader.decode<Row>(options)
-    rows.push((reader.line, Row { ..row, name: unicode.trim(row.name) }))
-  }
-
-  rows
-}
-
-// Turns each row of blank cells below the header into as many empty lines as it spans. That has to
-// be done first, since a reader with column names stops for good at a row of the wrong width.
-fn with_blank_rows_emptied(text: Str) -> Text {
-  var lines = text.split('\n').list(), reader = csv.reader(text, ','), is_header = true
-
-  // Malformed CSV is left for `read_rows` to report in its turn.
-  while reader.next() catch _ { false } {
-    if not is_header and reader.row.all(cell => cell.is_blank()) {
-      line_breaks = reader.row.sum(cell => cell.count("\n"))
-      for line in reader.line..=reader.line + line_breaks { lines[line - 1] = "" }
-    }
-
-    is_header = false
-  }
-
-  lines.join("\n")
+  sheet.rows<Row>(text, optional_columns)
+    .map(((line, row)) => (line, Row { ..row, name: unicode.trim(row.name) }))
 }
 
 fn name_problem(name: Str) -> Str? {
@@ -205,7 +151,7 @@ fn parse_overgrows(cell: Str, positions: Map<Text, Int>, line: Int) -> List<Int>
   for name in cell.split(';') {
     if name.is_blank() { continue }
     position = positions.get(unicode.name_key(name))
-      else fail InvalidList { line, reason: "{name.trim()} isn't in the list" }
+      else fail InvalidSheet { line, reason: "{name.trim()} isn't in the list" }
     overgrows.push_unique(position)
   }
 

@@ -74,7 +74,7 @@ test "a name is kept without the space around it, or refused if that can't be pr
   last = pieces.find_last_where(piece => not piece.is_space) else -1
   kept = pieces[first..last + 1]
   if kept.is_empty() or kept.any(piece => not piece.is_printable) {
-    expect parse_list(header + row) fails InvalidList { line: 2, .. }
+    expect parse_list(header + row) fails InvalidSheet { line: 2, .. }
   } else {
     expect parse_list(header + row)[0].name == kept.map(piece => piece.text).join("")
   }
@@ -107,7 +107,7 @@ test "a mistake is refused with its line" {
 }
 
 test "a missing column is blamed on the header, in a sentence" {
-  expect parse_list("name,color,growth\nA,#000000,1") fails InvalidList {
+  expect parse_list("name,color,growth\nA,#000000,1") fails InvalidSheet {
     line: 1,
     reason: "the column \"likes\" is missing",
   }
@@ -158,7 +158,7 @@ test "whichever column has a mistake, the refusal gives its line and its name" (
 }
 
 test "a misspelled column is refused" {
-  expect parse_list("name,color,growth,likes,overgrow\nA,#000000,1,sun,") fails InvalidList {
+  expect parse_list("name,color,growth,likes,overgrow\nA,#000000,1,sun,") fails InvalidSheet {
     line: 1,
     ..,
   }
