@@ -3,12 +3,12 @@ import codec
 import markup
 import unicode
 import unicode/wrapping
-import ./camera { Side }
 import ./census { Census }
 import ./ground { Ground }
 import ./picture { Picture }
 import ./portrait { sample }
 import ./species { Species, dead_name }
+import ./side
 
 const margin = 60
 const gap = 40
@@ -42,7 +42,7 @@ fn url_of(picture: Picture) -> Url {
 }
 
 // The timeline runs from year 0 to the last panel's year.
-pub fn display_svg(ground: Ground, side: Side, panels: [Panel], timeline: [Census]) -> Text {
+pub fn display_svg(ground: Ground, side: side.Side, panels: [Panel], timeline: [Census]) -> Text {
   var sections = List<Html>(), top = 180
   panel_step = panel_height
     + 90

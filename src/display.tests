@@ -4,6 +4,7 @@ import ./portrait { portrait }
 import ./rock { Rock }
 import ./survey { Survey }
 import ./view { View }
+import ./side
 
 // The first species holds one of four patches in year 10.
 fn poster(name: Str) -> Text {
@@ -16,7 +17,7 @@ fn poster(name: Str) -> Text {
   expect ground.settle(0, 0, 5)
   census = Census.of(ground, 10)
   picture = Picture { width: 1, height: 1, pixels: [shading.white] }
-  display_svg(ground, Side.north, [Panel.new(census, picture)], [start, census])
+  display_svg(ground, side.Side.north, [Panel.new(census, picture)], [start, census])
 }
 
 test "the poster has each holder's share, in figures and in the chart" {
@@ -163,7 +164,7 @@ test "whatever the names, no text runs into another or off the poster" (names: [
   census = Census.of(ground, 10)
   picture = Picture { width: 1, height: 1, pixels: [shading.white] }
   panels = [Panel.new(start, picture), Panel.new(census, picture)]
-  svg = display_svg(ground, Side.north, panels, [start, census])
+  svg = display_svg(ground, side.Side.north, panels, [start, census])
   expect list.all(kind => svg.count(">{kind.name}<") >= 3)
   expect_no_overlap(svg)
 }
@@ -175,7 +176,7 @@ test "portraits go in pairs, and an odd last one is centered" {
   timeline = List.filled_by(lefts.size, year => Census.of(ground, u16(year)))
   svg = display_svg(
     ground,
-    Side.north,
+    side.Side.north,
     timeline.map(census => Panel.new(census, picture)),
     timeline,
   )
@@ -184,7 +185,7 @@ test "portraits go in pairs, and an odd last one is centered" {
 
 test "bare rock's dot is about the color of the rock in a portrait" {
   rock = Rock.new(200, each(1..=3))
-  view = View.new(rock, Side.east, 80)
+  view = View.new(rock, side.Side.east, 80)
   picture = portrait(view, Survey.of(rock, Ground.new([], rock.sites), 0))
   var total = shading.black
   for index, sight in view.sights {

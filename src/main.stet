@@ -3,7 +3,6 @@ import cli
 import io
 import system
 import ./ages { Ages, default_ages }
-import ./camera { Side }
 import ./census { Census, colonies_csv, cover_csv, text_table }
 import ./display { Panel, display_svg }
 import ./growth { Growth, Year }
@@ -12,6 +11,7 @@ import ./rock { Rock }
 import ./species { Species, has_distinct_names, parse_list, sample_csv }
 import ./survey { Survey }
 import ./view { View }
+import ./side
 
 type Centimeters = Int where 5 <= it <= 300
 type Pixels = Int where 16 <= it <= 6000
@@ -23,7 +23,7 @@ data Options {
   ages: Ages = default_ages,  // the years to show
   seed: Int = 1,              // each seed gives another boulder and history
   size: Centimeters = 60,     // about how wide the boulder is
-  from: Side = :east,         // the side that the portraits show
+  from: side.Side = :east,    // the side that the portraits show
   width: Pixels = 1600,       // how wide the portraits are
 }
 

@@ -5,6 +5,7 @@ import server/scenarios {
 }
 import ./picture { Picture }
 import ./species { Liking }
+import ./side
 
 const two_lichens = """
   name,color,growth,likes,overgrows,spores
@@ -107,7 +108,7 @@ test "whatever the list and the seed, other ages, sides and widths show the same
   list: [Habits; 3],
   seed: Int,
   other_ages: [u8; 2],
-  side: Side,
+  side: side.Side,
 ) with scenarios {
   with_tool(() => {
     write_file("list.csv", csv_of(list))
@@ -213,7 +214,7 @@ test "there's a portrait of each age, of the size that was asked for" with scena
 }
 
 // Grows the boulder of "two.csv --seed 3 --size 16" straight to one year, with no help from main.
-fn portrait_alone(year: u8, side: Side) -> Picture {
+fn portrait_alone(year: u8, side: side.Side) -> Picture {
   rock = Rock.new(160, 3)
   var growth = Growth.new(rock, parse_list(two_lichens), 3)
   growth.run_until(rock, year)
@@ -226,7 +227,7 @@ fn between(text: Str, start: Str, end: Str) -> Text {
 }
 
 test "each portrait and panel shows its own year, from the side that was asked for" with scenarios {
-  side = each(Side.all)
+  side = each(side.Side.all)
   years: [u8; 3] = [61, 130, 200]
   pictures = years.map(year => portrait_alone(year, side))
   expect Set.of(pictures.map(picture => picture.to_ppm())).size == 3
