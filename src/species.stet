@@ -107,7 +107,7 @@ pub fn parse_list(text: Str) -> List<Species> {
 
     color = parse_color(row.color)
       else fail InvalidSheet { line, reason: "color must look like #b9c93a" }
-    overgrows = parse_overgrows(row.overgrows, positions, line)
+    overgrows = parse_names(row.overgrows, positions, line)
     if overgrows.has(position) {
       fail InvalidSheet { line, reason: "{row.name} can't overgrow itself" }
     }
@@ -146,14 +146,15 @@ fn parse_color(text: Str) -> u32? {
   u32.of(try digits.parse_digits(16))
 }
 
-fn parse_overgrows(cell: Str, positions: Map<Text, Int>, line: Int) -> List<Int> {
-  var overgrows = List<Int>()
+// Reads names with semicolons between them. The positions are keyed by `unicode.name_key`.
+pub fn parse_names(cell: Str, positions: Map<Text, Int>, line: Int) -> List<Int> {
+  var named = List<Int>()
   for name in cell.split(';') {
     if name.is_blank() { continue }
     position = positions.get(unicode.name_key(name))
       else fail InvalidSheet { line, reason: "{name.trim()} isn't in the list" }
-    overgrows.push_unique(position)
+    named.push_unique(position)
   }
 
-  overgrows
+  named
 }

@@ -1,0 +1,113 @@
+// What befalls the boulder over the years, and how that's read from CSV.
+import csv
+import unicode
+import ./growth { Year }
+import ./sheet { InvalidSheet }
+import ./side { Side }
+import ./species { Species, parse_names }
+
+// The columns that each takes, besides `year`, `event` and `caption`.
+pub table Kind | takes_side: Bool | takes_lichens: Bool | takes_until: Bool {
+  fire         | true             | false               | false
+  scrape       | true             | false               | false
+  smog         | false            | true                | true
+  shade        | true             | false               | true
+}
+
+pub data Event {
+  year: Year,
+  kind: Kind,
+  side: Side? = none,       // none for the whole boulder
+  lichens: List<Int> = [],  // positions in the list, or empty for all of it
+  until: Year? = none,      // none if it never ends
+  caption: Text = "",
+}
+
+// The events are in the order that they happen.
+pub type Story { pub readonly events: List<Event> }
+  claim every at in 0..@events.size {
+    every earlier in 0..at { @events[earlier].year <= @events[at].year }
+  }
+
+pub const no_story = Story { events: [] }
+
+pub fn Story.of(take events: List<Event>) -> Story {
+  events.sort_by(event => event.year)
+  Story { events }
+}
+
+data Row {
+  year: Text,
+  event: Text,
+  side: Text = "",
+  lichens: Text = "",
+  until: Text = "",
+  caption: Text = "",
+}
+
+Row is csv.Csv
+
+const optional_columns: [Str] = ["side", "lichens", "until", "caption"]
+
+pub fn parse_story(text: Str, list: [Species]) -> Story {
+  var positions = Map<Text, Int>(), events = List<Event>()
+  for position, kind in list { positions[unicode.name_key(kind.name)] = position }
+  for (line, row) in sheet.rows<Row>(text, optional_columns) {
+    events.push(parse_event(row, positions, line))
+  }
+
+  Story.of(events)
+}
+
+fn parse_event(row: Row, positions: Map<Text, Int>, line: Int) -> Event {
+  year = parse_year("year", row.year, line)
+  kind = Kind.from_name(unicode.name_key(row.event))
+    else fail unknown_word("event", Kind.all.map(known => "{known.name}"), line)
+  for (column, is_taken, is_blank) in [
+    ("side", kind.takes_side, row.side.is_blank()),
+    ("lichens", kind.takes_lichens, row.lichens.is_blank()),
+    ("until", kind.takes_until, row.until.is_blank()),
+  ] {
+    if not is_taken and not is_blank {
+      fail InvalidSheet { line, reason: "{column} must be blank for {kind.name}" }
+    }
+  }
+
+  var event = Event { year, kind, caption: unicode.trim(row.caption) }
+  if not row.side.is_blank() {
+    side = Side.from_name(unicode.name_key(row.side))
+      else fail unknown_word("side", Side.all.map(known => "{known.name}"), line)
+    event.side = side
+  }
+
+  if not row.lichens.is_blank() {
+    event.lichens = parse_names(row.lichens, positions, line)
+    if event.lichens.is_empty() {
+      fail InvalidSheet { line, reason: "lichens must name a lichen, or be blank for all" }
+    }
+  }
+
+  if not row.until.is_blank() {
+    until = parse_year("until", row.until, line)
+    if until <= year {
+      fail InvalidSheet { line, reason: "until must be later than year" }
+    }
+
+    event.until = until
+  }
+
+  if event.caption.chars.any(c => c.is_unsafe_to_print()) {
+    fail InvalidSheet { line, reason: "a caption can't have control characters" }
+  }
+
+  event
+}
+
+fn parse_year(column: Str, cell: Str, line: Int) -> Year {
+  if unicode.trim(cell).to_int() is some(number) and Year.of(number) is some(year) { return year }
+  fail InvalidSheet { line, reason: "{column} must be a whole number from 0 to 10000" }
+}
+
+fn unknown_word(column: Str, words: [Text], line: Int) -> InvalidSheet {
+  InvalidSheet { line, reason: "{column} must be one of {words.join(", ")}" }
+}
