@@ -33,7 +33,7 @@ pub fn Census.of(ground: Ground, year: u16) -> Census {
   }
 
   claim result.dead
-    == ground.patches.count(patch => patch is :dead(_, since) and year * 365 - since < 9 * 365)
+    == ground.patches.count(patch => patch is :dead(_, since, _) and year * 365 - since < 9 * 365)
 
   // No patch is counted twice or left out.
   claim result.by_species.sum() + result.dead + result.bare == ground.patches.size

@@ -2,6 +2,7 @@
 // that are claimed here hold whatever the simulation tries.
 import ./rock { Site }
 import ./species { Species }
+import ./story { Event }
 
 pub const days_per_year = 365
 
@@ -17,9 +18,14 @@ pub type Day = Size
 // A colony's id is its position in `Ground.colonies`.
 pub data Colony { species: Size, origin: Size, landed: Day }
 
+pub type Cause = age | fire | smog
+
 // A patch has room for only one colony. A dead one remembers whose it was, even after it has
 // flaked.
-pub type Patch = bare | living(colony: Size, since: Day) | dead(colony: Size, since: Day)
+pub type Patch =
+  | bare
+  | living(colony: Size, since: Day)
+  | dead(colony: Size, since: Day, cause: Cause)
 
 pub type Ground {
   pub readonly species: List<Species>,
@@ -30,7 +36,7 @@ pub type Ground {
   claim @patches.size == @sites.size
   claim every colony in @colonies { colony.species < @species.size }
   claim every patch in @patches {
-    if patch is :living(id, _) | :dead(id, _) { id < @colonies.size }
+    if patch is :living(id, _) | :dead(id, _, _) { id < @colonies.size }
   }
 
   // No colony holds a patch that it gained when it was three lifespans old, or older.
@@ -51,30 +57,31 @@ pub type Ground {
   }
 
   // A living patch passes to another colony only if the list lets that species overgrow its
-  // owner's. It never passes to another colony of its owner's species, and never simply vanishes.
+  // owner's. It never passes to another colony of its owner's species, and it dies of age only
+  // after its lifespan. Each method's own claims show that `suffer` alone ends it in any other way.
   claim every method {
     every at in 0..(old @patches).size {
       if (old @patches)[at] is :living(owner, since) {
         spec loser = (old @colonies)[owner].species
         match @patches[at] {
-          :bare => false
+          :bare => true
           :living(taker, day) => (taker == owner and day == since)
             or (@colonies[taker].species != loser
               and @species[@colonies[taker].species].overgrows.has(loser))
-          :dead(whose, day) =>
-            whose == owner and day - since >= @species[loser].lifespan * days_per_year
+          :dead(whose, day, cause) => whose == owner
+            and (cause != :age or day - since >= @species[loser].lifespan * days_per_year)
         }
       }
     }
   }
 
-  // Bare or dead ground changes only by coming to life. A dead crust blocks everyone for nine
-  // years, and the colony that died there for good.
+  // Unless it's scraped, bare or dead ground changes only by coming to life. A dead crust blocks
+  // everyone for nine years, and the colony that died there for good.
   claim every method {
     every at, before in old @patches {
-      @patches[at] == before or match before {
+      @patches[at] == before or @patches[at] is :bare or match before {
         :bare => @patches[at] is :living(_, _)
-        :dead(whose, died) =>
+        :dead(whose, died, _) =>
           @patches[at] is :living(taker, day) and taker != whose and day - died >= 9 * 365
         :living(_, _) => true
       }
@@ -126,12 +133,12 @@ pub fn Patch.owner(self) -> Size? {
 
 // Whether there's neither a living crust nor a dead one on the patch.
 pub fn Patch.is_clear(self, today: Day) -> Bool {
-  claim result == (self is :bare or (self is :dead(_, died) and today - died >= 9 * 365))
+  claim result == (self is :bare or (self is :dead(_, died, _) and today - died >= 9 * 365))
 
   match self {
     :bare => true
     :living(_, _) => false
-    :dead(_, since) => today - since >= flaking_days
+    :dead(_, since, _) => today - since >= flaking_days
   }
 }
 
@@ -164,7 +171,7 @@ pub fn Ground.may_take(self, colony: Size, at: Size, today: Day) -> Bool {
   match @patches[at] {
     :bare => true
     // A colony doesn't grow back into its own dead center, which is why old ones are rings.
-    :dead(whose, _) => whose != colony and @patches[at].is_clear(today)
+    :dead(whose, _, _) => whose != colony and @patches[at].is_clear(today)
     :living(owner, _) => {
       rival = @colonies[owner].species
       @colonies[colony].species != rival and @species_of(colony).overgrows.has(rival)
@@ -198,7 +205,7 @@ pub fn Ground.spread(edit self, colony: Size, at: Size, today: Day) -> Bool {
   spec is_young = days_old < 3 * lifespan * 365
   spec is_able = is_young and is_within_reach(old self, colony, at, today)
   claim if (old @patches)[at] is :bare { result == is_able }
-  claim if (old @patches)[at] is :dead(whose, since) {
+  claim if (old @patches)[at] is :dead(whose, since, _) {
     result == (is_able and whose != colony and today - since >= flaking_days)
   }
 
@@ -220,7 +227,7 @@ pub fn Ground.wither(edit self, at: Size, today: Day) -> Bool {
   claim if (old @patches)[at] is :living(owner, born)
       and today - born >= @species[(old @colonies)[owner].species].lifespan * 365 {
     result
-      and @patches == (old @patches).with_item_at(at, :dead(owner, today))
+      and @patches == (old @patches).with_item_at(at, :dead(owner, today, :age))
       and @colonies == old @colonies
   } else {
     not result and identical(self, old self)
@@ -228,6 +235,41 @@ pub fn Ground.wither(edit self, at: Size, today: Day) -> Bool {
 
   :living(colony, since) = @patches[at] else return false
   if (today - since) / days_per_year < @species_of(colony).lifespan { return false }
-  @patches[at] = :dead(colony, today)
+  @patches[at] = :dead(colony, today, :age)
   true
+}
+
+// Kills or clears what the event does, on the day that the boulder reaches its year. The radius is
+// the boulder's.
+pub fn Ground.suffer(edit self, event: Event, radius: F32) {
+  claim @colonies == old @colonies
+  claim every at, before in old @patches {
+    spec is_there = if event.side is some(side) { side.covers(@sites[at].position, radius) }
+    spec after = @patches[at]
+    match (event.kind, before) {
+      (:scrape, _) if is_there => after is :bare
+      (:fire, :living(id, _)) if is_there => after == :dead(id, event.year * 365, :fire)
+      (:smog, :living(id, _))
+        if event.lichens.is_empty() or event.lichens.has(@colonies[id].species) =>
+          after == :dead(id, event.year * 365, :smog)
+      else => after == before
+    }
+  }
+
+  // It hands no patch to any colony.
+  claim every at, patch in @patches {
+    if patch is :living(_, _) { patch == (old @patches)[at] }
+  }
+
+  today = event.year * days_per_year
+  @patches = List.filled_by(@patches.size, at => {
+    patch = @patches[at]
+    match (event.kind, patch) {
+      (:scrape, _) if event.covers(@sites[at].position, radius) => Patch.bare
+      (:fire, :living(id, _)) if event.covers(@sites[at].position, radius) =>
+        :dead(id, today, :fire)
+      (:smog, :living(id, _)) if event.names(@colonies[id].species) => :dead(id, today, :smog)
+      else => patch
+    }
+  })
 }

@@ -34,7 +34,7 @@ pub type Growth { pub readonly ground: Ground, today: Day, queue: Heap<Planned>,
   claim is_heap(@queue.items(), is_sooner)
   claim every planned in @queue.items() { planned.day >= @today }
   claim every patch in @ground.patches {
-    if patch is :living(_, day) | :dead(_, day) { day <= @today }
+    if patch is :living(_, day) | :dead(_, day, _) { day <= @today }
   }
 
   // Colonies are numbered in the order that they landed.
@@ -52,7 +52,7 @@ pub type Growth { pub readonly ground: Ground, today: Day, queue: Heap<Planned>,
       and @ground.patches.size == (old @ground).patches.size
       and every at, patch in @ground.patches {
         patch == (old @ground).patches[at]
-          or (patch is :living(_, day) | :dead(_, day) and day >= old @today)
+          or (patch is :living(_, day) | :dead(_, day, _) and day >= old @today)
       }
   }
 
@@ -98,7 +98,7 @@ fn Growth.step(edit self, rock: Rock) {
   claim (old @queue).peek() is some(next) and @today == next.day
   claim every at, patch in @ground.patches {
     patch == (old @ground).patches[at]
-      or (patch is :living(_, since) | :dead(_, since) and since == @today)
+      or (patch is :living(_, since) | :dead(_, since, _) and since == @today)
   }
 
   Planned { day, event } = @queue.pop(is_sooner) else panic("the queue isn't empty")

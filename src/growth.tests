@@ -59,11 +59,11 @@ test "an old colony is a ring around a dead center" {
   rock = Rock.new(120, 1)
   var growth = planted(rock, [lichen(1.0, lifespan: 20)], [(0, 0)])
   growth.run_until(rock, 19)
-  expect not growth.ground.patches.any(patch => patch is :dead(_, _))
+  expect not growth.ground.patches.any(patch => patch is :dead(_, _, _))
 
   growth.run_until(rock, 45)
   for at, patch in growth.ground.patches {
-    if from_summit(rock, at) < 9 { expect patch is :dead(0, _) }
+    if from_summit(rock, at) < 9 { expect patch is :dead(0, _, _) }
     if 23 < from_summit(rock, at) < 26 { expect patch.owner() == 0 }
   }
 }
@@ -108,7 +108,7 @@ test "whatever their habits, colonies gain nothing after three lifespans, and di
           age = gained - growth.ground.colonies[colony].landed
           expect age < 3 * 365 * growth.ground.species_of(colony).lifespan
         }
-        :dead(colony, died) => {
+        :dead(colony, died, _) => {
           :living(_, gained) = before[at] else panic("only a living patch dies")
           lifespan = 365 * growth.ground.species_of(colony).lifespan
           expect lifespan <= died - gained <= (lifespan * 134).ceil_div(100)

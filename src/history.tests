@@ -28,7 +28,7 @@ pub fn History.record(edit self, ground: Ground, year: Int) {
   for at, patch in ground.patches {
     edit spells = @spells[at]
     if patch != spells[spells.size - 1].patch {
-      :living(_, day) | :dead(_, day) = patch else panic("a patch never simply vanishes")
+      :living(_, day) | :dead(_, day, _) = patch else panic("a patch never simply vanishes")
       expect (year - 1) * 365 < day <= year * 365
       spells[spells.size - 1].end = day
       spells.push(Spell { patch, start: day, end: day })
@@ -65,7 +65,7 @@ pub fn History.check_creeps(self, footing: fn(Size, Size) -> F64) -> Gains {
       expect is_on_time
       match target.patch {
         :bare => gains.bare += 1
-        :dead(_, _) => gains.cleared += 1
+        :dead(_, _, _) => gains.cleared += 1
         :living(_, _) => gains.overgrown += 1
       }
     }
@@ -109,7 +109,7 @@ fn History.arrival(
 fn History.opening_day(self, colony: Size, target: Spell) -> Int? {
   match target.patch {
     :bare => 0
-    :dead(whose, died) if whose != colony => died + 9 * 365
+    :dead(whose, died, _) if whose != colony => died + 9 * 365
     :living(owner, since)
       if @ground.species_of(colony).overgrows.has(@ground.colonies[owner].species) => since
     else => none

@@ -49,7 +49,7 @@ test "the saved and printed tables match a count of the patches" with scenarios 
   for patch in growth.ground.patches {
     holder = match patch {
       :living(id, _) => growth.ground.species_of(id).name
-      :dead(_, since) if since > 191 * 365 => "Dead crust"
+      :dead(_, since, _) if since > 191 * 365 => "Dead crust"
       else => "Bare rock"
     }
 

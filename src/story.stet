@@ -1,5 +1,6 @@
 // What befalls the boulder over the years, and how that's read from CSV.
 import csv
+import shading { Vec3 }
 import unicode
 import ./growth { Year }
 import ./sheet { InvalidSheet }
@@ -22,6 +23,12 @@ pub data Event {
   until: Year? = none,      // none if it never ends
   caption: Text = "",
 }
+
+pub fn Event.covers(self, point: Vec3, radius: F32) -> Bool {
+  @side?.covers(point, radius) else true
+}
+
+pub fn Event.names(self, kind: Size) -> Bool { @lichens.is_empty() or @lichens.has(kind) }
 
 // The events are in the order that they happen.
 pub type Story { pub readonly events: List<Event> }

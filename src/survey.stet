@@ -70,7 +70,7 @@ fn crust_of(patch: Patch, looks: [Look], today: Day) -> Crust? {
     :living(colony, since) => {
       Crust { colony, years: F32(today - since) / days_per_year, decay: 0, inset: max_inset }
     }
-    :dead(colony, since) => {
+    :dead(colony, since, _) => {
       // It starts well above 0, so that a patch looks dead from the day that it's counted so.
       decay = 0.25 + 0.75 * F32(today - since) / flaking_days
       Crust { colony, years: 1.2 * looks[colony].lifespan, decay, inset: max_inset }
