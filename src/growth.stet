@@ -1,13 +1,15 @@
 // The passing of the years. Spores land, colonies creep and old patches die, as events in a queue.
 // This module decides when each is tried, and the ground decides whether it's allowed.
-part pausing
+part pausing, turns
 
 import random
 import shading { Vec3, saturate, smoothstep, vec3 }
 import ./ground { Day, Ground, Patch, days_per_year, flaking_days, spreading_lifespans }
 import ./noise
+import ./outcome { Outcome, strike }
 import ./rock { Rock, Site, patch_area }
 import ./species { Liking, Species }
+import ./story { Story, Weather, no_story }
 
 pub const max_years = 10_000
 pub type Year = Int where 0 <= it <= max_years
@@ -29,10 +31,20 @@ data Planned { day: Day, event: Event }
 
 fn is_sooner(a: Planned, b: Planned) -> Bool { a.day < b.day }
 
-pub type Growth { pub readonly ground: Ground, today: Day, queue: Heap<Planned>, rng: random.Rng }
+pub type Growth {
+  pub readonly ground: Ground,
+  pub readonly outcomes: List<Outcome>,  // of the story so far
+  today: Day,
+  queue: Heap<Planned>,
+  rng: random.Rng,
+  story: Story,
+  next_turn: Year?,
+  weather: Weather,
+}
   // No event is overdue, and nothing on the ground is dated in the future.
   claim is_heap(@queue.items(), is_sooner)
   claim every planned in @queue.items() { planned.day >= @today }
+  claim if @next_turn is some(year) { year * 365 >= @today }
   claim every patch in @ground.patches {
     if patch is :living(_, day) | :dead(_, day, _) { day <= @today }
   }
@@ -52,18 +64,23 @@ pub type Growth { pub readonly ground: Ground, today: Day, queue: Heap<Planned>,
       and @ground.patches.size == (old @ground).patches.size
       and every at, patch in @ground.patches {
         patch == (old @ground).patches[at]
+          or patch is :bare
           or (patch is :living(_, day) | :dead(_, day, _) and day >= old @today)
       }
   }
 
-pub fn Growth.new(rock: Rock, list: [Species], seed: Int) -> Growth {
+pub fn Growth.new(rock: Rock, list: [Species], seed: Int, story: Story = no_story) -> Growth {
   claim identical(result.ground.species[..], list)
 
   var growth = Growth {
     ground: Ground.new(copy list, rock.sites),
+    outcomes: [],
     today: 0,
     queue: Heap(),
     rng: random.stream(seed, 1),
+    story,
+    next_turn: story.turn_after(-1),
+    weather: story.weather(-1, list.size),
   }
 
   for kind in 0..list.size { growth.plan_spore(rock, kind) }
@@ -92,13 +109,27 @@ pub fn Growth.run_until(edit self, rock: Rock, year: Year) -> ignorable Size {
   events
 }
 
-fn Growth.has_event_by(self, day: Day) -> Bool { @queue.peek() is some(next) and next.day <= day }
+fn Growth.has_plan_by(self, day: Day) -> Bool { @queue.peek() is some(next) and next.day <= day }
 
+fn Growth.has_event_by(self, day: Day) -> Bool {
+  @has_plan_by(day) or (@next_turn is some(year) and year * days_per_year <= day)
+}
+
+// A turn of the story comes after that day's growth.
 fn Growth.step(edit self, rock: Rock) {
+  if @next_turn is some(year) and not @has_plan_by(year * days_per_year) {
+    @today = year * days_per_year
+    @take_turn(rock, year)
+  } else {
+    @follow_plan(rock)
+  }
+}
+
+fn Growth.follow_plan(edit self, rock: Rock) {
   claim (old @queue).peek() is some(next) and @today == next.day
   claim every at, patch in @ground.patches {
     patch == (old @ground).patches[at]
-      or (patch is :living(_, since) | :dead(_, since, _) and since == @today)
+      or (patch is :living(_, since) | :dead(_, since, :age) and since == @today)
   }
 
   Planned { day, event } = @queue.pop(is_sooner) else panic("the queue isn't empty")
@@ -115,14 +146,14 @@ fn Growth.handle(edit self, rock: Rock, event: Event) {
       @plan_spore(rock, kind)
       at = @rng.below(rock.sites.size)
       takes_hold = @rng.chance(vigor(@ground.species[kind].likes, rock.sites[at]))
-      if takes_hold { @sow(rock, kind, at) }
+      if takes_hold and not @weather.smogged[kind] { @sow(rock, kind, at) }
     }
     :creep(colony, from, to) => {
       if not @is_unchanged(from) or not @is_unchanged(to) { return }
       if @ground.spread(colony, to.at, @today) { @plan_life(rock, colony, to.at) }
     }
     :wither(seen) => if @is_unchanged(seen) and @ground.wither(seen.at, @today) {
-      @plan(F64(flaking_days), :flake(@see(seen.at)))
+      @plan_flaking(seen.at)
     }
     :flake(seen) => if @is_unchanged(seen) { @invite_neighbors(rock, seen.at) }
   }
@@ -146,6 +177,8 @@ fn Growth.plan_life(edit self, rock: Rock, colony: Size, at: Size) {
   days = F64(@ground.species_of(colony).lifespan) * F64(days_per_year) * hardiness
   @plan(days, :wither(@see(at)))
 }
+
+fn Growth.plan_flaking(edit self, at: Size) { @plan(F64(flaking_days), :flake(@see(at))) }
 
 fn Growth.invite_neighbors(edit self, rock: Rock, at: Size) {
   for neighbor in rock.sites[at].neighbors {

@@ -1,14 +1,15 @@
 import ./ground { Colony }
 import ./history { Gains, History, share_of_rate }
 import ./species { Spores, parse_list, sample_csv }
+import ./stories { Draft, Drafts, told }
 
 fn lichen(growth: F64, lifespan: Int = 5000, take overgrows: List<Int> = []) -> Species {
   Species { name: "lichen", color: 0, growth, lifespan, overgrows }
 }
 
 // Returns a boulder on which no spores land by themselves, with a colony of each (kind, patch).
-fn planted(rock: Rock, list: [Species], spores: [(Size, Size)]) -> Growth {
-  var growth = Growth.new(rock, list, 1)
+fn planted(rock: Rock, list: [Species], spores: [(Size, Size)], rows: Str = "") -> Growth {
+  var growth = Growth.new(rock, list, 1, stories.of_rows(rows, list))
   growth.queue.clear()
   for (kind, at) in spores { growth.sow(rock, kind, at) }
   growth
@@ -171,11 +172,14 @@ test "on a crowded rock, each patch that a colony gains touches one that it held
 }
 
 // Sows a spore every three years until year 45, and compares 120 years with the plain model.
-fn checked_run(list: [Species], seed: Int) -> Gains {
+fn checked_run(list: [Species], seed: Int, story: Story = no_story) -> Gains {
   rock = Rock.new(50, seed)
-  var growth = Growth.new(rock, list, seed), history = History.new(growth.ground)
+  var growth = Growth.new(rock, list, seed, story), history = History.new(growth.ground, story)
   for year in 0..=120 {
+    while growth.has_plan_by(year * 365) { growth.step(rock) }
+    history.record(growth.ground, year)
     growth.run_until(rock, year)
+    history.record(growth.ground, year)
     if year <= 45 and year % 3 == 0 {
       growth.sow(rock, year / 3 % list.size, year * rock.sites.size / 46)
     }
@@ -326,4 +330,96 @@ test "the most extreme habits still run to the end" {
   growth.run_until(rock, 300)
   expected = if lifespan == 1 { 0 } else if rate < 1.0 { 2 } else { rock.sites.size }
   expect held(growth, 0) + held(growth, 1) == expected
+}
+
+test "whatever the story, each creep arrives on the day that it's due" (
+  rivals: [Rival; 3],
+  seed: Int,
+  drafts: Drafts,
+) {
+  _ = checked_run(list_of(rivals), seed, told(drafts))
+}
+
+test "survivors creep back over scraped rock, but not over their own burned crust" {
+  rock = Rock.new(60, 1)
+  rows = each("50,scrape,north,", "50,fire,north,", "50,fire,north,\n70,scrape,north,")
+  var growth = planted(rock, [lichen(2.0)], [(0, 0)], rows)
+  growth.run_until(rock, 50)
+  survivors = held(growth, 0)
+  expect survivors == rock.sites.size - growth.outcomes[0].patches
+  expect rock.sites.size / 3 < survivors < rock.sites.size * 2 / 3
+
+  growth.run_until(rock, 120)
+  expect held(growth, 0) == if rows.contains("scrape") { rock.sites.size } else { survivors }
+}
+
+test "a creep that was beaten to a patch has no head start once that's scraped" {
+  list = [lichen(0.2), lichen(3.0)]
+  rows = List.filled_by(20, at => "{5 * at + 5},scrape,{["north", "east"][at % 2]},").join("\n")
+  expect checked_run(list, each(1..=3), stories.of_rows(rows, list)).bare > 1000
+}
+
+// Starts six colonies, since so small a rock gets few spores.
+fn crowded(rock: Rock, list: [Species], drafts: [Draft]) -> Growth {
+  var growth = Growth.new(rock, list, 1, told(drafts))
+  for spore in 0..6 { growth.sow(rock, spore % 3, spore * rock.sites.size / 6) }
+  growth
+}
+
+test "adding an event changes nothing before its year, down to the order of the plans" (
+  rivals: [Rival; 3],
+  drafts: Drafts,
+  added: Draft,
+  row: u8,
+) {
+  rock = Rock.new(50, 1)
+  at = Int(row) % (drafts.size + 1)
+  var plain = crowded(rock, list_of(rivals), drafts)
+  var longer = crowded(rock, list_of(rivals), drafts[..at] + [added] + drafts[at..])
+  for year in 0..added.event().year {
+    plain.run_until(rock, year)
+    longer.run_until(rock, year)
+    expect longer.ground.patches == plain.ground.patches and longer.outcomes == plain.outcomes
+    expect longer.queue.unordered() == plain.queue.unordered()
+  }
+}
+
+test "each event up to the last year happens once, in order, and pausing changes none" (
+  rivals: [Rival; 3],
+  drafts: Drafts,
+) {
+  rock = Rock.new(50, 1)
+  var straight = crowded(rock, list_of(rivals), drafts), paused = copy straight
+  straight.run_until(rock, 100)
+  for year in 0..=100 { paused.run_until(rock, year) }
+  expect paused.ground == straight.ground and paused.outcomes == straight.outcomes
+  expect straight.outcomes.map(outcome => outcome.event)
+    == told(drafts).events.filter(event => event.year <= 100)
+}
+
+test "a lichen's spores take hold in just the decades when no smog is on it" (drafts: Drafts) {
+  rock = Rock.new(50, 1)
+  var growth = Growth.new(rock, List.filled(3, lichen(1e-9)), 1, told(drafts))
+  events = drafts.map(Draft.event)
+  for year in 0..=120 by 10 {
+    growth.run_until(rock, year)
+    for kind in 0..3 {
+      is_smogged = events.any(event => {
+        event.kind is :smog and event.names(kind) and event.year <= year < (event.until else 999)
+      })
+
+      before = growth.ground.colonies.size
+      for _ in 0..8 { growth.handle(rock, :spore(kind)) }
+      expect (growth.ground.colonies.size == before) == is_smogged
+    }
+  }
+}
+
+test "a smog begins and ends after that day's spores" {
+  rock = Rock.new(50, 1)
+  (day, landed, alive) = each((365.0, 1, 0), (366.0, 0, 0), (730.0, 0, 0), (731.0, 1, 1))
+  var growth = planted(rock, [lichen(1e-9)], [], "1,smog,,2")
+  growth.plan(day, :spore(0))
+  growth.run_until(rock, 3)
+  expect growth.ground.colonies.size == landed and held(growth, 0) == alive
 }

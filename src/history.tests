@@ -3,11 +3,12 @@
 import ./ground { Ground, Patch }
 import ./rock { Site }
 import ./species { Liking }
+import ./story { Story }
 
 // A stretch of days in which a patch stayed as it was.
 data Spell { patch: Patch, start: Int, end: Int }
 
-pub type History { ground: Ground, spells: List<List<Spell>> }
+pub type History { ground: Ground, story: Story, spells: List<List<Spell>> }
 
 // How many patches of each kind colonies crept onto.
 pub data Gains { bare: Int = 0, cleared: Int = 0, overgrown: Int = 0 }
@@ -15,20 +16,26 @@ pub data Gains { bare: Int = 0, cleared: Int = 0, overgrown: Int = 0 }
 // The days on which a creep may arrive. They differ only where rounding could go either way.
 data Arrival { earliest: Int, latest: Int }
 
-pub fn History.new(ground: Ground) -> History {
+pub fn History.new(ground: Ground, story: Story) -> History {
   History {
     ground,
+    story,
     spells: List.filled(ground.patches.size, [Spell { patch: :bare, start: 0, end: 0 }]),
   }
 }
 
-// Call this once a year, which misses nothing, as no patch changes twice within one.
+// Call this once a year, and again after its events. That misses nothing, as growth doesn't change
+// a patch twice within a year.
 pub fn History.record(edit self, ground: Ground, year: Int) {
   @ground = ground
   for at, patch in ground.patches {
     edit spells = @spells[at]
     if patch != spells[spells.size - 1].patch {
-      :living(_, day) | :dead(_, day, _) = patch else panic("a patch never simply vanishes")
+      if patch is :bare {
+        expect @story.events.any(event => event.kind is :scrape and event.year == year)
+      }
+
+      day: Int = if patch is :living(_, since) | :dead(_, since, _) { since } else { year * 365 }
       expect (year - 1) * 365 < day <= year * 365
       spells[spells.size - 1].end = day
       spells.push(Spell { patch, start: day, end: day })
@@ -108,7 +115,7 @@ fn History.arrival(
 
 fn History.opening_day(self, colony: Size, target: Spell) -> Int? {
   match target.patch {
-    :bare => 0
+    :bare => target.start
     :dead(whose, died, _) if whose != colony => died + 9 * 365
     :living(owner, since)
       if @ground.species_of(colony).overgrows.has(@ground.colonies[owner].species) => since

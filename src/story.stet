@@ -30,6 +30,10 @@ pub fn Event.covers(self, point: Vec3, radius: F32) -> Bool {
 
 pub fn Event.names(self, kind: Size) -> Bool { @lichens.is_empty() or @lichens.has(kind) }
 
+fn Event.lasts_past(self, year: Int) -> Bool {
+  @year <= year and not (@until is some(end) and end <= year)
+}
+
 // The events are in the order that they happen.
 pub type Story { pub readonly events: List<Event> }
   claim every at in 0..@events.size {
@@ -41,6 +45,40 @@ pub const no_story = Story { events: [] }
 pub fn Story.of(take events: List<Event>) -> Story {
   events.sort_by(event => event.year)
   Story { events }
+}
+
+// A turn is a year in which an event happens or ends.
+pub fn Story.turn_after(self, year: Int) -> Year? {
+  claim if result is some(turn) { turn > year }
+
+  var first: Year? = none
+  for event in @events {
+    turn = if event.year > year { event.year } else { event.until else continue }
+    if turn > year { first = min(first else turn, turn) }
+  }
+
+  first
+}
+
+// What the spans do to the boulder, from one turn to the next.
+pub data Weather { smogged: List<Bool> }
+
+// The weather once the boulder has reached this age, for a list of so many lichens.
+pub fn Story.weather(self, year: Int, kinds: Size) -> Weather {
+  claim result.smogged.size == kinds and every kind in 0..kinds {
+    result.smogged[kind] == any event in @events {
+      event.kind is :smog
+        and event.year <= year
+        and not (event.until is some(end) and end <= year)
+        and (event.lichens.is_empty() or event.lichens.has(kind))
+    }
+  }
+
+  smogged = List.filled_by(kinds, kind => {
+    @events.any(event => event.kind is :smog and event.lasts_past(year) and event.names(kind))
+  })
+
+  Weather { smogged }
 }
 
 data Row {
