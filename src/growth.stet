@@ -21,11 +21,15 @@ const overgrowing_pace = 0.45
 // that change has planned whatever comes next.
 data Seen { at: Size, patch: Patch }
 
-type Event =
-  | spore(kind: Size)
-  | creep(colony: Size, from: Seen, to: Seen)
-  | wither(Seen)
-  | flake(Seen)
+data Creep {
+  colony: Size,
+  from: Seen,
+  to: Seen,
+  sets_out: Day,  // after any wait at a rival's edge
+  arrives: F64,   // the day before it's rounded, so that changes of pace add no error
+}
+
+type Event = spore(kind: Size) | creep(Creep) | wither(Seen) | flake(Seen)
 
 data Planned { day: Day, event: Event }
 
@@ -36,6 +40,7 @@ pub type Growth {
   pub readonly outcomes: List<Outcome>,  // of the story so far
   today: Day,
   queue: Heap<Planned>,
+  distant: List<Creep>,  // too slow for the queue, unless their pace changes
   rng: random.Rng,
   story: Story,
   next_turn: Year?,
@@ -77,6 +82,7 @@ pub fn Growth.new(rock: Rock, list: [Species], seed: Int, story: Story = no_stor
     outcomes: [],
     today: 0,
     queue: Heap(),
+    distant: [],
     rng: random.stream(seed, 1),
     story,
     next_turn: story.turn_after(-1),
@@ -145,10 +151,10 @@ fn Growth.handle(edit self, rock: Rock, event: Event) {
     :spore(kind) => {
       @plan_spore(rock, kind)
       at = @rng.below(rock.sites.size)
-      takes_hold = @rng.chance(vigor(@ground.species[kind].likes, rock.sites[at]))
+      takes_hold = @rng.chance(vigor_in(@weather, @ground.species[kind].likes, rock, at))
       if takes_hold and not @weather.smogged[kind] { @sow(rock, kind, at) }
     }
-    :creep(colony, from, to) => {
+    :creep(Creep { colony, from, to, .. }) => {
       if not @is_unchanged(from) or not @is_unchanged(to) { return }
       if @ground.spread(colony, to.at, @today) { @plan_life(rock, colony, to.at) }
     }
@@ -195,9 +201,14 @@ fn Growth.plan_creep(edit self, rock: Rock, colony: Size, from: Size, to: Size) 
   // The uneven footing gives a colony its lobed outline.
   footing = 1.0 - 0.45 * unevenness(target.position / 9, colony)
   strength = stamina(kind, @today - @ground.colonies[colony].landed)
-  years = millimeters / (kind.growth * vigor(kind.likes, target) * footing * strength)
-  wait = if @ground.patches[to] is :living(_, _) { 1.0 + years / overgrowing_pace } else { years }
-  @plan(wait * F64(days_per_year), :creep(colony, @see(from), @see(to)))
+  years =
+    millimeters / (kind.growth * vigor_in(@weather, kind.likes, rock, to) * footing * strength)
+  is_overgrowing = @ground.patches[to] is :living(_, _)
+  wait = if is_overgrowing { 1.0 + years / overgrowing_pace } else { years }
+  days = wait * F64(days_per_year)
+  sets_out = if is_overgrowing { @today + days_per_year } else { @today }
+  creep = Creep { colony, from: @see(from), to: @see(to), sets_out, arrives: F64(@today) + days }
+  @plan(days, :creep(creep))
 }
 
 fn Growth.plan_spore(edit self, rock: Rock, kind: Size) {
@@ -208,8 +219,23 @@ fn Growth.plan_spore(edit self, rock: Rock, kind: Size) {
 
 // Rounds the wait up to whole days. An event that no run could last long enough to see is left out.
 fn Growth.plan(edit self, days: F64, event: Event) {
-  wait = max(days.ceil(), 1.0).to_int(1, max_years * days_per_year) else return
+  wait = max(days.ceil(), 1.0).to_int(1, max_years * days_per_year) else {
+    if event is :creep(creep) { @distant.push(creep) }
+    return
+  }
+
   @queue.push(Planned { day: @today + wait, event }, is_sooner)
+}
+
+const shaded_site = Site { position: Vec3.zero(), sun: 0, damp: 1, neighbors: [] }
+
+fn vigor_in(weather: Weather, likes: Liking, rock: Rock, at: Size) -> F64 {
+  site = rock.sites[at]
+  if weather.shades(site.position, rock.shape.radius) {
+    vigor(likes, shaded_site)
+  } else {
+    vigor(likes, site)
+  }
 }
 
 // Returns the share of its full growth rate that a lichen reaches at a site.

@@ -174,7 +174,8 @@ test "on a crowded rock, each patch that a colony gains touches one that it held
 // Sows a spore every three years until year 45, and compares 120 years with the plain model.
 fn checked_run(list: [Species], seed: Int, story: Story = no_story) -> Gains {
   rock = Rock.new(50, seed)
-  var growth = Growth.new(rock, list, seed, story), history = History.new(growth.ground, story)
+  var growth = Growth.new(rock, list, seed, story)
+  var history = History.new(growth.ground, story, 25)
   for year in 0..=120 {
     while growth.has_plan_by(year * 365) { growth.step(rock) }
     history.record(growth.ground, year)
@@ -254,11 +255,11 @@ test "a colony has its full pace for one and a half lifespans, and then slows to
 // Returns the colonies that 200 like species start in 100 centuries. They never spread and soon
 // die, so that few spores find their patch taken. An unlike species comes first in the list, to
 // show that each goes by its own habits.
-fn landings(rock: Rock, spores: Spores, likes: Liking) -> List<Colony> {
+fn landings(rock: Rock, spores: Spores, likes: Liking, rows: Str = "") -> List<Colony> {
   speck = lichen(1e-9, lifespan: 1)
   var list = List.filled(201, Species { ..speck, spores, likes })
   list[0] = speck
-  var growth = Growth.new(rock, list, 1)
+  var growth = Growth.new(rock, list, 1, stories.of_rows(rows, list))
   growth.run_until(rock, 10_000)
   growth.ground.colonies.filter(colony => colony.species != 0)
 }
@@ -422,4 +423,65 @@ test "a smog begins and ends after that day's spores" {
   growth.plan(day, :spore(0))
   growth.run_until(rock, 3)
   expect growth.ground.colonies.size == landed and held(growth, 0) == alive
+}
+
+test "creeps keep to their pace as overlapping shades come and go from year to year" {
+  list = [
+    Species { ..lichen(1.5, lifespan: 40, overgrows: [1]), likes: :sun },
+    Species { ..lichen(1.0, lifespan: 40, overgrows: [0]), likes: :damp },
+  ]
+  rows = List.filled_by(30, at => {
+    "{4 * at},shade,{["south", "", "west", "northeast"][at % 4]},{4 * at + 1 + at % 7}"
+  })
+
+  gains = checked_run(list, 1, stories.of_rows(rows.join("\n"), list))
+  expect gains.bare > 100 and gains.overgrown > 100
+}
+
+test "a creep that shade would slow for over 10000 years still finishes once it's gone" {
+  rock = Rock.new(50, 1)
+  list = [Species { ..lichen(0.003), likes: :sun }]
+  var growth = planted(rock, list, [], each("0,shade,,10", "2,shade,,10"))
+  growth.run_until(rock, 1)
+  growth.sow(rock, 0, 0)
+  growth.run_until(rock, 2500)
+  expect rock.sites[0].neighbors.all(at => growth.ground.patches[at].owner() == 0)
+}
+
+test "if every lichen likes either, shade changes nothing" (rivals: [Rival; 3], drafts: Drafts) {
+  rock = Rock.new(50, 1)
+  list = list_of(rivals).map(kind => Species { ..kind, likes: :either })
+  var plain = crowded(rock, list, [])
+  var shaded = crowded(rock, list, drafts.map(draft => Draft { ..draft, kind: :shade }))
+  for year in 0..=150 by 10 {
+    plain.run_until(rock, year)
+    shaded.run_until(rock, year)
+    expect shaded.ground == plain.ground and shaded.queue.unordered() == plain.queue.unordered()
+  }
+}
+
+test "shades that overlap or meet are as one" {
+  rock = Rock.new(160, 1)
+  list = parse_list(sample_csv)
+  rows = each(
+    "90,shade,,150\n50,shade,,90",
+    "50,shade,,150\n70,shade,east,90",
+    "50,shade,north,150\n50,shade,south,150",
+  )
+  grounds = [rows, "50,shade,,150", ""].map(story => {
+    var growth = Growth.new(rock, list, 1, stories.of_rows(story, list))
+    growth.run_until(rock, 200)
+    growth.ground
+  })
+
+  expect grounds[0] == grounds[1] and grounds[0] != grounds[2]
+}
+
+test "in shade, all of a damp lover's spores take hold, and a twentieth of a sun lover's" {
+  rock = Rock.new(100, 1)
+  (likes, share) = each((Liking.sun, 0.05), (Liking.damp, 1.0))
+  expect is_about(
+    landings(rock, :abundant, likes, "0,shade,,").size,
+    F64(rock.sites.size) * landings_per_patch(180.0 * share),
+  )
 }

@@ -8,7 +8,13 @@ import ./story { Story }
 // A stretch of days in which a patch stayed as it was.
 data Spell { patch: Patch, start: Int, end: Int }
 
-pub type History { ground: Ground, story: Story, spells: List<List<Spell>> }
+pub type History {
+  ground: Ground,
+  story: Story,
+  radius: F32,
+  shade_years: List<Int>,
+  spells: List<List<Spell>>,
+}
 
 // How many patches of each kind colonies crept onto.
 pub data Gains { bare: Int = 0, cleared: Int = 0, overgrown: Int = 0 }
@@ -16,10 +22,18 @@ pub data Gains { bare: Int = 0, cleared: Int = 0, overgrown: Int = 0 }
 // The days on which a creep may arrive. They differ only where rounding could go either way.
 data Arrival { earliest: Int, latest: Int }
 
-pub fn History.new(ground: Ground, story: Story) -> History {
+pub fn History.new(ground: Ground, story: Story, radius: F32) -> History {
+  var shade_years = List<Int>()
+  for event in story.events.filter(event => event.kind is :shade) {
+    shade_years.push(event.year)
+    if event.until is some(until) { shade_years.push(until) }
+  }
+
   History {
     ground,
     story,
+    radius,
+    shade_years: shade_years.sorted(),
     spells: List.filled(ground.patches.size, [Spell { patch: :bare, start: 0, end: 0 }]),
   }
 }
@@ -97,20 +111,43 @@ fn History.arrival(
   kind = @ground.species_of(colony)
   site = @ground.sites[to]
   lifespans_old = F64(start - @ground.colonies[colony].landed) / F64(365 * kind.lifespan)
-  pace = kind.growth * footing(colony, to) * share_of_rate(kind.likes, site)
-    * (1.0 - eased(lifespans_old, 1.5, 3.0))
+  pace = kind.growth * footing(colony, to) * (1.0 - eased(lifespans_old, 1.5, 3.0))
   millimeters = F64((site.position - @ground.sites[from].position).length())
-  years = if target.patch is :living(_, _) {
-    1.0 + millimeters / (0.45 * pace)
+  (wait, years) = if target.patch is :living(_, _) {
+    (365, millimeters / (0.45 * pace))
   } else {
-    millimeters / pace
+    (0, millimeters / pace)
   }
 
-  // The code works out some shares in F32, which can be worth up to a tenth of a day.
+  // The code works out some shares in F32, which can be worth up to a tenth of a day at each pace.
   Arrival {
-    earliest: start + (365.0 * years - 0.1).ceil().to_int_clamped(1, 1 << 40),
-    latest: start + (365.0 * years + 0.1).ceil().to_int_clamped(1, 1 << 40),
+    earliest: max(start + 1, @walk(kind.likes, site, start + wait, 365.0 * years, -0.1)),
+    latest: max(start + 1, @walk(kind.likes, site, start + wait, 365.0 * years, 0.1)),
   }
+}
+
+// Returns the day on which a creep ends, given how many days it would take in the best spot.
+fn History.walk(self, likes: Liking, site: Site, start: Int, days: F64, error: F64) -> Int {
+  var day = start, left = days, share = @share_in(start / 365, likes, site)
+  for year in @shade_years {
+    if year * 365 <= day or F64(year * 365 - day) >= left / share + error { continue }
+    next_share = @share_in(year, likes, site)
+    if next_share == share { continue }
+    left -= (F64(year * 365 - day) - error) * share
+    (day, share) = (year * 365, next_share)
+  }
+
+  day + (left / share + error).ceil().to_int_clamped(0, 1 << 40)
+}
+
+fn History.share_in(self, year: Int, likes: Liking, site: Site) -> F64 {
+  is_shaded = @story.events.any(event => {
+    event.kind is :shade
+      and event.year <= year < (event.until else Int.max_value())
+      and event.covers(site.position, @radius)
+  })
+
+  if not is_shaded { share_of_rate(likes, site) } else if likes is :sun { 0.05 } else { 1.0 }
 }
 
 fn History.opening_day(self, colony: Size, target: Spell) -> Int? {

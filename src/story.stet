@@ -61,7 +61,14 @@ pub fn Story.turn_after(self, year: Int) -> Year? {
 }
 
 // What the spans do to the boulder, from one turn to the next.
-pub data Weather { smogged: List<Bool> }
+pub data Weather {
+  smogged: List<Bool>,  // for each lichen
+  shaded: List<Side?>,  // where none is the whole boulder
+}
+
+pub fn Weather.shades(self, point: Vec3, radius: F32) -> Bool {
+  @shaded.any(side => side?.covers(point, radius) else true)
+}
 
 // The weather once the boulder has reached this age, for a list of so many lichens.
 pub fn Story.weather(self, year: Int, kinds: Size) -> Weather {
@@ -78,7 +85,12 @@ pub fn Story.weather(self, year: Int, kinds: Size) -> Weather {
     @events.any(event => event.kind is :smog and event.lasts_past(year) and event.names(kind))
   })
 
-  Weather { smogged }
+  var shaded = List<Side?>()
+  for event in @events {
+    if event.kind is :shade and event.lasts_past(year) { shaded.push_unique(event.side) }
+  }
+
+  Weather { smogged, shaded }
 }
 
 data Row {

@@ -13,7 +13,7 @@ fn Growth.take_turn(edit self, rock: Rock, year: Year) {
     @plan_recovery(rock, before)
   }
 
-  @weather = @story.weather(year, @ground.species.size)
+  @change_weather(rock, @story.weather(year, @ground.species.size))
   @next_turn = @story.turn_after(year)
 }
 
@@ -28,9 +28,50 @@ fn Growth.plan_recovery(edit self, rock: Rock, before: [Patch]) {
   if scraped.is_empty() { return }
 
   // A creep that lost the race for a bare patch would otherwise find it unchanged.
-  @queue.retain(
-    planned => not (planned.event is :creep(_, _, to) and before[to.at] != to.patch),
-    is_sooner,
-  )
+  _ = withdraw(edit @queue, edit @distant, creep => before[creep.to.at] != creep.to.patch)
   for at in scraped { @invite_neighbors(rock, at) }
+}
+
+// A creep whose pace changes keeps the distance that it has covered, and finishes at the new pace.
+fn Growth.change_weather(edit self, rock: Rock, weather: Weather) {
+  earlier = replace(edit @weather, weather)
+  if weather.shaded == earlier.shaded { return }
+  affected = withdraw(
+    edit @queue,
+    edit @distant,
+    creep => slowdown(@ground, rock, creep, earlier, weather) != 1.0,
+  )
+  for creep in affected {
+    start = max(creep.sets_out, @today)
+    travel = (creep.arrives - F64(start)) * slowdown(@ground, rock, creep, earlier, weather)
+    days = F64(start - @today) + travel
+    @plan(days, :creep(Creep { ..creep, arrives: F64(@today) + days }))
+  }
+}
+
+// Returns how many times as long a creep takes in the later weather.
+fn slowdown(ground: Ground, rock: Rock, creep: Creep, earlier: Weather, later: Weather) -> F64 {
+  likes = ground.species_of(creep.colony).likes
+  vigor_in(earlier, likes, rock, creep.to.at) / vigor_in(later, likes, rock, creep.to.at)
+}
+
+// Takes out the chosen creeps. If the queue has none it isn't touched, so its ties keep their
+// order.
+fn withdraw(
+  edit queue: Heap<Planned>,
+  edit distant: List<Creep>,
+  is_chosen: fn(Creep) -> Bool,
+) -> List<Creep> {
+  var chosen = List<Creep>()
+  for planned in queue.unordered() {
+    if planned.event is :creep(creep) and is_chosen(creep) { chosen.push(creep) }
+  }
+
+  if not chosen.is_empty() {
+    queue.retain(planned => not (planned.event is :creep(creep) and is_chosen(creep)), is_sooner)
+  }
+
+  chosen.append(distant.filter(is_chosen))
+  distant.retain(creep => not is_chosen(creep))
+  chosen
 }
