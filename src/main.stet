@@ -9,6 +9,7 @@ import ./growth { Growth, Year }
 import ./portrait { portrait }
 import ./rock { Rock }
 import ./species { Species, has_distinct_names, parse_list, sample_csv }
+import ./story { Story, no_story, parse_story }
 import ./survey { Survey }
 import ./view { View }
 import ./side
@@ -20,6 +21,7 @@ type Pixels = Int where 16 <= it <= 6000
 data Options {
   species: cli.File?,         // a CSV list of lichens, in place of the seven built in
   out: cli.File,              // the folder to save in
+  story: cli.File?,           // a CSV list of fires, scrapes, smog and shade
   ages: Ages = default_ages,  // the years to show
   seed: Int = 1,              // each seed gives another boulder and history
   size: Centimeters = 60,     // about how wide the boulder is
@@ -30,6 +32,7 @@ data Options {
 Options is cli.Cli {
   species as "SPECIES",
   out as "-o --out FOLDER",
+  story as "--story FILE",
   ages as "--ages YEARS",
   size as "--size CM",
   from as "--from SIDE",
@@ -42,12 +45,22 @@ fn located(file: cli.File, line: Int, message: Str) -> Text {
   "{file.text()}, line {line}: {message}"
 }
 
+fn read_input(file: cli.File) -> Text {
+  io.read_text(file.path()) catch e { fail BadInput { message: "{e}" } }
+}
+
 fn read_species(file: cli.File?) -> List<Species> {
   claim if succeeds { has_distinct_names(result) }
 
   named = file else return parse_list(sample_csv) catch _ { panic("the built-in list is valid") }
-  text = io.read_text(named.path()) catch e { fail BadInput { message: "{e}" } }
+  text = read_input(named)
   parse_list(text) catch e { fail BadInput { message: located(named, e.line, e.reason) } }
+}
+
+fn read_story(file: cli.File?, list: [Species]) -> Story {
+  named = file else return no_story
+  text = read_input(named)
+  parse_story(text, list) catch e { fail BadInput { message: located(named, e.line, e.reason) } }
 }
 
 fn log_warnings(file: cli.File, list: [Species]) {
@@ -63,11 +76,11 @@ const colonies_name = "colonies.csv"
 
 fn portrait_name(year: Year) -> Text { "year-{year.zero_pad(3)}.ppm" }
 
-fn refuse_to_overwrite_list(options: Options) {
-  list = options.species else return
+fn refuse_to_overwrite(options: Options, file: cli.File?, what: Str) {
+  input = file else return
   for name in options.ages.years.map(portrait_name) + [poster_name, cover_name, colonies_name] {
-    if io.is_same_file(list.path(), "{options.out.path()}/{name}") {
-      fail BadInput { message: "{name} would overwrite the species list, so choose another folder" }
+    if io.is_same_file(input.path(), "{options.out.path()}/{name}") {
+      fail BadInput { message: "{name} would overwrite the {what}, so choose another folder" }
     }
   }
 }
@@ -87,13 +100,15 @@ fn run(options: Options) {
   claim before display_svg(ground, _, _, _) { has_distinct_names(ground.species) }
 
   list = read_species(options.species)
+  story = read_story(options.story, list)
   io.make_folders(options.out.path())
-  refuse_to_overwrite_list(options)
+  refuse_to_overwrite(options, options.species, "species list")
+  refuse_to_overwrite(options, options.story, "story")
   if options.species is some(file) { log_warnings(file, list) }
 
   rock = Rock.new(F32(options.size * 10), options.seed)
   view = View.new(rock, options.from, options.width)
-  var growth = Growth.new(rock, list, options.seed)
+  var growth = Growth.new(rock, list, options.seed, story)
   var timeline = List<Census>(), panels = List<Panel>()
   for year in options.ages.with_years_between() {
     growth.run_until(rock, year)
@@ -111,7 +126,12 @@ fn run(options: Options) {
   save(options, poster_name, display_svg(growth.ground, options.from, panels, timeline))
   save(options, cover_name, cover_csv(growth.ground, censuses))
   save(options, colonies_name, colonies_csv(growth.ground, censuses))
-  io.write_stdout(censuses.map(census => text_table(growth.ground, census)).join("\n"))
+  var printout = censuses.map(census => text_table(growth.ground, census))
+  if not growth.outcomes.is_empty() {
+    printout.push(growth.outcomes.map(outcome => outcome.line()).join(""))
+  }
+
+  io.write_stdout(printout.join("\n"))
 }
 
 fn main() -> u8 {
