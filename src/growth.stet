@@ -21,9 +21,11 @@ const overgrowing_pace = 0.45
 // that change has planned whatever comes next.
 data Seen { at: Size, patch: Patch }
 
+// A run spends most of its time moving these in the queue, so their size matters.
 data Creep {
   colony: Size,
-  from: Seen,
+  from: Size,
+  held_since: Day,  // when the colony gained `from`
   to: Seen,
   sets_out: Day,  // after any wait at a rival's edge
   arrives: F64,   // the day before it's rounded, so that changes of pace add no error
@@ -154,8 +156,8 @@ fn Growth.handle(edit self, rock: Rock, event: Event) {
       takes_hold = @rng.chance(vigor_in(@weather, @ground.species[kind].likes, rock, at))
       if takes_hold and not @weather.smogged[kind] { @sow(rock, kind, at) }
     }
-    :creep(Creep { colony, from, to, .. }) => {
-      if not @is_unchanged(from) or not @is_unchanged(to) { return }
+    :creep(Creep { colony, from, held_since, to, .. }) => {
+      if @ground.patches[from] != :living(colony, held_since) or not @is_unchanged(to) { return }
       if @ground.spread(colony, to.at, @today) { @plan_life(rock, colony, to.at) }
     }
     :wither(seen) => if @is_unchanged(seen) and @ground.wither(seen.at, @today) {
@@ -207,7 +209,8 @@ fn Growth.plan_creep(edit self, rock: Rock, colony: Size, from: Size, to: Size) 
   wait = if is_overgrowing { 1.0 + years / overgrowing_pace } else { years }
   days = wait * F64(days_per_year)
   sets_out = if is_overgrowing { @today + days_per_year } else { @today }
-  creep = Creep { colony, from: @see(from), to: @see(to), sets_out, arrives: F64(@today) + days }
+  :living(_, held_since) = @ground.patches[from] else panic("a colony creeps from its own patch")
+  creep = Creep { colony, from, held_since, to: @see(to), sets_out, arrives: F64(@today) + days }
   @plan(days, :creep(creep))
 }
 
