@@ -60,6 +60,7 @@ pub fn sample(kind: Species) -> Picture {
     look,
     years: 0.4 * lifespan,
     decay: 0,
+    char: 0,
     inset: max_inset,
     rivalry: 0,
   }

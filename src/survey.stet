@@ -16,11 +16,12 @@ pub data Thallus {
   look: Look,
   years: F32,    // how long it has lived there
   decay: F32,    // 0 while it lives, and 1 when it has flaked off
+  char: F32,     // 1 if a fire killed it, and otherwise 0
   inset: F32,    // millimeters from the colony's edge, as far as `max_inset`
   rivalry: F32,  // 0 away from other colonies, and about a half on a border with one
 }
 
-data Crust { colony: Size, years: F32, decay: F32, inset: F32 }
+data Crust { colony: Size, years: F32, decay: F32, char: F32, inset: F32 }
 
 pub type Survey { looks: List<Look>, crusts: List<Crust?> }
 
@@ -68,12 +69,19 @@ fn crust_of(patch: Patch, looks: [Look], today: Day) -> Crust? {
   match patch {
     :bare => none
     :living(colony, since) => {
-      Crust { colony, years: F32(today - since) / days_per_year, decay: 0, inset: max_inset }
+      Crust {
+        colony,
+        years: F32(today - since) / days_per_year,
+        decay: 0,
+        char: 0,
+        inset: max_inset,
+      }
     }
-    :dead(colony, since, _) => {
+    :dead(colony, since, cause) => {
       // It starts well above 0, so that a patch looks dead from the day that it's counted so.
       decay = 0.25 + 0.75 * F32(today - since) / flaking_days
-      Crust { colony, years: 1.2 * looks[colony].lifespan, decay, inset: max_inset }
+      char: F32 = if cause is :fire { 1 } else { 0 }
+      Crust { colony, years: 1.2 * looks[colony].lifespan, decay, char, inset: max_inset }
     }
   }
 }
@@ -92,13 +100,22 @@ pub fn Survey.thallus_at(self, spot: Spot) -> Thallus? {
   }
 
   colony = try leader
-  var thallus = Thallus { colony, look: @looks[colony], years: 0, decay: 0, inset: 0, rivalry: 0 }
+  var thallus = Thallus {
+    colony,
+    look: @looks[colony],
+    years: 0,
+    decay: 0,
+    char: 0,
+    inset: 0,
+    rivalry: 0,
+  }
 
   for share in spot.shares {
     crust = @crusts[Int(share.patch)]
     if crust is some(own) and own.colony == colony {
       thallus.years += own.years * share.weight / lead
       thallus.decay += own.decay * share.weight / lead
+      thallus.char += own.char * share.weight / lead
       thallus.inset += own.inset * share.weight
     } else {
       thallus.inset -= 0.6 * spacing * share.weight

@@ -1,6 +1,7 @@
 import ./portrait { portrait }
 import ./rock { Site }
 import ./species { Species }
+import ./story { Event, Kind }
 import ./view { View }
 import ./side
 
@@ -78,4 +79,30 @@ test "dead crust is shown until it has flaked off" {
     expect dead.thallus_at(spot) is some(thallus) and thallus.decay > 0.2
     expect flaked.thallus_at(spot) is none
   }
+}
+
+// Returns the rock's pixels after everything has died in year 100, of age or else of the event.
+fn remains(kind: Kind, is_already_dead: Bool) -> List<Rgb> {
+  rock = Rock.new(50, 1)
+  var ground = halves(rock, 1)
+  if is_already_dead {
+    for at in 0..rock.sites.size { expect ground.wither(at, 100 * 365) }
+  }
+
+  ground.suffer(Event { year: 100, kind }, 25)
+  view = View.new(rock, side.Side.south, 60)
+  pixels = portrait(view, Survey.of(rock, ground, 100)).pixels
+  var seen = List<Rgb>()
+  for index, sight in view.sights {
+    if sight is :rock(_) { seen.push(pixels[index]) }
+  }
+
+  seen
+}
+
+test "only the crust that a fire killed looks charred" {
+  ordinary = remains(:shade, true)
+  expect remains(:smog, false) == ordinary and remains(:fire, true) == ordinary
+  expect ordinary.count(pixel => pixel.r < 0.06) < ordinary.size / 3
+  expect remains(:fire, false).count(pixel => pixel.r < 0.06) > ordinary.size * 3 / 4
 }

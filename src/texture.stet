@@ -6,6 +6,8 @@ import ./view { Coat, Spot }
 
 const seam_color = gray(0.012)
 const dead_color = rgb(0.25, 0.2, 0.14)
+const charred_color = rgb(0.024, 0.021, 0.02)
+const ash_color = gray(0.13)
 
 pub fn coat_of(thallus: Thallus, spot: Spot) -> Coat {
   // The ripple keeps cracks and lobes from having ruled edges.
@@ -86,18 +88,26 @@ fn powder(thallus: Thallus, at: Vec3, stone: Coat) -> Coat {
   stone.mix(coat, smoothstep(0, 1.5, thallus.inset + 4 * grain))
 }
 
-// With age a thallus dulls and splits into plates. Dead plates bleach, and drop off one by one.
+// With age a thallus dulls and splits into plates. Dead plates bleach or char, and drop off one by
+// one.
 fn weathered(coat: Coat, thallus: Thallus, at: Vec3, stone: Coat) -> Coat {
   wear = smoothstep(0.45, 1.25, thallus.years / thallus.look.lifespan)
   if wear == 0 { return coat }
 
   plate = noise.cell(at / 10, Vec3.zero())
   brightness = (coat.color.r + coat.color.g + coat.color.b) / 3
-  bleached = dead_color * (0.45 + 1.5 * brightness + 0.4 * plate.pick)
-  faded = coat.color.mix(bleached, max(0.3 * wear, smoothstep(0.03, 0.2, thallus.decay)))
+  dead = remains_color(thallus, at) * (0.45 + 1.5 * brightness + 0.4 * plate.pick)
+  faded = coat.color.mix(dead, max(0.3 * wear, smoothstep(0.03, 0.2, thallus.decay)))
   fissure = smoothstep(0.03 + 0.08 * wear, 0.02 * wear, plate.depth) * saturate(2 * wear)
   fallen = smoothstep(0, 0.08, thallus.decay - 0.5 - 0.45 * plate.pick)
   Coat { ..coat, color: faded }
     .mix(Coat { color: stone.color * 0.15, height: 0 }, fissure)
     .mix(stone, fallen)
+}
+
+// Burned crust is black, with flecks of ash.
+fn remains_color(thallus: Thallus, at: Vec3) -> Rgb {
+  if thallus.char == 0 { return dead_color }
+  burned = charred_color.mix(ash_color, smoothstep(0.2, 0.6, noise.layered(at / 3, 2)))
+  dead_color.mix(burned, thallus.char)
 }

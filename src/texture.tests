@@ -8,7 +8,7 @@ const stone = Coat { color: rgb(0, 0, 0.5), height: 0 }
 // Samples a strip in the middle of a green colony whose lifespan is 100 years, on blue stone.
 fn strip(form: Form, years: F32, decay: F32 = 0) -> List<Rgb> {
   look = Look { color: rgb(0, 0.6, 0), form, origin: Vec3.zero(), lifespan: 100 }
-  thallus = Thallus { colony: 0, look, years, decay, inset: 7, rivalry: 0 }
+  thallus = Thallus { colony: 0, look, years, decay, char: 0, inset: 7, rivalry: 0 }
   List.filled_by(1000, step => {
     spot = Spot {
       position: vec3(F32(step) * 0.3, 40, 0),
