@@ -1,5 +1,7 @@
 // The ages at which the boulder is shown.
+import ./ground { days_per_year, flaking_days }
 import ./growth { Year }
+import ./story { Event, Story, no_story }
 
 pub type Ages { pub readonly years: List<Year> }
   claim every at in 1..@years.size { @years[at - 1] < @years[at] }
@@ -7,16 +9,33 @@ pub type Ages { pub readonly years: List<Year> }
 pub const default_ages = Ages { years: [40, 90, 160, 300] }
 
 // Adds enough years, from 0 to the last age, to draw a smooth chart.
-pub fn Ages.with_years_between(self) -> List<Year> {
+pub fn Ages.with_years_between(self, story: Story = no_story) -> List<Year> {
   // A run visits each age once, and ends at the last.
   claim every year in @years { result.has(year) }
   claim every at in 1..result.size { result[at - 1] < result[at] }
   claim result.last() == @years.last()
 
   last = @years.last() else return []
-  var years = @years + List.filled_by(150, step => Year(last * step / 150))
+  var years =
+    @years + List.filled_by(150, step => Year(last * step / 150)) + sudden_years(story, last)
   years.sort()
   years.dedup()
+  years
+}
+
+// Returns the years on both sides of each killing, and of the day that its crust flakes off.
+fn sudden_years(story: Story, last: Year) -> List<Year> {
+  claim every year in result { year <= last }
+
+  var years = List<Year>()
+  for event in story.events {
+    if event.kind is :shade or event.year > last { continue }
+    flaked = event.year + flaking_days / days_per_year
+    for year in [event.year - 1, event.year, flaked - 1, flaked] {
+      if 0 <= year <= last { years.push(year) }
+    }
+  }
+
   years
 }
 
@@ -43,4 +62,10 @@ expect Ages.read("10000") == Ages { years: [10_000] }
 
 test "anything but a list of years is refused" {
   expect Ages.read(each("", "1,", "-1", "10001", "1.5", "1 2", "99999999999999999999")) is none
+}
+
+test "the chart has the years around a fire, but nothing of one after the last age" {
+  story = Story.of([Event { year: 20, kind: :fire }, Event { year: 9001, kind: :fire }])
+  years = Ages { years: [9000] }.with_years_between(story)
+  expect years[..6] == [0, 19, 20, 28, 29, 60] and years.last_items(2) == [8940, 9000]
 }

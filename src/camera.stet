@@ -1,7 +1,7 @@
 // Where the boulder is seen from, and the daylight on it. There's no perspective.
 import shading { Rgb, Vec2, Vec3, direction, rgb, saturate, vec2, vec3 }
 import ./rock { Rock }
-import ./side
+import ./side { Side }
 
 pub data Camera {
   width: Size,
@@ -14,7 +14,7 @@ pub data Camera {
 }
 
 // Frames the whole boulder, with a little turf around it.
-pub fn Camera.new(rock: Rock, side: side.Side, width: Size) -> Camera {
+pub fn Camera.new(rock: Rock, side: Side, width: Size) -> Camera {
   toward = direction(side.degrees_from_east.to_radians())
   tilt = direction(F32(34).to_radians())
   forward = Vec3.of(toward * tilt.x, tilt.y) * -1
@@ -71,7 +71,7 @@ pub fn Exposure.light(self, normal: Vec3) -> Rgb {
 }
 
 test "a pixel's ray is drawn at that pixel, and up is up" {
-  camera = Camera.new(Rock.new(60, 1), each(side.Side.all), 400)
+  camera = Camera.new(Rock.new(60, 1), each(Side.all), 400)
   expect (
     camera.project(camera.through(30, 250) + camera.forward * 99) - vec2(30.5, 250.5)
   ).length() < 0.01
@@ -83,7 +83,7 @@ test "seen from the east, the north is on the right" {
 }
 
 test "each side is seen from where its name says" {
-  side = each(side.Side.all)
+  side = each(Side.all)
   east = Int(side.name.contains("east")) - Int(side.name.contains("west"))
   north = Int(side.name.contains("north")) - Int(side.name.contains("south"))
   forward = Camera.new(Rock.new(60, 1), side, 400).forward

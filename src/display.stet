@@ -1,14 +1,17 @@
 // A poster for the wall: the portraits with their figures, a chart of the years, and the species.
+part story_display
+
 import codec
 import markup
 import unicode
 import unicode/wrapping
 import ./census { Census }
 import ./ground { Ground }
+import ./outcome { Outcome }
 import ./picture { Picture }
 import ./portrait { sample }
 import ./species { Species, dead_name }
-import ./side
+import ./side { Side }
 
 const margin = 60
 const gap = 40
@@ -42,7 +45,13 @@ fn url_of(picture: Picture) -> Url {
 }
 
 // The timeline runs from year 0 to the last panel's year.
-pub fn display_svg(ground: Ground, side: side.Side, panels: [Panel], timeline: [Census]) -> Text {
+pub fn display_svg(
+  ground: Ground,
+  side: Side,
+  panels: [Panel],
+  timeline: [Census],
+  outcomes: [Outcome] = [],
+) -> Text {
   var sections = List<Html>(), top = 180
   panel_step = panel_height
     + 90
@@ -56,8 +65,19 @@ pub fn display_svg(ground: Ground, side: side.Side, panels: [Panel], timeline: [
 
   top += panels.size.ceil_div(2) * panel_step + 30
   if timeline.size > 1 {
-    sections.push(placed(margin, top, chart_svg(ground, timeline)))
-    top += chart_height + 140
+    (marks, marks_height) = marks_svg(outcomes, timeline[timeline.size - 1].year)
+    sections.push(
+      placed(margin, top, "<text font-size=\"32\">Who holds the rock, year by year</text>")
+    )
+    top += 32 + marks_height
+    sections.push(placed(margin + axis_width, top, "{chart_svg(ground, timeline)}{marks}"))
+    top += chart_height + 108
+  }
+
+  if not outcomes.is_empty() {
+    (story, story_height) = story_svg(ground.species, outcomes)
+    sections.push(placed(margin, top, story))
+    top += story_height + 78
   }
 
   (key, key_height) = species_svg(ground.species)
@@ -107,6 +127,10 @@ fn fitted(text: Str, room: Int) -> Html {
   if width <= room { return "{text}" }
   size = F64(font_size * room) / F64(width)
   "<tspan font-size=\"{size.to_fixed(2)}\">{text}</tspan>"
+}
+
+fn wrapped(text: Str, room: Int) -> List<Html> {
+  wrapping.at_spaces(text, F64(room), word => F64(text_width(word))).map(line => fitted(line, room))
 }
 
 // The sample is centered on the origin of whatever it fills.
@@ -200,7 +224,7 @@ fn chart_svg(ground: Ground, timeline: [Census]) -> Html {
       """)
   }
 
-  "<text font-size=\"32\">Who holds the rock, year by year</text>\n{placed(axis_width, 32, "{marks}")}"
+  "{marks}"
 }
 
 // Returns the section and its height.
@@ -214,8 +238,8 @@ fn species_svg(list: [Species]) -> (Html, Int) {
     lines.push(sample_pattern(index, kind))
     lines.push(placed(0, top, dot_svg(list, index, fill_of(kind), sample_width / 2 - 1)))
     lines.push(placed(name_left, top, "<text>{fitted(kind.name, max_name_width)}</text>"))
-    for line in wrapping.at_spaces(habits(kind, list), F64(room), word => F64(text_width(word))) {
-      lines.push(placed(left, top, "<text fill=\"#a9ad9c\">{fitted(line, room)}</text>"))
+    for line in wrapped(habits(kind, list), room) {
+      lines.push(placed(left, top, "<text fill=\"#a9ad9c\">{line}</text>"))
       top += line_height
     }
 

@@ -2,9 +2,10 @@ import shading
 import ./layouts { huddle }
 import ./portrait { portrait }
 import ./rock { Rock }
+import ./stories { Draft }
 import ./survey { Survey }
 import ./view { View }
-import ./side
+import ./side { Side }
 
 // The first species holds one of four patches in year 10.
 fn poster(name: Str) -> Text {
@@ -17,7 +18,7 @@ fn poster(name: Str) -> Text {
   expect ground.settle(0, 0, 5)
   census = Census.of(ground, 10)
   picture = Picture { width: 1, height: 1, pixels: [shading.white] }
-  display_svg(ground, side.Side.north, [Panel.new(census, picture)], [start, census])
+  display_svg(ground, Side.north, [Panel.new(census, picture)], [start, census])
 }
 
 test "the poster has each holder's share, in figures and in the chart" {
@@ -164,7 +165,7 @@ test "whatever the names, no text runs into another or off the poster" (names: [
   census = Census.of(ground, 10)
   picture = Picture { width: 1, height: 1, pixels: [shading.white] }
   panels = [Panel.new(start, picture), Panel.new(census, picture)]
-  svg = display_svg(ground, side.Side.north, panels, [start, census])
+  svg = display_svg(ground, Side.north, panels, [start, census])
   expect list.all(kind => svg.count(">{kind.name}<") >= 3)
   expect_no_overlap(svg)
 }
@@ -176,7 +177,7 @@ test "portraits go in pairs, and an odd last one is centered" {
   timeline = List.filled_by(lefts.size, year => Census.of(ground, u16(year)))
   svg = display_svg(
     ground,
-    side.Side.north,
+    Side.north,
     timeline.map(census => Panel.new(census, picture)),
     timeline,
   )
@@ -185,7 +186,7 @@ test "portraits go in pairs, and an odd last one is centered" {
 
 test "bare rock's dot is about the color of the rock in a portrait" {
   rock = Rock.new(200, each(1..=3))
-  view = View.new(rock, side.Side.east, 80)
+  view = View.new(rock, Side.east, 80)
   picture = portrait(view, Survey.of(rock, Ground.new([], rock.sites), 0))
   var total = shading.black
   for index, sight in view.sights {
@@ -205,5 +206,64 @@ test "each lichen's dots show its own sample, in the key and in each panel" {
     bmp = sample(Species { name: "", color, growth: 1.0 }).to_bmp()
     expect attribute(pattern, "href") == "data:image/bmp;base64,{codec.base64(bmp)}"
     expect svg.count("fill=\"url(#sample-{index})\"") == 2
+  }
+}
+
+fn story_poster(outcomes: [Outcome], last_year: u16, name: Str = "Map") -> Text {
+  list = List.filled_by(3, kind => Species { name: "{name} {kind}", color: 0, growth: 1.0 })
+  ground = Ground.new(list, huddle(1))
+  census = Census.of(ground, last_year)
+  timeline: List<Census> = if last_year == 0 { [census] } else { [Census.of(ground, 0), census] }
+  picture = Picture { width: 1, height: 1, pixels: [shading.white] }
+  display_svg(ground, Side.north, [Panel.new(census, picture)], timeline, outcomes)
+}
+
+const four_outcomes = [
+  Event { year: 10, kind: :fire, side: :south, caption: "<b>Hot</b> & dry" },
+  Event { year: 40, kind: :smog, lichens: [2, 0], until: 70 },
+  Event { year: 60, kind: :shade, until: 400 },
+  Event { year: 100, kind: :smog },
+].map(event => Outcome { event, patches: 5120, colonies: 1 })
+
+test "events are listed with their years, sides, lichens, captions and losses" {
+  texts = labels(story_poster(four_outcomes, 158)).map(label => label.text).join("|")
+  expect texts.contains(
+    "|What happened|1. Fire|Year 10|&lt;b&gt;Hot&lt;/b&gt; &amp; dry"
+      + "|On the south side. Killed 5120 patches and 1 colony."
+      + "|2. Smog|Years 40 to 70|On Map 2, Map 0. Killed 5120 patches and 1 colony."
+      + "|3. Shade|Years 60 to 400|On the whole boulder."
+      + "|4. Smog|From year 100|On all lichens. Killed 5120 patches and 1 colony.|The lichens|"
+  )
+  expect not poster("Map").contains("What happened")
+}
+
+test "each event is marked at its year, and a span runs to its end or the chart's" {
+  svg = story_poster(four_outcomes, 158)
+  paths = svg.split('<').filter(tag => tag.starts_with("path") and tag.contains("stroke-width"))
+  expect paths.filter_map(tag => attribute(tag, "d")).join("|")
+    == "M100 -12V340|M100 -12H100|M400 -12V340|M400 -12H700|M700 -12V340"
+      + "|M600 -52V340|M600 -52H1580|M1000 -12V340|M1000 -12H1580"
+}
+
+type Captioned = List<(Draft, Name)> where it.size <= 12
+
+test "whatever the story, no text runs into another or off the poster" (
+  events: Captioned,
+  name: Name,
+  last_age: u8,
+) {
+  last_year = [u16(0), 60, 120, 10_000][last_age % 4]
+  var outcomes = List<Outcome>()
+  for (draft, words) in events.sorted_by(pair => pair.0.start) {
+    event = Event { ..draft.event(), caption: words.syllable.text.repeat(3 * words.repeats).trim() }
+    if event.year <= last_year {
+      outcomes.push(Outcome { event, patches: 3_000_000, colonies: 5000 })
+    }
+  }
+
+  svg = story_poster(outcomes, last_year, name.syllable.text.repeat(name.repeats))
+  expect_no_overlap(svg)
+  for index, _ in outcomes {
+    expect svg.count(">{index + 1}. ") == if last_year == 0 { 1 } else { 2 }
   }
 }

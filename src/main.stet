@@ -12,7 +12,7 @@ import ./species { Species, has_distinct_names, parse_list, sample_csv }
 import ./story { Story, no_story, parse_story }
 import ./survey { Survey }
 import ./view { View }
-import ./side
+import ./side { Side }
 
 type Centimeters = Int where 5 <= it <= 300
 type Pixels = Int where 16 <= it <= 6000
@@ -25,7 +25,7 @@ data Options {
   ages: Ages = default_ages,  // the years to show
   seed: Int = 1,              // each seed gives another boulder and history
   size: Centimeters = 60,     // about how wide the boulder is
-  from: side.Side = :east,    // the side that the portraits show
+  from: Side = :east,         // the side that the portraits show
   width: Pixels = 1600,       // how wide the portraits are
 }
 
@@ -97,7 +97,7 @@ fn run(options: Options) {
   // Its tables are only made for a list that gives each row a name of its own.
   claim before text_table(ground, _) { has_distinct_names(ground.species) }
   claim before cover_csv(ground, _) { has_distinct_names(ground.species) }
-  claim before display_svg(ground, _, _, _) { has_distinct_names(ground.species) }
+  claim before display_svg(ground, _, _, _, _) { has_distinct_names(ground.species) }
 
   list = read_species(options.species)
   story = read_story(options.story, list)
@@ -110,7 +110,7 @@ fn run(options: Options) {
   view = View.new(rock, options.from, options.width)
   var growth = Growth.new(rock, list, options.seed, story)
   var timeline = List<Census>(), panels = List<Panel>()
-  for year in options.ages.with_years_between() {
+  for year in options.ages.with_years_between(story) {
     growth.run_until(rock, year)
     census = Census.of(growth.ground, u16(year))
     if options.ages.years.has(year) {
@@ -123,7 +123,11 @@ fn run(options: Options) {
   }
 
   censuses = panels.map(panel => panel.census)
-  save(options, poster_name, display_svg(growth.ground, options.from, panels, timeline))
+  save(
+    options,
+    poster_name,
+    display_svg(growth.ground, options.from, panels, timeline, growth.outcomes),
+  )
   save(options, cover_name, cover_csv(growth.ground, censuses))
   save(options, colonies_name, colonies_csv(growth.ground, censuses))
   var printout = censuses.map(census => text_table(growth.ground, census))

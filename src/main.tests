@@ -5,7 +5,7 @@ import server/scenarios {
 }
 import ./picture { Picture }
 import ./species { Liking }
-import ./side
+import ./side { Side }
 
 const two_lichens = """
   name,color,growth,likes,overgrows,spores
@@ -108,7 +108,7 @@ test "whatever the list and the seed, other ages, sides and widths show the same
   list: [Habits; 3],
   seed: Int,
   other_ages: [u8; 2],
-  side: side.Side,
+  side: Side,
 ) with scenarios {
   with_tool(() => {
     write_file("list.csv", csv_of(list))
@@ -214,7 +214,7 @@ test "there's a portrait of each age, of the size that was asked for" with scena
 }
 
 // Grows the boulder of "two.csv --seed 3 --size 16" straight to one year, with no help from main.
-fn portrait_alone(year: u8, side: side.Side) -> Picture {
+fn portrait_alone(year: u8, side: Side) -> Picture {
   rock = Rock.new(160, 3)
   var growth = Growth.new(rock, parse_list(two_lichens), 3)
   growth.run_until(rock, year)
@@ -227,7 +227,7 @@ fn between(text: Str, start: Str, end: Str) -> Text {
 }
 
 test "each portrait and panel shows its own year, from the side that was asked for" with scenarios {
-  side = each(side.Side.all)
+  side = each(Side.all)
   years: [u8; 3] = [61, 130, 200]
   pictures = years.map(year => portrait_alone(year, side))
   expect Set.of(pictures.map(picture => picture.to_ppm())).size == 3
@@ -725,5 +725,20 @@ test "a story in which nothing has happened yet changes no output" with scenario
     expect printed("-o told --story story.csv --ages 200 {small}")
       == printed("-o plain --ages 200 {small}")
     expect files_in("told") == files_in("plain")
+  })
+}
+
+test "the poster has the events that happened, and its chart drops in a fire's year"
+    with scenarios {
+  with_tool(() => {
+    write_file("story.csv", "year,event,caption\n151,fire,Hot\n601,scrape,Too late\n")
+    losses = between(printed("-o out --story story.csv --ages 600 {small}"), "fire killed ", "\n")
+    poster = read_file("out/display.svg") else panic("the poster wasn't saved")
+    expect poster.contains(">Hot<") and poster.contains("Killed {losses}.")
+    expect not poster.contains("Too late")
+
+    living = poster.lines().filter(line => line.starts_with("<polygon "))[2]
+    expect between(living, " {1580 * 150 / 600},", " ") != "340.0"
+    expect between(living, " {1580 * 151 / 600},", " ") == "340.0"
   })
 }

@@ -3,7 +3,7 @@ import ./rock { Site }
 import ./species { Species }
 import ./story { Event, Kind }
 import ./view { View }
-import ./side
+import ./side { Side }
 
 // A red colony holds the west of the rock. The east is held by another, of the given species.
 fn halves(rock: Rock, eastern_kind: Size) -> Ground {
@@ -38,7 +38,7 @@ fn halves(rock: Rock, eastern_kind: Size) -> Ground {
 test "a point is shown as belonging to a patch that's right there" {
   rock = Rock.new(80, 1)
   survey = Survey.of(rock, halves(rock, 0), 20)
-  for sight in View.new(rock, side.Side.south, 80).sights {
+  for sight in View.new(rock, Side.south, 80).sights {
     :rock(spot) = sight else continue
     thallus = survey.thallus_at(spot) else panic("the whole rock is covered")
     expect thallus.years.is_near(20, 0.01) and thallus.decay == 0
@@ -49,7 +49,7 @@ test "a point is shown as belonging to a patch that's right there" {
 
 test "each species is painted in its color, on its own side" {
   rock = Rock.new(80, 1)
-  view = View.new(rock, side.Side.south, 80)
+  view = View.new(rock, Side.south, 80)
   picture = portrait(view, Survey.of(rock, halves(rock, 1), 20))
   var west = shading.black, east = shading.black
   for index, sight in view.sights {
@@ -62,7 +62,7 @@ test "each species is painted in its color, on its own side" {
 
 test "a dark line runs between two colonies of one species" {
   rock = Rock.new(80, 1)
-  picture = portrait(View.new(rock, side.Side.south, 200), Survey.of(rock, halves(rock, 0), 1))
+  picture = portrait(View.new(rock, Side.south, 200), Survey.of(rock, halves(rock, 0), 1))
   for y in 50..90 {
     row = picture.pixels[y * 200 + 70..y * 200 + 130].map(pixel => pixel.r)
     expect row.any(red => red < 0.05) and row.count(red => red > 0.2) > 30
@@ -74,7 +74,7 @@ test "dead crust is shown until it has flaked off" {
   var ground = halves(rock, 1)
   for at in 0..rock.sites.size { expect ground.wither(at, 100 * 365) }
   (dead, flaked) = (Survey.of(rock, ground, 100), Survey.of(rock, ground, 109))
-  for sight in View.new(rock, side.Side.south, 20).sights {
+  for sight in View.new(rock, Side.south, 20).sights {
     :rock(spot) = sight else continue
     expect dead.thallus_at(spot) is some(thallus) and thallus.decay > 0.2
     expect flaked.thallus_at(spot) is none
@@ -90,7 +90,7 @@ fn remains(kind: Kind, is_already_dead: Bool) -> List<Rgb> {
   }
 
   ground.suffer(Event { year: 100, kind }, 25)
-  view = View.new(rock, side.Side.south, 60)
+  view = View.new(rock, Side.south, 60)
   pixels = portrait(view, Survey.of(rock, ground, 100)).pixels
   var seen = List<Rgb>()
   for index, sight in view.sights {

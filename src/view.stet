@@ -5,7 +5,7 @@ import ./camera { Camera, Exposure, to_sun }
 import ./grass { draw_blades, soil_color }
 import ./noise
 import ./rock { Rock, reach }
-import ./side
+import ./side { Side }
 
 // What covers a point of the rock. The height is in millimeters.
 pub data Coat { color: Rgb, height: F32 }
@@ -30,7 +30,7 @@ pub type Sight = turf(Rgb) | rock(Spot)
 
 pub data View { camera: Camera, sights: List<Sight> }
 
-pub fn View.new(rock: Rock, side: side.Side, width: Size) -> View {
+pub fn View.new(rock: Rock, side: Side, width: Size) -> View {
   camera = Camera.new(rock, side, width)
   var sights = parallel.filled_by(camera.width * camera.height, index => {
     through = camera.through(index % width, index / width)
@@ -108,11 +108,7 @@ pub fn granite(position: Vec3, foot: F32) -> Coat {
 }
 
 test "the whole boulder is in the frame, and fills a good part of it" {
-  view = View.new(
-    Rock.new(50, each(0..8)),
-    each(side.Side.east, side.Side.north, side.Side.southwest),
-    40,
-  )
+  view = View.new(Rock.new(50, each(0..8)), each(Side.east, Side.north, Side.southwest), 40)
   for index, sight in view.sights {
     (x, y) = (index % 40, index / 40)
     if x == 0 or x == 39 or y == 0 or y == 29 { expect sight is :turf(_) }
@@ -123,7 +119,7 @@ test "the whole boulder is in the frame, and fills a good part of it" {
 
 test "grass hides a little of the boulder's foot, and nothing higher" {
   rock = Rock.new(50, 1)
-  view = View.new(rock, side.Side.south, 240)
+  view = View.new(rock, Side.south, 240)
   var hidden = 0
   for index, sight in view.sights {
     eye = view.camera.through(index % 240, index / 240) - view.camera.forward * 50

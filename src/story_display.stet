@@ -1,0 +1,110 @@
+// The story on the poster: a numbered mark on the chart for each event, and a list of them.
+part of display
+
+import ./story { Event, Kind }
+
+const lane_height = 40
+
+table color_of(kind: Kind) -> Str {
+  :fire   => "#ff8266"
+  :scrape => "#f2e3b3"
+  :smog   => "#c9a8e8"
+  :shade  => "#7cc4f0"
+}
+
+fn title_of(index: Int, event: Event) -> Text {
+  name = event.kind.name
+  "{index + 1}. {name[..1].upper_ascii()}{name[1..]}"
+}
+
+// Returns the marks, and how far they reach above the chart. Each has a line down the chart, and a
+// span has a bar and another line at its end. A mark goes in the lowest lane that has room for it.
+fn marks_svg(outcomes: [Outcome], last_year: Int) -> (Html, Int) {
+  var lines = List<Html>(), titles = List<Html>(), lane_ends = List<Int>()
+  for index, outcome in outcomes {
+    event = outcome.event
+    end_year = if event.kind.takes_until {
+      min(event.until else last_year, last_year)
+    } else {
+      event.year
+    }
+
+    (start, end) = (chart_width * event.year / last_year, chart_width * end_year / last_year)
+    title = title_of(index, event)
+    width = text_width(title)
+    left = (start - width / 2).clamp(0, chart_width - width)
+    lane = lane_ends.find_where(taken => taken + 12 <= left) else lane_ends.size
+    if lane == lane_ends.size { lane_ends.push(0) }
+    lane_ends[lane] = max(left + width, end)
+
+    (y, color) = (-12 - lane * lane_height, color_of(event.kind))
+    lines.push("""
+      <path d="M{start} {y}V{chart_height}" stroke="{color}" stroke-width="2"/><path d="M{start} {y}H{end}" stroke="{color}" stroke-width="8" stroke-linecap="round"/>
+
+      """)
+    if event.until is some(until) and until <= last_year {
+      lines.push("""
+        <path d="M{end} {y}V{chart_height}" stroke="{color}" stroke-width="2" stroke-dasharray="6 5"/>
+
+        """)
+    }
+
+    // The backing hides any line that comes down from a higher lane.
+    titles.push("""
+      <rect x="{left}" y="{y - 29}" width="{width}" height="24" fill="#1d211c"/><text x="{left + width / 2}" y="{y - 11}" text-anchor="middle" fill="{color}">{title}</text>
+
+      """)
+  }
+
+  ("{lines}{titles}", lane_ends.size * lane_height)
+}
+
+// Returns the section and its height.
+fn story_svg(list: [Species], outcomes: [Outcome]) -> (Html, Int) {
+  var years_left = 0, years_width = 0
+  for index, outcome in outcomes {
+    years_left = max(years_left, text_width(title_of(index, outcome.event)) + gap)
+    years_width = max(years_width, text_width(years_of(outcome.event)) + gap)
+  }
+
+  left = years_left + years_width
+  room = full_width - left
+  var lines = List<Html>(), top = 44
+  for index, outcome in outcomes {
+    event = outcome.event
+    lines.push(placed(0, top, """
+      <text fill="{color_of(event.kind)}">{title_of(index, event)}</text><text x="{years_left}">{years_of(event)}</text>
+      """))
+    for (text, fill) in [(event.caption, "#ece7d8"), (account_of(outcome, list), "#a9ad9c")] {
+      if text.is_empty() { continue }
+      for line in wrapped(text, room) {
+        lines.push(placed(left, top, "<text fill=\"{fill}\">{line}</text>"))
+        top += line_height
+      }
+    }
+
+    top += 10
+  }
+
+  ("<text font-size=\"32\">What happened</text>\n{lines}", top - 10 - line_height)
+}
+
+fn years_of(event: Event) -> Text {
+  if event.until is some(until) { return "Years {event.year} to {until}" }
+  if event.kind.takes_until { "From year {event.year}" } else { "Year {event.year}" }
+}
+
+fn account_of(outcome: Outcome, list: [Species]) -> Text {
+  event = outcome.event
+  target: Text = if event.side is some(side) {
+    "the {side.name} side"
+  } else if event.kind.takes_side {
+    "the whole boulder"
+  } else if event.lichens.is_empty() {
+    "all lichens"
+  } else {
+    event.lichens.map(kind => list[kind].name).join(", ")
+  }
+
+  if outcome.losses() is some(losses) { "On {target}. Killed {losses}." } else { "On {target}." }
+}
