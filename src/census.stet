@@ -38,6 +38,7 @@ pub fn Census.of(ground: Ground, year: u16) -> Census {
   // No patch is counted twice or left out.
   claim result.by_species.sum() + result.dead + result.bare == ground.patches.size
   claim result.by_colony.sum() == result.by_species.sum()
+  claim result.by_colony.sum() == ground.patches.count(patch => patch is :living(_, _))
 
   var by_colony = List.filled(ground.colonies.size, 0)
   var by_species = List.filled(ground.species.size, 0)

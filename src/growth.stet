@@ -62,8 +62,19 @@ pub type Growth {
     @ground.colonies[id - 1].landed <= @ground.colonies[id].landed
   }
 
-  // The list never changes.
+  // The story's events happen once each and in order, and none is early or passed over.
+  claim @outcomes.size <= @story.events.size
+  claim every at, outcome in @outcomes {
+    outcome.event == @story.events[at] and outcome.event.year * 365 <= @today
+  }
+
+  claim every at in @outcomes.size..@story.events.size {
+    @next_turn is some(year) and year <= @story.events[at].year
+  }
+
+  // The list and the story never change.
   claim every method { identical(@ground.species, (old @ground).species) }
+  claim every method { identical(@story, old @story) }
 
   // Time never runs backward, and no change is backdated.
   claim every method {
@@ -78,6 +89,7 @@ pub type Growth {
 
 pub fn Growth.new(rock: Rock, list: [Species], seed: Int, story: Story = no_story) -> Growth {
   claim identical(result.ground.species[..], list)
+  claim identical(result.story, story)
 
   var growth = Growth {
     ground: Ground.new(copy list, rock.sites),
@@ -103,6 +115,7 @@ pub fn Growth.run_until(edit self, rock: Rock, year: Year) -> ignorable Size {
   claim replayed(old self, rock, year * 365, result) is some(end)
     and identical(self, Growth { ..end, today: year * 365 })
   claim not @has_event_by(year * 365)
+  claim every at, event in @story.events { (at < @outcomes.size) == (event.year <= year) }
 
   last_day = year * days_per_year
   var events: Size = 0
@@ -123,21 +136,23 @@ fn Growth.has_event_by(self, day: Day) -> Bool {
   @has_plan_by(day) or (@next_turn is some(year) and year * days_per_year <= day)
 }
 
-// A turn of the story comes after that day's growth.
 fn Growth.step(edit self, rock: Rock) {
+  // A turn of the story comes after that day's growth.
+  claim if (old @next_turn) is some(year) and not (old self).has_plan_by(year * 365) {
+    @today == year * 365
+  } else {
+    (old @queue).peek() is some(next)
+      and @today == next.day
+      and every at, patch in @ground.patches {
+        patch == (old @ground).patches[at]
+          or (patch is :living(_, since) | :dead(_, since, :age) and since == @today)
+      }
+  }
+
   if @next_turn is some(year) and not @has_plan_by(year * days_per_year) {
     @today = year * days_per_year
     @take_turn(rock, year)
-  } else {
-    @follow_plan(rock)
-  }
-}
-
-fn Growth.follow_plan(edit self, rock: Rock) {
-  claim (old @queue).peek() is some(next) and @today == next.day
-  claim every at, patch in @ground.patches {
-    patch == (old @ground).patches[at]
-      or (patch is :living(_, since) | :dead(_, since, :age) and since == @today)
+    return
   }
 
   Planned { day, event } = @queue.pop(is_sooner) else panic("the queue isn't empty")
@@ -148,6 +163,9 @@ fn Growth.follow_plan(edit self, rock: Rock) {
 fn Growth.handle(edit self, rock: Rock, event: Event) {
   // With the type's claims, this dates each change on the day of its event.
   claim @today == old @today
+  claim every at, patch in @ground.patches {
+    patch == (old @ground).patches[at] or patch is :living(_, _) | :dead(_, _, :age)
+  }
 
   match event {
     :spore(kind) => {

@@ -19,8 +19,10 @@ pub fn strike(edit ground: Ground, event: Event, radius: F32) -> Outcome {
     .count(id => is_alive(old ground, id) and not is_alive(ground, id))
 
   before = Census.of(ground, u16(event.year)).by_colony
+  prove every id in 0..before.size { (before[id] > 0) == is_alive(ground, id) }
   ground.suffer(event, radius)
   after = Census.of(ground, u16(event.year)).by_colony
+  prove every id in 0..after.size { (after[id] == 0) == not is_alive(ground, id) }
   var colonies = 0
   for id in 0..before.size {
     if before[id] > 0 and after[id] == 0 { colonies += 1 }

@@ -50,6 +50,9 @@ pub fn Story.of(take events: List<Event>) -> Story {
 // A turn is a year in which an event happens or ends.
 pub fn Story.turn_after(self, year: Int) -> Year? {
   claim if result is some(turn) { turn > year }
+  claim every event in @events {
+    if event.year > year { result is some(turn) and turn <= event.year }
+  }
 
   var first: Year? = none
   for event in @events {
