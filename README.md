@@ -12,7 +12,7 @@ A run takes about ten seconds. It prints who holds how much rock at each age, an
 | File | What it has |
 |-|-|
 | `year-040.ppm` and so on | a portrait at each age |
-| `display.svg` | a poster with the portraits, their figures, a chart and a key. Open it in a browser |
+| `display.svg` | a poster with the portraits, their figures, a chart, any events, and a key with a sample of each lichen. Open it in a browser |
 | `cover.csv` | the patches held by each species, by dead crust and by nothing, at each age |
 | `colonies.csv` | the patches held by each living colony, at each age |
 
@@ -23,6 +23,7 @@ another boulder, so use a folder for each boulder.
 
 | Option | Default | |
 |-|-|-|
+| `--story` | none | a CSV file of fires, scrapes, smog and shade |
 | `--ages` | 40,90,160,300 | the years to show, from 0 to 10000 |
 | `--seed` | 1 | each gives another boulder and history |
 | `--size` | 60 | about how wide the boulder is, from 5 to 300 cm |
@@ -30,8 +31,8 @@ another boulder, so use a folder for each boulder.
 | `--width` | 1600 | the portraits' width, from 16 to 6000 pixels |
 
 The largest size takes about two minutes, and the largest width about 3 GB of memory. The exit code
-is 2 for a bad option or species list. It's 1 if something couldn't be saved, and the folder may then
-hold a mix of new files and earlier ones.
+is 2 for a bad option, species list or story. It's 1 if something couldn't be saved, and the folder
+may then hold a mix of new files and earlier ones.
 
 ## The species list
 It's a CSV file with a row for each lichen. [species.csv](species.csv) is the one that's built in,
@@ -52,25 +53,69 @@ header whose cells are all blank is skipped, though it counts for line numbers.
 If a lichen's growth times its lifespan is 2 mm or less, it may stay as specks, since a patch of rock
 is about that wide. Each such lichen gets a warning on standard error, and the run goes on.
 
+## The story
+It's a CSV file with a row for each event, and is read as the species list is. This is
+[story.csv](story.csv):
+
+    year,event,side,lichens,until,caption
+    120,fire,south,,,A grass fire
+    170,smog,,Rock shield; Salted shield,230,The mill burns coal
+    200,shade,west,,280,An oak grows up
+    260,scrape,north,,,A plow
+
+These ages show the fire's char, the smog's dead crust, the plow's work and the recovery:
+
+    ./lichens --story story.csv --out boulder-story --ages 120,175,260,300
+
+Only `year` and `event` are required, and words and names match in any case. Every event takes a
+`caption`, which can't have a control character. A cell that its event doesn't take must be blank.
+
+| `event` | It takes | What it does |
+|-|-|-|
+| `fire` | `side` | kills every living patch there, and leaves charred crust |
+| `scrape` | `side` | makes every patch there bare at once, so that survivors can creep back |
+| `smog` | `lichens`, `until` | kills those lichens, or all if it's blank, and none of their spores take hold while it lasts |
+| `shade` | `side`, `until` | makes the rock there sunless and fully damp while it lasts. The portraits' light stays the same |
+
+`side` is one of the eight that `--from` takes, or blank for the whole boulder. It's the half that
+lies that way, with a ragged edge. `year` and `until` are from 0 to 10000, and `until` is the later,
+or blank for never.
+
+An event happens, or ends, as the boulder reaches that age, before it's counted or pictured. Events
+go by year and then in the file's order, and those after the last age don't happen. Each that does is
+printed after the tables, with the patches that it killed and the colonies that it left with none,
+and is marked and listed on the poster.
+
 ## What's proved, and what's tested
 The rock is divided into patches about 2 mm across. A patch has room for only one owner, by its type.
 
 Proved, for every change to a patch (src/ground.stet):
 - A living patch passes to another colony only if the list lets that species overgrow its owner's.
 - It never passes to another colony of the same species, and colonies are never merged or renumbered.
-- Unless it's overgrown, it lives for at least its species' lifespan, however old its colony is.
+- Unless it's overgrown, burned, scraped or killed by smog, it lives for at least its species'
+  lifespan, however old its colony is.
 - No colony gains a patch from the day that it's three of its species' lifespans old.
 - Apart from where its spore lands, a colony gains only a patch that touches a living one of its own,
   and only once it has held that one long enough to cross between their centers at its species' rate.
   Finding which patches touch is only tested.
-- Dead crust blocks everyone for nine years, and the colony that died there is never the next to
-  hold the patch. It may get the patch back once another has held it.
+- Unless it's scraped, dead crust blocks everyone for nine years, and the colony that died there is
+  never the next to hold the patch. It may get the patch back once another has held it.
 - A landing, a creep or a death changes that one patch and no other. A refused one changes no ground.
 
+Proved of a story's events (src/ground.stet, src/outcome.stet, src/side.stet and src/growth.stet):
+- A fire kills just the living patches on its side, a scrape bares just its side, a smog kills just
+  its lichens, and shade changes no patch. None hands a patch to any colony.
+- An event's losses are exactly the living patches that it killed and the colonies that it left with
+  none. Printing them is only tested.
+- Opposite sides share no patch and miss none. Where their edge lies is only tested.
+- By any age, each of the story's events up to that age has been recorded once, in order of year, and
+  no later one has. That the run does to the rock just what it records is only tested, as is the order
+  within a year.
+
 Proved of the passing years (src/growth.stet, src/pausing.stet and src/ages.stet):
-- Events happen in order of date, each change bears its event's date, and colonies are numbered in
-  the order that they landed.
-- For any list, seed and boulder, a run that pauses on the way ends exactly as one that doesn't.
+- Everything happens in order of date, each gain and death bears its own date, and colonies are
+  numbered in the order that they landed.
+- For any list, story, seed and boulder, a run that pauses on the way ends exactly as one that doesn't.
 - The list of years to pause at is in order, and has each chosen age once. That the command follows
   it is only tested.
 
@@ -84,22 +129,25 @@ Proved of the table (src/census.stet):
   The proofs stop at those cells, so putting them in the files, the printout and the poster is only
   tested, as is writing `colonies.csv`.
 
-Proved of the command (src/main.stet): a run that's refused for its species list has saved no file
-and given no warning. That it's refused whenever it would overwrite that list is only tested.
+Proved of the command (src/main.stet): a run that's refused for its species list or its story has
+saved no file and given no warning. That it's refused whenever it would overwrite either is only
+tested.
 
-Only tested, on generated lists and seeds:
+Only tested, on generated lists, stories and seeds:
 - That colonies do creep. Each arrival is compared with a plain model's day (src/history.tests),
-  which covers overgrowing, sun and damp, and slowing with age.
+  which covers overgrowing, sun and damp, slowing with age, shade, and creeping back after a scrape.
+- That adding an event changes nothing before its year.
+- That no spore takes hold in its smog, and that shade changes nothing if every lichen likes either.
 - That patches do die in their time, and that a colony dies out once it has stopped.
 - That the command shows the same history whatever the ages, side and width.
 - That empty rows change nothing but line numbers.
 - Which lichens get a warning.
 - That no text on the poster overlaps, in a font as wide as Times.
 
-Only tested, mostly on fixed cases: reading the list; that patches are of about equal size; how often
-spores land and take hold; that centers die first; that each portrait and panel shows its own year
-from the side that was asked for; that the chart agrees with the table; the byte-order marks; and
-how the pictures look.
+Only tested, mostly on fixed cases: reading the list and the story; that patches are of about equal
+size; how often spores land and take hold; that centers die first; that each portrait and panel shows
+its own year from the side that was asked for; that the chart agrees with the table and the story;
+the byte-order marks; and how the pictures look.
 
 The proofs don't say that a run finishes. Indexes and arithmetic that aren't proved safe are checked
 as the program runs.

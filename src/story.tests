@@ -2,12 +2,7 @@ import ./species { parse_list, sample_csv }
 
 const header = "year,event,side,lichens,until,caption\n"
 
-const four_events = """
-  120,fire,south,,,A grass fire
-  170,smog,,Rock shield; Salted shield,230,The mill burns coal
-  200,shade,west,,280,An oak grows up
-  260,scrape,north,,,A plow
-  """
+const sample_story: Str = embed "../story.csv"
 
 fn events_of(text: Str) -> List<Event> { parse_story(text, parse_list(sample_csv)).events }
 
@@ -19,7 +14,7 @@ fn refusal_of(text: Str) -> Text {
 fn refusal(rows: Str) -> Text { refusal_of(header + rows) }
 
 test "every column is read" {
-  expect events_of(header + four_events) == [
+  expect events_of(sample_story) == [
     Event { year: 120, kind: :fire, side: :south, caption: "A grass fire" },
     Event { year: 170, kind: :smog, lichens: [2, 5], until: 230, caption: "The mill burns coal" },
     Event { year: 200, kind: :shade, side: :west, until: 280, caption: "An oak grows up" },
@@ -86,7 +81,7 @@ test refusal {
 }
 
 test "a damaged story is refused, or still makes sense" (position: u16, byte: u8) {
-  var bytes = concat([header, four_events])
+  var bytes = copy sample_story.bytes
   bytes[Int(position) % bytes.size] = byte
   events = events_of(bytes.utf8_lossy()) catch _ { return }
   for event in events {

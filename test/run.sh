@@ -23,3 +23,13 @@ for year in 040 090 160 300; do
   test "$(wc -c < "first/year-$year.ppm")" -eq $((17 + 1600 * 1200 * 3))
 done
 test "$(grep -c '<image width="800" ' first/display.svg)" -eq 4
+
+# A story with an event in every year that one can have.
+awk 'BEGIN {
+  print "year,event,side,until"
+  split("fire,south, shade,,10000 scrape,northwest, smog,,", rows, " ")
+  for (year = 0; year <= 10000; year++) print year "," rows[year % 4 + 1] (year % 4 == 3 ? year + 1 : "")
+}' > story.csv
+"$PROGRAM" --story story.csv --out told --ages 10000 --size 20 --width 16 > printed
+test "$(grep -c '^Year [0-9]*: ' printed)" -eq 10001
+grep -q '>10001. Fire<' told/display.svg
