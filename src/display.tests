@@ -263,7 +263,7 @@ test "whatever the story, no text runs into another or off the poster" (
 
   svg = story_poster(outcomes, last_year, name.syllable.text.repeat(name.repeats))
   expect_no_overlap(svg)
-  for index, _ in outcomes {
-    expect svg.count(">{index + 1}. ") == if last_year == 0 { 1 } else { 2 }
+  for index, outcome in outcomes {
+    expect svg.count(">{title_of(index, outcome.event)}<") == if last_year == 0 { 1 } else { 2 }
   }
 }
