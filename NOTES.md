@@ -1,25 +1,29 @@
 # Notes
 
 ## Open questions
-- Should a smog whose `lichens` cell has only semicolons be refused? It isn't blank and names no lichen, so for now it's refused, and doesn't kill them all.
+- Should a planting take when a living colony holds the summit? The ticket names only dead crust and smog as reasons to fail, but always taking would break rules 3 and 4. So for now it takes the patch at once if the list lets its lichen overgrow the holder's, and otherwise doesn't take. A scrape in an earlier row clears the way.
 
 ## Rules that must always hold
 1. Each patch of rock has one living owner at most.
 2. The table matches the patches exactly: every patch is counted once, under whoever holds it.
 3. A colony takes a rival's living ground only when the species list allows it.
 4. Two colonies of the same species stay two colonies when they meet, and neither takes from the other.
-5. Once its spore has landed, a colony only creeps onto patches that touch its own, and no faster than its species grows.
+5. Once it has landed, as a spore or by planting, a colony only creeps onto patches that touch its own, and no faster than its species grows.
 6. Unless it's overgrown or an event kills it, a patch lives out its species' lifespan, so a colony dies roughly from its old middle outward.
 7. The same list, story, seed and size give the same history, whichever ages are pictured.
-8. From the day that a colony is three of its species' lifespans old, counted from when its spore landed, it gains no patch, whether bare, cleared or a rival's.
+8. From the day that a colony is three of its species' lifespans old, counted from when it landed, it gains no patch, whether bare, cleared or a rival's.
 9. Stopping costs a colony no ground: the patches that it holds live, die and can be overgrown like any others.
 10. Empty rows below the header of a list or a story change nothing but line numbers.
 11. At each age, no two rows of the table by species have the same name.
 12. Without a story, a list that was accepted, and still is, gives the same history, printout, tables and portraits as before.
 13. Adding an event to a story changes nothing before that event's year.
-14. An event kills only on its own side, or only its named lichens, and hands no patch to any colony.
+14. A fire, a scrape, a smog or a shade kills only on its own side, or only its named lichens, and hands no patch to any colony.
 15. An event's losses match the patches exactly.
 16. Opposite sides share no patch and miss none.
+17. A planting changes no patch but the summit, and never takes on dead crust or during a smog on its lichen.
+18. A planting that fails uses no number, and leaves the boulder's whole history as it would have been.
+19. The tables count a planted colony exactly, and its printed line says what really happened.
+20. A story with no planting gives the same results as before there were plantings.
 
 ## Other rules
 - The table is given both by species and by colony.
@@ -42,6 +46,9 @@
 - A run replaces the files that it writes, and never removes others, such as portraits of other ages.
 - A run that would overwrite its own species list or story is refused before it saves anything.
 - An empty file is a story with no rows. Spaces and line breaks around a story's cells are dropped, and a caption is then refused for the same characters as a name. Years are whole numbers.
+- A `lichens` cell with only semicolons is refused, and a smog doesn't read it as all of them.
+- A lichen that's named twice in a cell counts once, and spare semicolons beside a name are ignored, even for a planting.
+- A planting's line gives no losses, even if it overgrew a rival on the summit.
 - A side has the same ragged edge in every event.
 - Crust that was dead before a fire isn't charred by it.
 - After a scrape, survivors set out afresh for each patch that it cleared, unless they're too old to spread. A creep onto rock where nothing had grown carries on.
