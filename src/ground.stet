@@ -88,8 +88,8 @@ pub type Ground {
     }
   }
 
-  // A colony gains only the patch that its spore lands on, and ones that it has had time to creep
-  // to.
+  // A colony gains only the patch where it lands or is planted, and ones that it has had time to
+  // creep to.
   claim every method {
     every at, before in old @patches {
       if @patches[at] != before and @patches[at] is :living(id, day) {
@@ -153,11 +153,39 @@ pub fn Ground.settle(edit self, kind: Size, at: Size, today: Day) -> Bool {
     identical(self, old self)
   }
 
-  if not @patches[at].is_clear(today) { return false }
+  @patches[at].is_clear(today) and @plant(kind, at, today)
+}
+
+// Starts a new colony on clear rock, or on a living rival that the list lets it overgrow.
+pub fn Ground.plant(edit self, kind: Size, at: Size, today: Day) -> Bool {
+  require kind < @species.size, at < @patches.size
+  claim result == match (old @patches)[at] {
+    :bare => true
+    :dead(_, died, _) => today - died >= 9 * 365
+    :living(owner, _) => {
+      spec theirs = (old @colonies)[owner].species
+      kind != theirs and @species[kind].overgrows.has(theirs)
+    }
+  }
+
+  claim if result {
+    @patches == (old @patches).with_item_at(at, :living((old @colonies).size, today))
+      and @colonies == old @colonies + [Colony { species: kind, origin: at, landed: today }]
+  } else {
+    identical(self, old self)
+  }
+
+  is_overgrowing = @patches[at].owner() is some(owner) and @may_overgrow(kind, owner)
+  if not is_overgrowing and not @patches[at].is_clear(today) { return false }
   id = @colonies.size
   @colonies.push(Colony { species: kind, origin: at, landed: today })
   @patches[at] = :living(id, today)
   true
+}
+
+fn Ground.may_overgrow(self, kind: Size, owner: Size) -> Bool {
+  rival = @colonies[owner].species
+  kind != rival and @species[kind].overgrows.has(rival)
 }
 
 fn Ground.has_stopped(self, colony: Size, today: Day) -> Bool {
@@ -172,10 +200,7 @@ pub fn Ground.may_take(self, colony: Size, at: Size, today: Day) -> Bool {
     :bare => true
     // A colony doesn't grow back into its own dead center, which is why old ones are rings.
     :dead(whose, _, _) => whose != colony and @patches[at].is_clear(today)
-    :living(owner, _) => {
-      rival = @colonies[owner].species
-      @colonies[colony].species != rival and @species_of(colony).overgrows.has(rival)
-    }
+    :living(owner, _) => @may_overgrow(@colonies[colony].species, owner)
   }
 }
 

@@ -27,6 +27,30 @@ test "a spore can't settle on a living patch, even one that it could overgrow" {
   expect ground.colonies.size == 1
 }
 
+test "a planting takes a living patch only from a species that it may overgrow" {
+  planted = each(0..3)
+  owner = each(0..3)
+  var ground = three_patches()
+  expect ground.plant(owner, 0, 0)
+  before = copy ground
+  if (planted, owner) == (1, 0) {
+    expect ground.plant(planted, 0, 5)
+    expect ground.patches == [:living(1, 5), :bare, :bare]
+    expect ground.colonies == before.colonies + [Colony { species: 1, origin: 0, landed: 5 }]
+  } else {
+    expect not ground.plant(planted, 0, 5)
+    expect ground == before
+  }
+}
+
+test "no planting takes on dead crust until it has flaked off" {
+  planted = each(0..3)
+  var ground = three_patches()
+  expect ground.settle(0, 0, 0) and ground.wither(0, 3650)
+  expect not ground.plant(planted, 0, 19 * 365 - 1) and ground.plant(planted, 0, 19 * 365)
+  expect ground.patches[0] == :living(1, 19 * 365)
+}
+
 test "a patch dies at its lifespan, flakes off, and is then open to all but its last owner" {
   var ground = three_patches()
   expect ground.settle(0, 0, 100) and ground.settle(0, 1, 100)
