@@ -29,7 +29,7 @@ fn sudden_years(story: Story, last: Year) -> List<Year> {
 
   var years = List<Year>()
   for event in story.events {
-    if event.kind is :shade or event.year > last { continue }
+    if event.kind is :shade | :plant or event.year > last { continue }
     flaked = event.year + flaking_days / days_per_year
     for year in [event.year - 1, event.year, flaked - 1, flaked] {
       if 0 <= year <= last { years.push(year) }

@@ -1,5 +1,6 @@
 import shading
 import ./layouts { huddle }
+import ./outcome { Effect }
 import ./portrait { portrait }
 import ./rock { Rock }
 import ./stories { Draft }
@@ -223,7 +224,7 @@ const four_outcomes = [
   Event { year: 40, kind: :smog, lichens: [2, 0], until: 70 },
   Event { year: 60, kind: :shade, until: 400 },
   Event { year: 100, kind: :smog },
-].map(event => Outcome { event, patches: 5120, colonies: 1 })
+].map(event => Outcome { event, effect: :losses(5120, 1) })
 
 test "events are listed with their years, sides, lichens, captions and losses" {
   texts = labels(story_poster(four_outcomes, 158)).map(label => label.text).join("|")
@@ -245,6 +246,24 @@ test "each event is marked at its year, and a span runs to its end or the chart'
       + "|M600 -52V340|M600 -52H1580|M1000 -12V340|M1000 -12H1580"
 }
 
+test "a planting is marked, and listed with its lichen, its caption and what came of it" {
+  event = Event { year: 0, kind: :plant, lichens: [2] }
+  outcomes = [
+    Outcome { event: Event { ..event, caption: "Watch this one grow" }, effect: :planted(0) },
+    Outcome { event: Event { ..event, year: 29, lichens: [1] }, effect: :did_not_take },
+  ]
+  svg = story_poster(outcomes, 158, "R&B")
+  expect labels(svg)
+    .map(label => label.text)
+    .join("|")
+    .contains(
+      "|1. Plant|2. Plant|What happened"
+        + "|1. Plant|Year 0|Watch this one grow|Planted R&amp;B 2 as colony 1."
+        + "|2. Plant|Year 29|Planted R&amp;B 1, which did not take.|The lichens|"
+    )
+  expect svg.contains(`d="M0 -12V340"`) and svg.contains(`d="M290 -12V340"`)
+}
+
 type Captioned = List<(Draft, Name)> where it.size <= 12
 
 test "whatever the story, no text runs into another or off the poster" (
@@ -256,9 +275,8 @@ test "whatever the story, no text runs into another or off the poster" (
   var outcomes = List<Outcome>()
   for (draft, words) in events.sorted_by(pair => pair.0.start) {
     event = Event { ..draft.event(), caption: words.syllable.text.repeat(3 * words.repeats).trim() }
-    if event.year <= last_year {
-      outcomes.push(Outcome { event, patches: 3_000_000, colonies: 5000 })
-    }
+    effect: Effect = if event.kind is :plant { :planted(5000) } else { :losses(3_000_000, 5000) }
+    if event.year <= last_year { outcomes.push(Outcome { event, effect }) }
   }
 
   svg = story_poster(outcomes, last_year, name.syllable.text.repeat(name.repeats))

@@ -6,8 +6,8 @@ import random
 import shading { Vec3, saturate, smoothstep, vec3 }
 import ./ground { Day, Ground, Patch, days_per_year, flaking_days, spreading_lifespans }
 import ./noise
-import ./outcome { Outcome, strike }
-import ./rock { Rock, Site, patch_area }
+import ./outcome { Effect, Outcome, strike }
+import ./rock { Rock, Site, patch_area, summit }
 import ./species { Liking, Species }
 import ./story { Story, Weather, no_story }
 

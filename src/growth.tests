@@ -180,6 +180,7 @@ fn checked_run(list: [Species], seed: Int, story: Story = no_story) -> Gains {
     while growth.has_plan_by(year * 365) { growth.step(rock) }
     history.record(growth.ground, year)
     growth.run_until(rock, year)
+    history.record_plantings(growth.ground, year)
     history.record(growth.ground, year)
     if year <= 45 and year % 3 == 0 {
       growth.sow(rock, year / 3 % list.size, year * rock.sites.size / 46)
@@ -347,7 +348,7 @@ test "survivors creep back over scraped rock, but not over their own burned crus
   var growth = planted(rock, [lichen(2.0)], [(0, 0)], rows)
   growth.run_until(rock, 50)
   survivors = held(growth, 0)
-  expect survivors == rock.sites.size - growth.outcomes[0].patches
+  expect growth.outcomes[0].effect == :losses(rock.sites.size - survivors, 0)
   expect rock.sites.size / 3 < survivors < rock.sites.size * 2 / 3
 
   growth.run_until(rock, 120)

@@ -1,7 +1,7 @@
 // A plain model of when colonies creep, which looks back over a whole run. It has no queue, and
 // takes its figures from NOTES.md and not from the code.
 import ./ground { Ground, Patch }
-import ./rock { Site }
+import ./rock { Site, summit }
 import ./species { Liking }
 import ./story { Story }
 
@@ -56,6 +56,18 @@ pub fn History.record(edit self, ground: Ground, year: Int) {
     }
 
     spells[spells.size - 1].end = year * 365 + 1
+  }
+}
+
+// Call this before `record`, after a year's events. A planted colony may be gone again by then, but
+// it has still ended every creep onto the summit.
+pub fn History.record_plantings(edit self, ground: Ground, year: Int) {
+  edit spells = @spells[summit]
+  day = year * 365
+  for colony in @ground.colonies.size..ground.colonies.size {
+    expect @story.events.any(event => event.kind is :plant and event.year == year)
+    spells[spells.size - 1].end = day
+    spells.push(Spell { patch: :living(colony, day), start: day, end: day })
   }
 }
 

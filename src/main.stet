@@ -21,7 +21,7 @@ type Pixels = Int where 16 <= it <= 6000
 data Options {
   species: cli.File?,         // a CSV list of lichens, in place of the seven built in
   out: cli.File,              // the folder to save in
-  story: cli.File?,           // a CSV list of fires, scrapes, smog and shade
+  story: cli.File?,           // a CSV list of fires, scrapes, smog, shade and plantings
   ages: Ages = default_ages,  // the years to show
   seed: Int = 1,              // each seed gives another boulder and history
   size: Centimeters = 60,     // about how wide the boulder is
@@ -132,7 +132,7 @@ fn run(options: Options) {
   save(options, colonies_name, colonies_csv(growth.ground, censuses))
   var printout = censuses.map(census => text_table(growth.ground, census))
   if not growth.outcomes.is_empty() {
-    printout.push(growth.outcomes.map(outcome => outcome.line()).join(""))
+    printout.push(growth.outcomes.map(outcome => outcome.line(list)).join(""))
   }
 
   io.write_stdout(printout.join("\n"))

@@ -1,10 +1,13 @@
-// Counts what each of the story's events cost the lichens.
+// What came of each of the story's events.
 import ./census { Census }
 import ./ground { Ground }
+import ./species { Species }
 import ./story { Event }
 
-// The living patches that an event killed, and the colonies that it left with none.
-pub data Outcome { event: Event, patches: Int, colonies: Int }
+// Losses are the living patches that an event killed, and the colonies that it left with none.
+pub type Effect = losses(patches: Int, colonies: Int) | planted(colony: Size) | did_not_take
+
+pub data Outcome { event: Event, effect: Effect }
 
 spec fn is_alive(ground: Ground, id: Int) -> Bool {
   ground.patches.any(patch => patch is :living(owner, _) and owner == id)
@@ -12,11 +15,13 @@ spec fn is_alive(ground: Ground, id: Int) -> Bool {
 
 pub fn strike(edit ground: Ground, event: Event, radius: F32) -> Outcome {
   claim result.event == event
-  claim result.patches
-    == (old ground).patches.count(patch => patch is :living(_, _))
-      - ground.patches.count(patch => patch is :living(_, _))
-  claim result.colonies == range_list(0, ground.colonies.size)
-    .count(id => is_alive(old ground, id) and not is_alive(ground, id))
+  claim result.effect is :losses(killed, _)
+    and killed
+      == (old ground).patches.count(patch => patch is :living(_, _))
+        - ground.patches.count(patch => patch is :living(_, _))
+  claim result.effect is :losses(_, lost)
+    and lost == range_list(0, ground.colonies.size)
+      .count(id => is_alive(old ground, id) and not is_alive(ground, id))
 
   before = Census.of(ground, u16(event.year)).by_colony
   prove every id in 0..before.size { (before[id] > 0) == is_alive(ground, id) }
@@ -28,13 +33,14 @@ pub fn strike(edit ground: Ground, event: Event, radius: F32) -> Outcome {
     if before[id] > 0 and after[id] == 0 { colonies += 1 }
   }
 
-  Outcome { event, patches: before.sum() - after.sum(), colonies }
+  Outcome { event, effect: :losses(before.sum() - after.sum(), colonies) }
 }
 
-// Returns none for an event that can't kill.
+// Returns none for shade, which can't kill, and for a planting.
 pub fn Outcome.losses(self) -> Text? {
   if @event.kind is :shade { return none }
-  "{counted(@patches, "patch", "patches")} and {counted(@colonies, "colony", "colonies")}"
+  :losses(patches, colonies) = @effect else return none
+  "{counted(patches, "patch", "patches")} and {counted(colonies, "colony", "colonies")}"
 }
 
 // Like the tables, and unlike `with_noun`, this puts no commas in a number.
@@ -42,7 +48,17 @@ fn counted(count: Int, one: Str, many: Str) -> Text {
   "{count} {if count == 1 { one } else { many }}"
 }
 
-pub fn Outcome.line(self) -> Text {
+// Says what was planted and whether it took. Returns none for any other event.
+pub fn Outcome.planting(self, list: [Species]) -> Text? {
+  match @effect {
+    :losses(_, _) => none
+    :planted(id) => "{list[@event.lichen()].name} as colony {id + 1}"
+    :did_not_take => "{list[@event.lichen()].name}, which did not take"
+  }
+}
+
+pub fn Outcome.line(self, list: [Species]) -> Text {
+  if @planting(list) is some(planting) { return "Year {@event.year}: planted {planting}\n" }
   killed: Text = if @losses() is some(losses) { " killed {losses}" } else { "" }
   "Year {@event.year}: {@event.kind.name}{killed}\n"
 }

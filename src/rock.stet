@@ -16,6 +16,9 @@ pub const patch_area: F64 = 3.7
 // Sites that are further apart than this never touch.
 pub const reach: F32 = 2.3 * spacing
 
+// The patch that's straight above the boulder's middle. `scatter` places its site first.
+pub const summit = 0
+
 pub data Site {
   position: Vec3,
   sun: F32,               // from 0 to 1

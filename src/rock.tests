@@ -15,6 +15,11 @@ test "patches touch both ways, and all can be reached from the summit" {
   expect reached.size == rock.sites.size
 }
 
+test "the summit is straight above the boulder's middle" {
+  position = small_rock().sites[summit].position
+  expect position.x == 0 and position.y == 0 and position.z > 20
+}
+
 test "sites lie on the surface, above the turf and apart" {
   rock = small_rock()
   for site in rock.sites {

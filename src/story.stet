@@ -13,6 +13,7 @@ pub table Kind | takes_side: Bool | takes_lichens: Bool | takes_until: Bool {
   scrape       | true             | false               | false
   smog         | false            | true                | true
   shade        | true             | false               | true
+  plant        | false            | true                | false
 }
 
 pub data Event {
@@ -30,8 +31,18 @@ pub fn Event.covers(self, point: Vec3, radius: F32) -> Bool {
 
 pub fn Event.names(self, kind: Size) -> Bool { @lichens.is_empty() or @lichens.has(kind) }
 
+// The one that a planting names.
+pub fn Event.lichen(self) -> Size {
+  [kind] = @lichens else panic("a planting names one lichen")
+  kind
+}
+
 fn Event.lasts_past(self, year: Int) -> Bool {
   @year <= year and not (@until is some(end) and end <= year)
+}
+
+fn Event.smogs(self, kind: Size, year: Int) -> Bool {
+  @kind is :smog and @lasts_past(year) and @names(kind)
 }
 
 // The events are in the order that they happen.
@@ -63,6 +74,13 @@ pub fn Story.turn_after(self, year: Int) -> Year? {
   first
 }
 
+// Whether the lichen is in a smog when the event at this position happens. A smog that ends in that
+// year is over, and one that begins in it counts only if it comes first.
+pub fn Story.is_smogged_at(self, position: Size, kind: Size) -> Bool {
+  year = @events[position].year
+  @events[..position].any(event => event.smogs(kind, year))
+}
+
 // What the spans do to the boulder, from one turn to the next.
 pub data Weather {
   smogged: List<Bool>,  // for each lichen
@@ -84,10 +102,7 @@ pub fn Story.weather(self, year: Int, kinds: Size) -> Weather {
     }
   }
 
-  smogged = List.filled_by(kinds, kind => {
-    @events.any(event => event.kind is :smog and event.lasts_past(year) and event.names(kind))
-  })
-
+  smogged = List.filled_by(kinds, kind => @events.any(event => event.smogs(kind, year)))
   var shaded = List<Side?>()
   for event in @events {
     if event.kind is :shade and event.lasts_past(year) { shaded.push_unique(event.side) }
@@ -140,11 +155,13 @@ fn parse_event(row: Row, positions: Map<Text, Int>, line: Int) -> Event {
     event.side = side
   }
 
-  if not row.lichens.is_blank() {
-    event.lichens = parse_names(row.lichens, positions, line)
-    if event.lichens.is_empty() {
-      fail InvalidSheet { line, reason: "lichens must name a lichen, or be blank for all" }
-    }
+  event.lichens = parse_names(row.lichens, positions, line)
+  if kind is :plant and event.lichens.size != 1 {
+    fail InvalidSheet { line, reason: "lichens must name exactly one lichen for plant" }
+  }
+
+  if event.lichens.is_empty() and not row.lichens.is_blank() {
+    fail InvalidSheet { line, reason: "lichens must name a lichen, or be blank for all" }
   }
 
   if not row.until.is_blank() {

@@ -51,7 +51,7 @@ test "a mistake is refused with its line" {
   expect refusal_of("year,event,where\n").starts_with("1: the column \"where\" isn't one of year, ")
   expect refusal_of("year,side\n") == "1: the column \"event\" is missing"
   expect refusal("1,fire,,,,\n,,\n1,flood,,,,")
-    == "4: event must be one of fire, scrape, smog, shade"
+    == "4: event must be one of fire, scrape, smog, shade, plant"
   expect refusal("1,,,,,").starts_with("2: event must be ")
   expect refusal("1,fire,top,,,").starts_with("2: side must be one of east, northeast, ")
   expect refusal("1,smog,,Map lichen; Moss,,") == "2: Moss isn't in the list"
@@ -78,6 +78,18 @@ test refusal {
   "1,scrape,,,2,"          => "2: until must be blank for scrape"
   "1,smog,east,,,"         => "2: side must be blank for smog"
   "1,shade,,Map lichen,,"  => "2: lichens must be blank for shade"
+}
+
+test "a planting names exactly one lichen, and has no side or end" {
+  expect events_of(
+    header + "0, Plant ,,{each(" rock SHIELD", "Rock shield;", "Rock shield;rock shield")},,Hi"
+  ) == [Event { year: 0, kind: :plant, lichens: [2], caption: "Hi" }]
+  expect refusal("1,plant,,{each("", " ", ";", "Map lichen; Rim lichen")},,")
+    == "2: lichens must name exactly one lichen for plant"
+  expect refusal_of("year,event\n1,plant") == "2: lichens must name exactly one lichen for plant"
+  expect refusal("1,plant,,Moss,,") == "2: Moss isn't in the list"
+  expect refusal("1,plant,east,Map lichen,,") == "2: side must be blank for plant"
+  expect refusal("1,plant,,Map lichen,2,") == "2: until must be blank for plant"
 }
 
 test "a damaged story is refused, or still makes sense" (position: u16, byte: u8) {

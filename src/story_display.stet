@@ -10,6 +10,7 @@ table color_of(kind: Kind) -> Str {
   :scrape => "#f2e3b3"
   :smog   => "#c9a8e8"
   :shade  => "#7cc4f0"
+  :plant  => "#6fe08a"
 }
 
 fn title_of(index: Int, event: Event) -> Text {
@@ -95,6 +96,7 @@ fn years_of(event: Event) -> Text {
 }
 
 fn account_of(outcome: Outcome, list: [Species]) -> Text {
+  if outcome.planting(list) is some(planting) { return "Planted {planting}." }
   event = outcome.event
   target: Text = if event.side is some(side) {
     "the {side.name} side"

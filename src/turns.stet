@@ -8,13 +8,28 @@ fn Growth.take_turn(edit self, rock: Rock, year: Year) {
   claim @today == old @today
 
   while @story.events.get(@outcomes.size) is some(event) and event.year == year {
-    before = copy @ground.patches
-    @outcomes.push(strike(edit @ground, event, rock.shape.radius))
-    @plan_recovery(rock, before)
+    if event.kind is :plant {
+      outcome = Outcome { event: copy event, effect: @plant(rock, event.lichen()) }
+      @outcomes.push(outcome)
+    } else {
+      before = copy @ground.patches
+      @outcomes.push(strike(edit @ground, event, rock.shape.radius))
+      @plan_recovery(rock, before)
+    }
   }
 
   @change_weather(rock, @story.weather(year, @ground.species.size))
   @next_turn = @story.turn_after(year)
+}
+
+// Plays the planting that's next in the story. It can't go by `weather`, which doesn't change until
+// the year's events are done.
+fn Growth.plant(edit self, rock: Rock, kind: Size) -> Effect {
+  if @story.is_smogged_at(@outcomes.size, kind) { return :did_not_take }
+  colony = @ground.colonies.size
+  if not @ground.plant(kind, summit, @today) { return :did_not_take }
+  @plan_life(rock, colony, summit)
+  :planted(colony)
 }
 
 // Plans what follows from the changes that an event has just made.
