@@ -693,6 +693,14 @@ test "a bad story is refused with its file and line, and nothing is saved" with 
       "line 4: Beard lichen isn't in the list",
     ),
     ("year,event,until\n50,shade,50\n", "line 2: until must be later than year"),
+    (
+      "year,event,lichens,until\n10,plant,,\n",
+      "line 2: lichens must name exactly one lichen for plant",
+    ),
+    (
+      "year,event,lichens,until\n0,plant,Map lichen,\n900,plant,Map lichen; Rim lichen,\n",
+      "line 3: lichens must name exactly one lichen for plant",
+    ),
   )
   with_tool(() => {
     write_file("story.csv", story)
@@ -740,5 +748,181 @@ test "the poster has the events that happened, and its chart drops in a fire's y
     living = poster.lines().filter(line => line.starts_with("<polygon "))[2]
     expect between(living, " {1580 * 150 / 600},", " ") != "340.0"
     expect between(living, " {1580 * 151 / 600},", " ") == "340.0"
+  })
+}
+
+test "a planting is counted in its own year, and printed as the list spells it" with scenarios {
+  with_tool(() => {
+    write_file(
+      "story.csv",
+      "year,event,lichens,caption\n0, Plant , dust LICHEN ,The first flake\n1,plant,Map lichen,Too late to be seen\n",
+    )
+    stdout = printed("--story story.csv --out out --size 20 --seed 1 --width 16 --ages 0")
+    expect stdout == """
+      Year 0           colonies  patches  percent
+      Map lichen              0        0      0.0
+      Sunburst lichen         0        0      0.0
+      Rock shield             0        0      0.0
+      Rim lichen              0        0      0.0
+      Rusty tile              0        0      0.0
+      Salted shield           0        0      0.0
+      Dust lichen             1        1      0.0
+      Dead crust                       0      0.0
+      Bare rock                    14451    100.0
+
+      Year 0: planted Dust lichen as colony 1
+
+      """
+  })
+}
+
+test "a planting after a scrape gets the next number" with scenarios {
+  with_tool(() => {
+    write_file("story.csv", "year,event,lichens,until\n150,scrape,,\n150,plant,Rock shield,\n")
+    stdout = printed("--story story.csv --out out --size 20 --seed 1 --width 16 --ages 149,150")
+    expect stdout == """
+      Year 149         colonies  patches  percent
+      Map lichen              6     1762     12.2
+      Sunburst lichen         3     4103     28.4
+      Rock shield             0        0      0.0
+      Rim lichen              2     2807     19.4
+      Rusty tile              2      451      3.1
+      Salted shield           1     1660     11.5
+      Dust lichen             1     1262      8.7
+      Dead crust                     637      4.4
+      Bare rock                     1770     12.2
+
+      Year 150         colonies  patches  percent
+      Map lichen              0        0      0.0
+      Sunburst lichen         0        0      0.0
+      Rock shield             1        1      0.0
+      Rim lichen              0        0      0.0
+      Rusty tile              0        0      0.0
+      Salted shield           0        0      0.0
+      Dust lichen             0        0      0.0
+      Dead crust                       0      0.0
+      Bare rock                    14451    100.0
+
+      Year 150: scrape killed 12005 patches and 15 colonies
+      Year 150: planted Rock shield as colony 18
+
+      """
+  })
+}
+
+test "a planting doesn't take in a smog, and the run goes on" with scenarios {
+  with_tool(() => {
+    write_file("story.csv", "year,event,lichens,until\n0,smog,,30\n29,plant,Map lichen,\n")
+    stdout = printed("--story story.csv --out out --size 20 --seed 1 --width 16 --ages 29,100")
+    expect stdout == """
+      Year 29          colonies  patches  percent
+      Map lichen              0        0      0.0
+      Sunburst lichen         0        0      0.0
+      Rock shield             0        0      0.0
+      Rim lichen              0        0      0.0
+      Rusty tile              0        0      0.0
+      Salted shield           0        0      0.0
+      Dust lichen             0        0      0.0
+      Dead crust                       0      0.0
+      Bare rock                    14452    100.0
+
+      Year 100         colonies  patches  percent
+      Map lichen              7     1809     12.5
+      Sunburst lichen         0        0      0.0
+      Rock shield             0        0      0.0
+      Rim lichen              1      384      2.7
+      Rusty tile              0        0      0.0
+      Salted shield           1        1      0.0
+      Dust lichen             1        5      0.0
+      Dead crust                       0      0.0
+      Bare rock                    12253     84.8
+
+      Year 0: smog killed 0 patches and 0 colonies
+      Year 29: planted Map lichen, which did not take
+
+      """
+  })
+}
+
+test "a smog that ends in a planting's year is over" with scenarios {
+  with_tool(() => {
+    write_file("story.csv", "year,event,lichens,until\n30,plant,Map lichen,\n0,smog,,30\n")
+    stdout = printed("--story story.csv --out out --size 20 --seed 1 --width 16 --ages 30")
+    expect stdout == """
+      Year 30          colonies  patches  percent
+      Map lichen              1        1      0.0
+      Sunburst lichen         0        0      0.0
+      Rock shield             0        0      0.0
+      Rim lichen              0        0      0.0
+      Rusty tile              0        0      0.0
+      Salted shield           0        0      0.0
+      Dust lichen             0        0      0.0
+      Dead crust                       0      0.0
+      Bare rock                    14451    100.0
+
+      Year 0: smog killed 0 patches and 0 colonies
+      Year 30: planted Map lichen as colony 1
+
+      """
+  })
+}
+
+test "a smog that begins in a planting's year counts only if its row is earlier" with scenarios {
+  with_tool(() => {
+    write_file(
+      "story.csv",
+      "year,event,lichens,until\n0,plant,Rim lichen,\n0,smog,Rim lichen,\n0,scrape,,\n0,plant,Rim lichen,\n0,plant,Rusty tile,\n",
+    )
+    stdout = printed("--story story.csv --out out --size 20 --seed 1 --width 16 --ages 0")
+    expect stdout == """
+      Year 0           colonies  patches  percent
+      Map lichen              0        0      0.0
+      Sunburst lichen         0        0      0.0
+      Rock shield             0        0      0.0
+      Rim lichen              0        0      0.0
+      Rusty tile              1        1      0.0
+      Salted shield           0        0      0.0
+      Dust lichen             0        0      0.0
+      Dead crust                       0      0.0
+      Bare rock                    14451    100.0
+
+      Year 0: planted Rim lichen as colony 1
+      Year 0: smog killed 1 patch and 1 colony
+      Year 0: scrape killed 0 patches and 0 colonies
+      Year 0: planted Rim lichen, which did not take
+      Year 0: planted Rusty tile as colony 2
+
+      """
+  })
+}
+
+test "a planting doesn't take until the summit's dead crust has flaked off" with scenarios {
+  with_tool(() => {
+    write_file(
+      "story.csv",
+      "year,event,lichens,until\n150,fire,,\n158,plant,Rim,\n159,plant,Rim,\n",
+    )
+    write_file(
+      "list.csv",
+      "name,color,growth,likes,lifespan,spores\nRim,#dddad0,2,either,1000,abundant\n",
+    )
+    stdout =
+      printed("list.csv --story story.csv --out out --size 20 --seed 1 --width 16 --ages 158,159")
+    expect stdout == """
+      Year 158    colonies  patches  percent
+      Rim                0        0      0.0
+      Dead crust              14452    100.0
+      Bare rock                   0      0.0
+
+      Year 159    colonies  patches  percent
+      Rim                1        1      0.0
+      Dead crust                  0      0.0
+      Bare rock               14451    100.0
+
+      Year 150: fire killed 14452 patches and 4 colonies
+      Year 158: planted Rim, which did not take
+      Year 159: planted Rim as colony 5
+
+      """
   })
 }
