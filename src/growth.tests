@@ -2,6 +2,7 @@ import ./ground { Colony }
 import ./history { Gains, History, share_of_rate }
 import ./species { Spores, parse_list, sample_csv }
 import ./stories { Draft, Drafts, told }
+import ./story { parse_story }
 
 fn lichen(growth: F64, lifespan: Int = 5000, take overgrows: List<Int> = []) -> Species {
   Species { name: "lichen", color: 0, growth, lifespan, overgrows }
@@ -485,4 +486,107 @@ test "in shade, all of a damp lover's spores take hold, and a twentieth of a sun
     landings(rock, :abundant, likes, "0,shade,,").size,
     F64(rock.sites.size) * landings_per_patch(180.0 * share),
   )
+}
+
+test "in sun or shade, a planted colony lives and dies as one whose spore landed that day" {
+  rock = Rock.new(60, 1)
+  list = [Species { ..lichen(4.0, lifespan: 20), likes: each(Liking.all) }]
+  shade = "{each(0, 30)},shade,"
+  story = parse_story("year,event,lichens\n{shade}\n7,plant,lichen", list)
+  var growth = Growth.new(rock, list, 1, story), sown = planted(rock, list, [], "{shade},")
+  growth.queue.clear()
+  sown.run_until(rock, 7)
+  sown.sow(rock, 0, summit)
+  for year in 7..=100 {
+    growth.run_until(rock, year)
+    sown.run_until(rock, year)
+    expect growth.ground == sown.ground
+  }
+
+  expect held(growth, 0) == 0 and growth.ground.patches.count(patch => patch is :dead(0, _, _)) > 5
+}
+
+// Follows each event with a planting, in its own year or the next decade.
+fn with_plantings(drafts: [Draft], lichens: [[Bool; 3]; 6]) -> List<Draft> {
+  var longer = List<Draft>()
+  for at, draft in drafts {
+    start = min(draft.start + Int(lichens[at][0]), 12)
+    longer.extend([draft, Draft { ..draft, start, kind: :plant, lichens: lichens[at] }])
+  }
+
+  longer
+}
+
+test "whatever the story, each planting does to the summit what a plain model says" (
+  rivals: [Rival; 3],
+  drafts: Drafts,
+  lichens: [[Bool; 3]; 6],
+) {
+  rock = Rock.new(50, 1)
+  rows = with_plantings(drafts, lichens)
+  events = rows.map(Draft.event)
+  var growth = crowded(rock, list_of(rivals), rows)
+  for year in 0..=120 by 10 {
+    day = year * 365
+    while growth.has_plan_by(day) { growth.step(rock) }
+    var top = growth.ground.patches[0], colonies = copy growth.ground.colonies
+    var effects = List<Effect>()
+    for row, event in events {
+      if event.year != year or not event.covers(rock.sites[0].position, 25) { continue }
+      match (event.kind, top) {
+        (:scrape, _) => top = :bare
+        (:fire, :living(id, _)) => top = :dead(id, day, :fire)
+        (:smog, :living(id, _)) if event.names(colonies[id].species) => top = :dead(id, day, :smog)
+        (:plant, _) => {
+          kind = event.lichens[0]
+          var takes = match top {
+            :bare => true
+            :dead(_, died, _) => died <= day - 9 * 365
+            :living(id, _) => list_of(rivals)[kind].overgrows.has(colonies[id].species)
+          }
+
+          for smog_row, smog in events {
+            is_on = (smog.year, smog_row) < (year, row) and year < (smog.until else 999)
+            if smog.kind is :smog and smog.names(kind) and is_on { takes = false }
+          }
+
+          effects.push(if takes { :planted(colonies.size) } else { :did_not_take })
+          if takes {
+            top = :living(colonies.size, day)
+            colonies.push(Colony { species: kind, origin: 0, landed: day })
+          }
+        }
+        else => {}
+      }
+    }
+
+    done = growth.outcomes.size
+    growth.run_until(rock, year)
+    plantings = growth.outcomes[done..].filter(outcome => outcome.event.kind is :plant)
+    expect plantings.map(outcome => outcome.effect) == effects
+    expect growth.ground.patches[0] == top and growth.ground.colonies == colonies
+  }
+}
+
+test "leaving out the plantings that failed changes nothing, down to the plans and their luck" (
+  rivals: [Rival; 3],
+  drafts: Drafts,
+  lichens: [[Bool; 3]; 6],
+) {
+  rock = Rock.new(50, 1)
+  rows = with_plantings(drafts, lichens).sorted_by(draft => draft.start)
+  var tried = crowded(rock, list_of(rivals), rows), finished = copy tried, kept = List<Draft>()
+  finished.run_until(rock, 120)
+  for at, outcome in finished.outcomes {
+    if outcome.effect is not :did_not_take { kept.push(rows[at]) }
+  }
+
+  var plain = crowded(rock, list_of(rivals), kept)
+  for year in 0..=150 by 10 {
+    tried.run_until(rock, year)
+    plain.run_until(rock, year)
+    expect tried.ground == plain.ground and tried.queue.unordered() == plain.queue.unordered()
+  }
+
+  expect tried.rng.float() == plain.rng.float()
 }

@@ -926,3 +926,46 @@ test "a planting doesn't take until the summit's dead crust has flaked off" with
       """
   })
 }
+
+test "a planting takes a living summit only as the list allows, and is counted by its number"
+    with scenarios {
+  with_tool(() => {
+    rows = ["Meek", "Meek", "Bold", "Meek", "Bold"].map(name => "1,plant,{name}\n").join("")
+    write_file("story.csv", "year,event,lichens\n{rows}")
+    expect printed("two.csv -o out --story story.csv --ages 1 {small}").ends_with("""
+
+      Year 1: planted Meek as colony 1
+      Year 1: planted Meek, which did not take
+      Year 1: planted Bold as colony 2
+      Year 1: planted Meek, which did not take
+      Year 1: planted Bold, which did not take
+
+      """)
+    expect saved_rows("out/colonies.csv") == [["1", "2", "Bold", "1", "1"]]
+    expect saved_rows("out/cover.csv")[..2].map(row => row.join(","))
+      == ["1,Meek,0,0,0.0", "1,Bold,1,1,0.0"]
+  })
+}
+
+test "a planting that fails changes no table, portrait or band of the chart" with scenarios {
+  rows = each(
+    "0,smog,,30\n29,plant,Rim lichen,\n",
+    "0,plant,Rim lichen,\n21,fire,,\n23,plant,Rim lichen,\n",
+  )
+  with_tool(() => {
+    write_file("tried.csv", "year,event,lichens,until\n{rows}")
+    write_file("plain.csv", "year,event,lichens,until\n{rows.trim().cut_last('\n').0}")
+    tried = printed("-o tried --story tried.csv --ages 600 {small}")
+    plain = printed("-o plain --story plain.csv --ages 600 {small}")
+    expect tried.strip_prefix(plain)?.cut(':').1 == " planted Rim lichen, which did not take\n"
+    for name in ["cover.csv", "colonies.csv", "year-600.ppm"] {
+      expect saved_bytes("tried/{name}") == saved_bytes("plain/{name}")
+    }
+
+    bands = ["tried", "plain"].map(folder => {
+      between(saved_bytes("{folder}/display.svg").utf8_lossy(), "<polygon ", "<path ")
+    })
+
+    expect bands[0] == bands[1]
+  })
+}
