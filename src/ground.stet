@@ -156,18 +156,23 @@ pub fn Ground.settle(edit self, kind: Size, at: Size, today: Day) -> Bool {
   @patches[at].is_clear(today) and @plant(kind, at, today)
 }
 
-// Starts a new colony on clear rock, or on a living rival that the list lets it overgrow.
-pub fn Ground.plant(edit self, kind: Size, at: Size, today: Day) -> Bool {
-  require kind < @species.size, at < @patches.size
-  claim result == match (old @patches)[at] {
+// A planting takes on clear rock, or on a living rival that the list lets it overgrow.
+pub spec fn Ground.is_open_to(self, kind: Int, at: Int, today: Int) -> Bool {
+  require 0 <= kind < @species.size, 0 <= at < @patches.size
+
+  match @patches[at] {
     :bare => true
     :dead(_, died, _) => today - died >= 9 * 365
     :living(owner, _) => {
-      spec theirs = (old @colonies)[owner].species
+      theirs = @colonies[owner].species
       kind != theirs and @species[kind].overgrows.has(theirs)
     }
   }
+}
 
+pub fn Ground.plant(edit self, kind: Size, at: Size, today: Day) -> Bool {
+  require kind < @species.size, at < @patches.size
+  claim result == (old self).is_open_to(kind, at, today)
   claim if result {
     @patches == (old @patches).with_item_at(at, :living((old @colonies).size, today))
       and @colonies == old @colonies + [Colony { species: kind, origin: at, landed: today }]

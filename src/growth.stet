@@ -4,7 +4,7 @@ part pausing, turns
 
 import random
 import shading { Vec3, saturate, smoothstep, vec3 }
-import ./ground { Day, Ground, Patch, days_per_year, flaking_days, spreading_lifespans }
+import ./ground { Colony, Day, Ground, Patch, days_per_year, flaking_days, spreading_lifespans }
 import ./noise
 import ./outcome { Effect, Outcome, strike }
 import ./rock { Rock, Site, patch_area, summit }
@@ -72,6 +72,16 @@ pub type Growth {
     @next_turn is some(year) and year <= @story.events[at].year
   }
 
+  // A colony that's said to be planted is of that lichen, and began on the summit on that day.
+  claim every outcome in @outcomes {
+    if outcome.effect is :planted(id) {
+      @ground.colonies.get(id) is some(colony)
+        and outcome.event.lichens.has(colony.species)
+        and colony.origin == summit
+        and colony.landed == outcome.event.year * 365
+    }
+  }
+
   // The list and the story never change.
   claim every method { identical(@ground.species, (old @ground).species) }
   claim every method { identical(@story, old @story) }
@@ -119,10 +129,24 @@ pub fn Growth.run_until(edit self, rock: Rock, year: Year) -> ignorable Size {
 
   last_day = year * days_per_year
   var events: Size = 0
-  while @has_event_by(last_day) {
+  while @next_day() is some(day) and day <= last_day {
     invariant replayed(old self, rock, last_day, events) is some(now) and identical(self, now)
+    invariant identical(@ground.species, (old @ground).species)
+    invariant identical(@story, old @story)
+    invariant @today >= old @today
+    invariant @today <= last_day
+    invariant @ground.patches.size == (old @ground).patches.size
+    invariant every at, patch in @ground.patches {
+      patch == (old @ground).patches[at]
+        or patch is :bare
+        or (patch is :living(_, since) | :dead(_, since, _) and since >= old @today)
+    }
 
+    @today = day
+    spec dated = self
+    prove identical(replayed(old self, rock, last_day, events + 1), stepped(dated, rock))
     @step(rock)
+    prove stepped(dated, rock) is some(next) and identical(self, next)
     events += 1
   }
 
@@ -132,11 +156,22 @@ pub fn Growth.run_until(edit self, rock: Rock, year: Year) -> ignorable Size {
 
 fn Growth.has_plan_by(self, day: Day) -> Bool { @queue.peek() is some(next) and next.day <= day }
 
-fn Growth.has_event_by(self, day: Day) -> Bool {
+spec fn Growth.has_event_by(self, day: Day) -> Bool {
   @has_plan_by(day) or (@next_turn is some(year) and year * days_per_year <= day)
 }
 
+// The day of the next plan or turn of the story.
+fn Growth.next_day(self) -> Day? {
+  if @next_turn is some(year) and not @has_plan_by(year * days_per_year) {
+    return year * days_per_year
+  }
+
+  @queue.peek()?.day
+}
+
 fn Growth.step(edit self, rock: Rock) {
+  proved require @next_day() == @today
+
   // A turn of the story comes after that day's growth.
   claim if (old @next_turn) is some(year) and not (old self).has_plan_by(year * 365) {
     @today == year * 365
@@ -150,14 +185,12 @@ fn Growth.step(edit self, rock: Rock) {
   }
 
   if @next_turn is some(year) and not @has_plan_by(year * days_per_year) {
-    @today = year * days_per_year
     @take_turn(rock, year)
     return
   }
 
-  Planned { day, event } = @queue.pop(is_sooner) else panic("the queue isn't empty")
-  @today = day
-  @handle(rock, event)
+  next = @queue.pop(is_sooner) else panic("the queue isn't empty")
+  @handle(rock, next.event)
 }
 
 fn Growth.handle(edit self, rock: Rock, event: Event) {

@@ -172,13 +172,21 @@ test "on a crowded rock, each patch that a colony gains touches one that it held
   expect gains > 2 * rock.sites.size
 }
 
+// Stops just short of the story's events for that year.
+fn Growth.grow_before_turn(edit self, rock: Rock, year: Year) {
+  while @has_plan_by(year * 365) and @next_day() is some(day) {
+    @today = day
+    @step(rock)
+  }
+}
+
 // Sows a spore every three years until year 45, and compares 120 years with the plain model.
 fn checked_run(list: [Species], seed: Int, story: Story = no_story) -> Gains {
   rock = Rock.new(50, seed)
   var growth = Growth.new(rock, list, seed, story)
   var history = History.new(growth.ground, story, 25)
   for year in 0..=120 {
-    while growth.has_plan_by(year * 365) { growth.step(rock) }
+    growth.grow_before_turn(rock, year)
     history.record(growth.ground, year)
     growth.run_until(rock, year)
     history.record_plantings(growth.ground, year)
@@ -528,7 +536,7 @@ test "whatever the story, each planting does to the summit what a plain model sa
   var growth = crowded(rock, list_of(rivals), rows)
   for year in 0..=120 by 10 {
     day = year * 365
-    while growth.has_plan_by(day) { growth.step(rock) }
+    growth.grow_before_turn(rock, year)
     var top = growth.ground.patches[0], colonies = copy growth.ground.colonies
     var effects = List<Effect>()
     for row, event in events {

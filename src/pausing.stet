@@ -27,11 +27,15 @@ pub fn pausing_changes_nothing(
 spec fn replayed(start: Growth, rock: Rock, last_day: Day, events: Int) -> Growth? {
   if events <= 0 { return start }
   before = try replayed(start, rock, last_day, events - 1)
-  if before.has_event_by(last_day) { stepped(before, rock) } else { none }
+  if not before.has_event_by(last_day) { return none }
+
+  // A pause changes only the date. Setting it first spares these proofs from looking inside a step.
+  stepped(Growth { ..before, today: try before.next_day() }, rock)
 }
 
 // To a proof, this is none if the step panics.
 fn stepped(growth: Growth, rock: Rock) -> Growth? {
+  if growth.next_day() != growth.today { return none }
   var next = copy growth
   next.step(rock)
   next

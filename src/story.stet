@@ -77,6 +77,13 @@ pub fn Story.turn_after(self, year: Int) -> Year? {
 // Whether the lichen is in a smog when the event at this position happens. A smog that ends in that
 // year is over, and one that begins in it counts only if it comes first.
 pub fn Story.is_smogged_at(self, position: Size, kind: Size) -> Bool {
+  require position < @events.size
+  claim result == any event in @events[..position] {
+    event.kind is :smog
+      and not (event.until is some(end) and end <= @events[position].year)
+      and (event.lichens.is_empty() or event.lichens.has(kind))
+  }
+
   year = @events[position].year
   @events[..position].any(event => event.smogs(kind, year))
 }

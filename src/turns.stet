@@ -25,6 +25,22 @@ fn Growth.take_turn(edit self, rock: Rock, year: Year) {
 // Plays the planting that's next in the story. It can't go by `weather`, which doesn't change until
 // the year's events are done.
 fn Growth.plant(edit self, rock: Rock, kind: Size) -> Effect {
+  require kind < @ground.species.size, summit < @ground.patches.size
+  claim @today == old @today
+  claim (result is :planted(_))
+    == ((old @ground).is_open_to(kind, summit, @today)
+      and not @story.is_smogged_at(@outcomes.size, kind))
+
+  // It starts the next colony on the summit, or changes nothing: not a plan or a random number.
+  claim if result is :planted(id) {
+    id == (old @ground).colonies.size
+      and @ground.colonies
+        == (old @ground).colonies + [Colony { species: kind, origin: summit, landed: @today }]
+      and @ground.patches == (old @ground).patches.with_item_at(summit, :living(id, @today))
+  } else {
+    result is :did_not_take and identical(self, old self)
+  }
+
   if @story.is_smogged_at(@outcomes.size, kind) { return :did_not_take }
   colony = @ground.colonies.size
   if not @ground.plant(kind, summit, @today) { return :did_not_take }
