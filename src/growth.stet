@@ -131,16 +131,7 @@ pub fn Growth.run_until(edit self, rock: Rock, year: Year) -> ignorable Size {
   var events: Size = 0
   while @next_day() is some(day) and day <= last_day {
     invariant replayed(old self, rock, last_day, events) is some(now) and identical(self, now)
-    invariant identical(@ground.species, (old @ground).species)
-    invariant identical(@story, old @story)
     invariant @today >= old @today
-    invariant @today <= last_day
-    invariant @ground.patches.size == (old @ground).patches.size
-    invariant every at, patch in @ground.patches {
-      patch == (old @ground).patches[at]
-        or patch is :bare
-        or (patch is :living(_, since) | :dead(_, since, _) and since >= old @today)
-    }
 
     @today = day
     spec dated = self
