@@ -23,7 +23,7 @@ another boulder, so use a folder for each boulder.
 
 | Option | Default | |
 |-|-|-|
-| `--story` | none | a CSV file of fires, scrapes, smog and shade |
+| `--story` | none | a CSV file of fires, scrapes, smog, shade and plantings |
 | `--ages` | 40,90,160,300 | the years to show, from 0 to 10000 |
 | `--seed` | 1 | each gives another boulder and history |
 | `--size` | 60 | about how wide the boulder is, from 5 to 300 cm |
@@ -76,6 +76,7 @@ Only `year` and `event` are required, and words and names match in any case. Eve
 | `scrape` | `side` | makes every patch there bare at once, so that survivors can creep back |
 | `smog` | `lichens`, `until` | kills those lichens, or all if it's blank, and none of their spores take hold while it lasts |
 | `shade` | `side`, `until` | makes the rock there sunless and fully damp while it lasts. The portraits' light stays the same |
+| `plant` | `lichens`, which must name exactly one | starts a new colony of that lichen on the summit, the patch straight above the boulder's middle |
 
 `side` is one of the eight that `--from` takes, or blank for the whole boulder. It's the half that
 lies that way, with a ragged edge. `year` and `until` are from 0 to 10000, and `until` is the later,
@@ -83,8 +84,30 @@ or blank for never.
 
 An event happens, or ends, as the boulder reaches that age, before it's counted or pictured. Events
 go by year and then in the file's order, and those after the last age don't happen. Each that does is
-printed after the tables, with the patches that it killed and the colonies that it left with none,
-and is marked and listed on the poster.
+printed after the tables, and is marked and listed on the poster. A fire, a scrape or a smog comes with
+the patches that it killed and the colonies that it left with none.
+
+### Planting
+This story gives visitors one colony to follow from its first day:
+
+    year,event,lichens,caption
+    0,plant,Rock shield,Watch this one grow
+    29,plant,Map lichen,
+
+A planted colony counts as having landed that day, gets the next number in `colonies.csv`, and then
+lives like any other. Its line says what happened:
+
+    Year 0: planted Rock shield as colony 1
+    Year 29: planted Map lichen, which did not take
+
+Sun, damp and shade don't affect whether it takes. It doesn't take:
+- on dead crust.
+- during a smog on that lichen. One that ends in that year is over, and one that begins in that year
+  counts only if its row is earlier.
+- on a living colony, unless the list lets the planted lichen overgrow that one's. A `scrape` in an
+  earlier row can clear the way.
+
+A planting that fails uses no number and changes nothing on the boulder, and the run goes on.
 
 ## What's proved, and what's tested
 The rock is divided into patches about 2 mm across. A patch has room for only one owner, by its type.
@@ -95,18 +118,26 @@ Proved, for every change to a patch (src/ground.stet):
 - Unless it's overgrown, burned, scraped or killed by smog, it lives for at least its species'
   lifespan, however old its colony is.
 - No colony gains a patch from the day that it's three of its species' lifespans old.
-- Apart from where its spore lands, a colony gains only a patch that touches a living one of its own,
-  and only once it has held that one long enough to cross between their centers at its species' rate.
-  Finding which patches touch is only tested.
+- Apart from where it lands or is planted, a colony gains only a patch that touches a living one of
+  its own, and only once it has held that one long enough to cross between their centers at its
+  species' rate. Finding which patches touch is only tested.
 - Unless it's scraped, dead crust blocks everyone for nine years, and the colony that died there is
   never the next to hold the patch. It may get the patch back once another has held it.
-- A landing, a creep or a death changes that one patch and no other. A refused one changes no ground.
+- A landing, a planting, a creep or a death changes that one patch and no other. A refused one changes
+  no ground.
 
-Proved of a story's events (src/ground.stet, src/outcome.stet, src/side.stet and src/growth.stet):
+Proved of a story's events (src/ground.stet, src/outcome.stet, src/side.stet, src/story.stet,
+src/turns.stet and src/growth.stet):
 - A fire kills just the living patches on its side, a scrape bares just its side, a smog kills just
-  its lichens, and shade changes no patch. None hands a patch to any colony.
-- An event's losses are exactly the living patches that it killed and the colonies that it left with
+  its lichens, and shade changes no patch. None of those four hands a patch to any colony.
+- Their losses are exactly the living patches that they killed and the colonies that they left with
   none. Printing them is only tested.
+- A planting takes exactly when none of the three reasons above stops it. It then starts the next
+  colony on the summit, and changes no other patch. One that fails changes no patch, colony, plan or
+  random number. That the rest of its year's turn adds no change is only tested, as is where the
+  summit lies.
+- A colony that's recorded as planted is of its row's lichen, and began on the summit on that day.
+  Printing that record is only tested.
 - Opposite sides share no patch and miss none. Where their edge lies is only tested.
 - By any age, each of the story's events up to that age has been recorded once, in order of year, and
   no later one has. That the run does to the rock just what it records is only tested, as is the order
@@ -137,6 +168,8 @@ Only tested, on generated lists, stories and seeds:
 - That colonies do creep. Each arrival is compared with a plain model's day (src/history.tests),
   which covers overgrowing, sun and damp, slowing with age, shade, and creeping back after a scrape.
 - That adding an event changes nothing before its year.
+- That a story gives the same history without its failed plantings, and that plantings among other
+  events of their year do what a plain model says.
 - That no spore takes hold in its smog, and that shade changes nothing if every lichen likes either.
 - That patches do die in their time, and that a colony dies out once it has stopped.
 - That the command shows the same history whatever the ages, side and width.

@@ -33,3 +33,20 @@ awk 'BEGIN {
 "$PROGRAM" --story story.csv --out told --ages 10000 --size 20 --width 16 > printed
 test "$(grep -c '^Year [0-9]*: ' printed)" -eq 10001
 grep -q '>10001. Fire<' told/display.svg
+
+# A planting in every year. Each that's still alive is in colonies.csv as its line says.
+awk 'BEGIN {
+  print "year,event,lichens"
+  split("Rusty tile,Map lichen,Rock shield", names, ",")
+  for (year = 0; year <= 10000; year++) {
+    if (year % 100 == 0) print year ",scrape,"
+    print year ",plant," names[year % 3 + 1]
+  }
+}' > story.csv
+"$PROGRAM" --story story.csv --out planted --ages 0,5050,10000 --size 20 --width 16 > printed
+test "$(grep -c '^Year [0-9]*: planted ' printed)" -eq 10001
+awk -F, '
+  FILENAME == "printed" { if (split($0, parts, " as colony ") == 2) said[parts[2]] = parts[1]; next }
+  $2 in said { found += 1; if (said[$2] != "Year " $4 ": planted " $3) wrong = 1 }
+  END { exit wrong || found < 3 }
+' printed planted/colonies.csv
