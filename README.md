@@ -118,9 +118,8 @@ Proved, for every change to a patch (src/ground.stet):
 - Unless it's overgrown, burned, scraped or killed by smog, it lives for at least its species'
   lifespan, however old its colony is.
 - No colony gains a patch from the day that it's three of its species' lifespans old.
-- Apart from where it lands or is planted, a colony gains only a patch that touches a living one of
-  its own, and only once it has held that one long enough to cross between their centers at its
-  species' rate. Finding which patches touch is only tested.
+- Once it has landed or been planted, a colony spreads only to patches that touch its living ones, and
+  no faster than its species grows. Finding which patches touch is only tested.
 - Unless it's scraped, dead crust blocks everyone for nine years, and the colony that died there is
   never the next to hold the patch. It may get the patch back once another has held it.
 - A landing, a planting, a creep or a death changes that one patch and no other. A refused one changes
@@ -128,27 +127,31 @@ Proved, for every change to a patch (src/ground.stet):
 
 Proved of a story's events (src/ground.stet, src/outcome.stet, src/side.stet, src/story.stet,
 src/turns.stet and src/growth.stet):
+- By any age, the run has listed each event up to that age once, in order of year, and no later one.
+  The order within a year is only tested.
 - A fire kills just the living patches on its side, a scrape bares just its side, a smog kills just
   its lichens, and shade changes no patch. None of those four hands a patch to any colony.
 - Their losses are exactly the living patches that they killed and the colonies that they left with
-  none. Printing them is only tested.
-- A planting takes exactly when none of the three reasons above stops it. It then starts the next
-  colony on the summit, and changes no other patch. One that fails changes no patch, colony, plan or
-  random number. That the rest of its year's turn adds no change is only tested, as is where the
-  summit lies.
-- A colony that's recorded as planted is of its row's lichen, and began on the summit on that day.
-  Printing that record is only tested.
-- Opposite sides share no patch and miss none. Where their edge lies is only tested.
-- By any age, each of the story's events up to that age has been recorded once, in order of year, and
-  no later one has. That the run does to the rock just what it records is only tested, as is the order
-  within a year.
+  none.
+- Opposite sides share no patch and miss none. Which half each side covers is only tested.
+- A planting takes exactly when none of the three reasons under [Planting](#planting) stops it. It
+  then starts the next colony on the summit, and changes no other patch. Where the summit lies is only
+  tested.
+- A planting that fails changes nothing on the boulder and uses no number. That the later years are
+  the same as without it is only tested.
+- A colony that's listed as planted is of its row's lichen, and began on the summit on that day.
+
+Those proofs cover each event by itself. It's only tested that the run carries out every event that it
+lists, and that the printout and the poster say what came of it. So "did not take" isn't proved to
+mean that the planting was tried and failed.
 
 Proved of the passing years (src/growth.stet, src/pausing.stet and src/ages.stet):
-- Everything happens in order of date, each gain and death bears its own date, and colonies are
-  numbered in the order that they landed.
-- For any list, story, seed and boulder, a run that pauses on the way ends exactly as one that doesn't.
-- The list of years to pause at is in order, and has each chosen age once. That the command follows
-  it is only tested.
+- Everything happens in order of date, a patch's gain or death is dated the day that it happens, and
+  colonies are numbered in the order that they landed.
+- Stopping to count or picture an age doesn't change the history, for any list, story, seed and
+  boulder.
+- The run's list of stops is in order, and has each chosen age once. That the command follows that
+  list is only tested.
 
 Proved of the table (src/census.stet):
 - The figure for each colony, each species and dead crust is exactly the number of such patches, and
@@ -156,20 +159,19 @@ Proved of the table (src/census.stet):
 - A species' number of colonies is how many of them hold a living patch.
 - No two rows of an age have exactly the same name, for any list that's accepted. That names which
   differ only in case or in the spaces around them are refused is only tested.
-- Each line's cells have its own name and figures, and its share to the nearest tenth of a percent.
-  The proofs stop at those cells, so putting them in the files, the printout and the poster is only
-  tested, as is writing `colonies.csv`.
+- Each row has the right name and figures, and its share to the nearest tenth of a percent. Putting
+  the rows in `cover.csv`, the printout and the poster is only tested, as is writing `colonies.csv`.
 
 Proved of the command (src/main.stet): a run that's refused for its species list or its story has
 saved no file and given no warning. That it's refused whenever it would overwrite either is only
 tested.
 
 Only tested, on generated lists, stories and seeds:
-- That colonies do creep. Each arrival is compared with a plain model's day (src/history.tests),
-  which covers overgrowing, sun and damp, slowing with age, shade, and creeping back after a scrape.
+- That colonies do creep, and reach each patch on the day that they should (src/history.tests). That
+  covers overgrowing, sun and damp, slowing with age, shade, and creeping back after a scrape.
 - That adding an event changes nothing before its year.
-- That a story gives the same history without its failed plantings, and that plantings among other
-  events of their year do what a plain model says.
+- That a story gives the same history without its failed plantings, and that a planting takes or
+  fails as it should when other events share its year.
 - That no spore takes hold in its smog, and that shade changes nothing if every lichen likes either.
 - That patches do die in their time, and that a colony dies out once it has stopped.
 - That the command shows the same history whatever the ages, side and width.
