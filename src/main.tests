@@ -969,3 +969,24 @@ test "a planting that fails changes no table, portrait or band of the chart" wit
     expect bands[0] == bands[1]
   })
 }
+
+test "a spreadsheet's blank columns are ignored" with scenarios {
+  with_tool(() => {
+    plain = run_list("list.csv", "name,color,growth,likes\nRim,#dddad0,1,sun\n")
+    expect run_list("list.csv", "name,color,growth,likes,\nRim,#dddad0,1,sun,\n")
+      == CommandResult { exit_code: 0, stdout: plain.stdout }
+  })
+}
+
+test "a cell under a blank heading is refused, and nothing is saved" with scenarios {
+  with_tool(() => {
+    write_file("story.csv", "year,event,,\n10,fire,,\n20,scrape,,north\n")
+    expect run_command("--story story.csv --out out --size 20 --seed 1 --width 16 --ages 50")
+      == CommandResult {
+        exit_code: 2,
+        stderr: "lichens: story.csv, line 3: column 4 has no heading\n",
+      }
+
+    expect files_in("out").is_empty()
+  })
+}
