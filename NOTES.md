@@ -24,6 +24,8 @@
 18. A planting that fails uses no number, and leaves the boulder's whole history as it would have been.
 19. The tables count a planted colony exactly, and its printed line says what really happened.
 20. A story with no planting gives the same results as before there were plantings.
+21. A run that was accepted, and still is, gives the same history, tables and portraits as before.
+22. Blank columns never change the history.
 
 ## Other rules
 - The table is given both by species and by colony.
@@ -41,6 +43,7 @@
 - A colony that's cut into pieces is still one colony. Colonies are numbered from 1 in the order that they landed.
 - Names in the list are matched without regard to case, and spaces and line breaks around them are dropped. An unknown column, an unknown rival, a repeated name or a control character inside a name is refused, and so is a name that matches Bare rock or Dead crust.
 - An empty row may have any number of cells, and they may hold spaces of any kind or line breaks. Above the header, only an empty line is skipped.
+- A blank column's heading and cells may hold those too, and a file with only blank columns counts as empty. A row may stop short of blank headings at the header's end, but one that's longer than the header is refused, even if its extra cells are blank.
 - Warnings of slow lichens come in the list's order, before the growing starts. Only growth and lifespan decide them. A run that's refused gives only its refusal.
 - On the poster, a name or a word that's too long for its place is set in smaller type.
 - A run replaces the files that it writes, and never removes others, such as portraits of other ages.

@@ -5,56 +5,85 @@ pub data InvalidSheet { line: Int, reason: Text }
 
 // Returns each row with its line number. Only spaces and tabs are trimmed from its cells.
 pub fn rows<Row: csv.Csv + Owned>(text: Str, optional_columns: [Str]) -> List<(Int, Row)> {
-  decode<Row>(with_blank_rows_emptied(text), optional_columns) catch e {
+  var reader = csv.reader(text, ',')
+  decode<Row>(edit reader, optional_columns) catch e {
     fail match e {
       csv.ParseError(error) => InvalidSheet { line: error.line, reason: "{error.kind.message()}" }
       csv.RecordError(error) => {
         hint = if error.hint.is_empty() { "" } else { " ({error.hint})" }
-        InvalidSheet { line: error.line, reason: "{error.column} {error.message}{hint}" }
+        InvalidSheet { line: reader.line, reason: "{error.column} {error.message}{hint}" }
       }
       InvalidSheet(invalid) => invalid
     }
   }
 }
 
-fn decode<Row: csv.Csv + Owned>(text: Str, optional_columns: [Str]) -> List<(Int, Row)> {
-  var reader = csv.named_reader(text, ',')
-  if reader.names.is_empty() { return [] }
-  reader.rename_columns(name => name.trim().lower_ascii())
-
-  // A misspelled optional column would otherwise be ignored without a word.
-  known = csv.column_names<Row>()
-  if reader.names.first_where(name => not known.has(name)) is some(name) {
-    reason = "the column \"{name}\" isn't one of {known.join(", ")}"
-    fail InvalidSheet { line: reader.line, reason }
-  }
-
-  for name in known {
-    if not reader.names.has(name) and not optional_columns.has(name) {
-      fail InvalidSheet { line: reader.line, reason: "the column \"{name}\" is missing" }
-    }
-  }
+fn decode<Row: csv.Csv + Owned>(
+  edit reader: csv.Reader,
+  optional_columns: [Str],
+) -> List<(Int, Row)> {
+  if not reader.next() { return [] }
+  (header_line, headings) = (reader.line, reader.row.map(heading_of))
+  names = headings.filter(heading => not heading.is_empty())
+  if names.is_empty() and not next_filled_row(edit reader) { return [] }
+  check_columns<Row>(names, optional_columns, header_line)
 
   options = csv.RecordOptions { allow_missing: optional_columns, trim_cells: true }
   var decoded = List<(Int, Row)>()
-  while reader.next() { decoded.push((reader.line, reader.decode<Row>(options))) }
+  while next_filled_row(edit reader) {
+    // The library makes records only from CSV text, so each tidied row is written out again.
+    var tidied = csv.Writer.for_programs(',')
+    tidied.write_row(names)
+    tidied.write_row(headed_cells(reader, headings))
+    decoded.push((reader.line, csv.decode<Row>(tidied.take_text(), ',', options).remove(0)))
+  }
+
   decoded
 }
 
-// Turns each row of blank cells below the header into as many empty lines as it spans. That has to
-// be done first, since a reader with column names stops for good at a row of the wrong width.
-fn with_blank_rows_emptied(text: Str) -> Text {
-  var lines = text.split('\n').list(), reader = csv.reader(text, ','), is_header = true
+fn heading_of(cell: Text) -> Text {
+  if cell.is_blank() { "" } else { cell.trim().lower_ascii() }
+}
 
-  // Malformed CSV is left for `read_rows` to report in its turn.
-  while reader.next() catch _ { false } {
-    if not is_header and reader.row.all(cell => cell.is_blank()) {
-      line_breaks = reader.row.sum(cell => cell.count("\n"))
-      for line in reader.line..=reader.line + line_breaks { lines[line - 1] = "" }
-    }
+fn check_columns<Row: csv.Csv>(names: [Text], optional_columns: [Str], line: Size) {
+  if Set.of(names).size < names.size { fail csv.ParseError { line, kind: :duplicate_column } }
 
-    is_header = false
+  // A misspelled optional column would otherwise be ignored without a word.
+  known = csv.column_names<Row>()
+  if names.first_where(name => not known.has(name)) is some(name) {
+    fail InvalidSheet { line, reason: "the column \"{name}\" isn't one of {known.join(", ")}" }
   }
 
-  lines.join("\n")
+  for name in known {
+    if not names.has(name) and not optional_columns.has(name) {
+      fail InvalidSheet { line, reason: "the column \"{name}\" is missing" }
+    }
+  }
+}
+
+fn next_filled_row(edit reader: csv.Reader) -> Bool {
+  while reader.next() {
+    if not reader.row.all(cell => cell.is_blank()) { return true }
+  }
+
+  false
+}
+
+// Returns the row without its cells under blank headings, which it may also stop short of.
+fn headed_cells(reader: csv.Reader, headings: [Text]) -> List<Text> {
+  (row, line) = (reader.row, reader.line)
+  if row.size > headings.size or headings[row.size..].any(heading => not heading.is_empty()) {
+    fail csv.ParseError { line, kind: :wrong_cell_count }
+  }
+
+  var cells = List<Text>()
+  for at, cell in row {
+    if not headings[at].is_empty() {
+      cells.push(cell)
+    } else if not cell.is_blank() {
+      fail InvalidSheet { line, reason: "column {at + 1} has no heading" }
+    }
+  }
+
+  cells
 }
