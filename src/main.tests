@@ -990,3 +990,25 @@ test "a cell under a blank heading is refused, and nothing is saved" with scenar
     expect files_in("out").is_empty()
   })
 }
+
+test "words with capitals are read, among blank columns too" with scenarios {
+  with_tool(() => {
+    write_file(
+      "list.csv",
+      "name,color,,growth,likes,form,spores,\nGold,#e8922e,,1,Sun,Rosette,ABUNDANT,\nDust,#8fc096, ,1,DAMP,Powder,Common,\n",
+    )
+    write_file("story.csv", ",year,event,side, ,\n,80,fire,south,,\n")
+    stdout =
+      printed("list.csv --story story.csv --out out --size 20 --seed 1 --width 16 --ages 100")
+    expect stdout == """
+      Year 100    colonies  patches  percent
+      Gold               6     3305     22.9
+      Dust               0        0      0.0
+      Dead crust                  0      0.0
+      Bare rock               11147     77.1
+
+      Year 80: fire killed 3533 patches and 3 colonies
+
+      """
+  })
+}
