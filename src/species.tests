@@ -118,6 +118,22 @@ test "a word that isn't allowed is refused with those that are" {
   expect ["sun", "damp", "either"].all(word => reason.contains(word))
 }
 
+fn with_capitals(word: Str, capitals: [Bool; 8]) -> Text {
+  List
+    .filled_by(word.size, at => {
+      letter = word[at..at + 1]
+      if capitals[at] { letter.upper_ascii() } else { Text(letter) }
+    })
+    .join("")
+}
+
+test "every word is read as itself, whichever of its letters are capitals" (capitals: [Bool; 8]) {
+  (likes, form, spores) = (each(Liking.all), each(Form.all), each(Spores.all))
+  words = [likes.name, form.name, spores.name].map(word => with_capitals(word, capitals))
+  expect parse_list("likes,form,spores,name,color,growth\n{words.join(",")},SUN Map,#000000,1")
+    == [Species { name: "SUN Map", color: 0, growth: 1.0, likes, form, spores, line: 2 }]
+}
+
 type BlankLines = Int where 0 <= it <= 3
 
 test "whichever column has a mistake, the refusal gives its line and its name" (
