@@ -25,7 +25,7 @@
 19. The tables count a planted colony exactly, and its printed line says what really happened.
 20. A story with no planting gives the same results as before there were plantings.
 21. A run that was accepted, and still is, gives the same history, tables and portraits as before.
-22. Blank columns never change the history.
+22. Blank columns and capitals in a word never change the history.
 
 ## Other rules
 - The table is given both by species and by colony.

@@ -38,7 +38,8 @@ may then hold a mix of new files and earlier ones.
 It's a CSV file with a row for each lichen. [species.csv](species.csv) is the one that's built in,
 and its habits were chosen to make a good display and aren't field measurements. A row below the
 header whose cells are all blank is skipped, though it counts for line numbers. A column whose heading
-and cells are all blank is ignored, and anything under a blank heading is refused.
+and cells are all blank is ignored, and anything under a blank heading is refused. The words under
+`likes`, `form` and `spores` match in any case.
 
 | Column | What it has | If it's blank or missing |
 |-|-|-|

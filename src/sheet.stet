@@ -1,12 +1,18 @@
 // Reads a CSV file that someone keeps by hand or in a spreadsheet.
 import csv
+import unicode
 
 pub data InvalidSheet { line: Int, reason: Text }
 
-// Returns each row with its line number. Only spaces and tabs are trimmed from its cells.
-pub fn rows<Row: csv.Csv + Owned>(text: Str, optional_columns: [Str]) -> List<(Int, Row)> {
+// Returns each row with its line number. Only spaces and tabs are trimmed from its cells, except in
+// a word column, whose cells lose their capitals and any space around them.
+pub fn rows<Row: csv.Csv + Owned>(
+  text: Str,
+  optional_columns: [Str],
+  word_columns: [Str] = [],
+) -> List<(Int, Row)> {
   var reader = csv.reader(text, ',')
-  decode<Row>(edit reader, optional_columns) catch e {
+  decode<Row>(edit reader, optional_columns, word_columns) catch e {
     fail match e {
       csv.ParseError(error) => InvalidSheet { line: error.line, reason: "{error.kind.message()}" }
       csv.RecordError(error) => {
@@ -21,6 +27,7 @@ pub fn rows<Row: csv.Csv + Owned>(text: Str, optional_columns: [Str]) -> List<(I
 fn decode<Row: csv.Csv + Owned>(
   edit reader: csv.Reader,
   optional_columns: [Str],
+  word_columns: [Str],
 ) -> List<(Int, Row)> {
   if not reader.next() { return [] }
   (header_line, headings) = (reader.line, reader.row.map(heading_of))
@@ -31,10 +38,15 @@ fn decode<Row: csv.Csv + Owned>(
   options = csv.RecordOptions { allow_missing: optional_columns, trim_cells: true }
   var decoded = List<(Int, Row)>()
   while next_filled_row(edit reader) {
+    var cells = headed_cells(reader, headings)
+    for at, name in names {
+      if word_columns.has(name) { cells[at] = unicode.name_key(cells[at]) }
+    }
+
     // The library makes records only from CSV text, so each tidied row is written out again.
     var tidied = csv.Writer.for_programs(',')
     tidied.write_row(names)
-    tidied.write_row(headed_cells(reader, headings))
+    tidied.write_row(cells)
     decoded.push((reader.line, csv.decode<Row>(tidied.take_text(), ',', options).remove(0)))
   }
 

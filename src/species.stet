@@ -63,6 +63,7 @@ data Row {
 Row is csv.Csv
 
 const optional_columns: [Str] = ["overgrows", "form", "lifespan", "spores"]
+const word_columns: [Str] = ["likes", "form", "spores"]
 
 // No lichen shares its name with another, or with one of the table's own rows.
 pub spec fn has_distinct_names(list: [Species]) -> Bool {
@@ -129,7 +130,7 @@ pub fn parse_list(text: Str) -> List<Species> {
 }
 
 fn read_rows(text: Str) -> List<(Int, Row)> {
-  sheet.rows<Row>(text, optional_columns)
+  sheet.rows<Row>(text, optional_columns, word_columns)
     .map(((line, row)) => (line, Row { ..row, name: unicode.trim(row.name) }))
 }
 

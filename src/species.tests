@@ -114,7 +114,7 @@ test "a missing column is blamed on the header, in a sentence" {
 }
 
 test "a word that isn't allowed is refused with those that are" {
-  reason = refusal("A,#000000,1,Sun,,,,")
+  reason = refusal("A,#000000,1,Sunny,,,,")
   expect ["sun", "damp", "either"].all(word => reason.contains(word))
 }
 
