@@ -1012,3 +1012,17 @@ test "words with capitals are read, among blank columns too" with scenarios {
       """
   })
 }
+
+const not_utf8 = "this isn't UTF-8 text, so save the file as CSV UTF-8\n"
+
+test "a Windows-1252 list is refused with its line, and with advice" with scenarios {
+  with_tool(() => {
+    write_file("list.csv", concat([
+      "name,color,growth,likes\r\nL",
+      [0xe9],
+      "canore,#dddad0,1,sun\r\n",
+    ]))
+    expect run_command("list.csv --out out")
+      == CommandResult { exit_code: 2, stderr: "lichens: list.csv, line 2: {not_utf8}" }
+  })
+}
