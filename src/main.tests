@@ -1026,3 +1026,31 @@ test "a Windows-1252 list is refused with its line, and with advice" with scenar
       == CommandResult { exit_code: 2, stderr: "lichens: list.csv, line 2: {not_utf8}" }
   })
 }
+
+table BadBytes   | bytes: [u8] {
+  windows_accent | [0xe9]
+  windows_quote  | [0x92]
+  utf16_mark     | [0xff, 0xfe]
+  cut_short      | [0xe5, 0x9c]
+  surrogate      | [0xed, 0xa0, 0x80]
+}
+
+test "wherever a list or a story stops being UTF-8, it's refused at that line" (
+  lines_above: List<Text>,
+  bad: BadBytes,
+  rest: Text?,
+) with scenarios {
+  above = lines_above.join(each("\n", "\r\n", "é\"\n\n"))
+  var contents = concat([above, bad.bytes])
+  if rest is some(text) { contents += concat([text, "\n", bad.bytes]) }
+  option = each("", "--story ")
+  with_tool(() => {
+    write_file("sheet.csv", contents)
+    expect run_command("{option}sheet.csv --out out") == CommandResult {
+      exit_code: 2,
+      stderr: "lichens: sheet.csv, line {above.split('\n').count()}: {not_utf8}",
+    }
+
+    expect files_in("out").is_empty()
+  })
+}
