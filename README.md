@@ -34,6 +34,9 @@ The largest size takes about two minutes, and the largest width about 3 GB of me
 is 2 for a bad option, species list or story. It's 1 if something couldn't be saved, and the folder
 may then hold a mix of new files and earlier ones.
 
+Lists and stories must be UTF-8, which a spreadsheet saves as "CSV UTF-8". Any other file is refused
+at the line of its first bad byte.
+
 ## The species list
 It's a CSV file with a row for each lichen. [species.csv](species.csv) is the one that's built in,
 and its habits were chosen to make a good display and aren't field measurements. A row below the

@@ -46,7 +46,14 @@ fn located(file: cli.File, line: Int, message: Str) -> Text {
 }
 
 fn read_input(file: cli.File) -> Text {
-  io.read_text(file.path()) catch e { fail BadInput { message: "{e}" } }
+  contents = io.read(file.path()) catch e { fail BadInput { message: "{e}" } }
+  if contents.find_invalid_utf8() is some(at) {
+    line = contents[..at].count(byte => byte == '\n') + 1
+    advice = "this isn't UTF-8 text, so save the file as CSV UTF-8"
+    fail BadInput { message: located(file, line, advice) }
+  }
+
+  contents.into_text() else panic("it has no invalid byte")
 }
 
 fn read_species(file: cli.File?) -> List<Species> {
