@@ -60,14 +60,18 @@ MEASURE = """
 """
 
 
-def check(browser, ages, windows):
+def poster_of(ages):
     story = Path(__file__).parent.parent / "story.csv"
     subprocess.run(
         [os.environ["PROGRAM"], "--story", story, "--out", "out", "--size", "5", "--width", "16",
          "--ages", ",".join(map(str, ages))],
         stdout=subprocess.DEVNULL, check=True)
-    browser.open("out/display.svg")
-    for width, height in windows:
+    return "out/display.svg"
+
+
+def check_windows(browser, ages):
+    browser.open(poster_of(ages))
+    for width, height in [(1920, 1080), (3840, 2160), (1080, 1920), (391, 844)]:
         browser.call("Emulation.setDeviceMetricsOverride",
                      width=width, height=height, deviceScaleFactor=1, mobile=False)
         first, room = browser.evaluate(MEASURE % (0, 0))
@@ -77,6 +81,9 @@ def check(browser, ages, windows):
         assert last["left"] == first["left"], f"scrolls sideways, {case}"
         assert abs(first["top"]) < 1 and last["bottom"] < height + 1, f"cut off, {case}"
 
+
+def check_printing(browser, ages):
+    browser.open(poster_of(ages))
     for is_landscape in (False, True):
         pdf = base64.b64decode(browser.call("Page.printToPDF", landscape=is_landscape)["data"])
         assert len(re.findall(rb"/Type /Page\b", pdf)) == 1, f"{len(ages)} ages need several pages"
@@ -90,6 +97,8 @@ signal.signal(signal.SIGALRM, lambda *_: sys.exit("Chromium took too long"))
 signal.alarm(300)
 browser = Browser()
 try:
-    check(browser, [120, 175, 260, 300], [(1920, 1080)])
+    for ages in [[0], [300], [40, 90, 300], [120, 175, 260, 300], range(301)]:
+        check_windows(browser, ages)
+    check_printing(browser, range(0, 321, 40))
 finally:
     browser.close()
