@@ -12,7 +12,7 @@ A run takes about ten seconds. It prints who holds how much rock at each age, an
 | File | What it has |
 |-|-|
 | `year-040.ppm` and so on | a portrait at each age |
-| `display.svg` | a poster with the portraits, their figures, a chart, any events, and a key with a sample of each lichen. Open it in a browser |
+| `display.svg` | a poster with the portraits, their figures, a chart, any events, and a key with a sample of each lichen. Open it in a browser, where it fills the width and scrolls down. It prints on one page |
 | `cover.csv` | the patches held by each species, by dead crust and by nothing, at each age |
 | `colonies.csv` | the patches held by each living colony, at each age |
 

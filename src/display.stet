@@ -33,6 +33,10 @@ const dot_width = 31
 const percent_width = 85
 const max_name_width = panel_width - dot_width - percent_width
 
+// In a window, the poster fills the width and scrolls down. It has no size otherwise, so that it's
+// fitted to one page when it's printed.
+const screen_style: Html = `<style>@media screen { :root { width: 100%; height: auto } }</style>`
+
 pub type Panel { pub readonly census: Census, picture: Url }
 
 pub fn Panel.new(take census: Census, picture: Picture) -> Panel {
@@ -85,6 +89,7 @@ pub fn display_svg(
   (width, height) = (full_width + 2 * margin, top + key_height + margin)
   svg: Html = """
     <svg xmlns="http://www.w3.org/2000/svg" viewBox="0 0 {width} {height}" font-family="Georgia, serif" font-size="{font_size}" fill="#ece7d8">
+    {screen_style}
     <rect width="{width}" height="{height}" fill="#1d211c"/>
     <text x="{margin}" y="100" font-size="58">Lichens on a Boulder</text>
     <text x="{margin}" y="142" font-size="22" fill="#a9ad9c">Seen from the {side.name}. The figures are for the whole boulder, including its far side.</text>

@@ -95,7 +95,7 @@ fn labels(svg: Str) -> List<Label> {
 
     if tag == "/g" { _ = origins.pop() }
     if tag.starts_with("text") { opening = tag }
-    if text.is_blank() { continue }
+    if text.is_blank() or tag == "style" { continue }
 
     size = number(tag, "font-size") else 19.0
     width = measured(text, size)
