@@ -1054,3 +1054,37 @@ test "wherever a list or a story stops being UTF-8, it's refused at that line" (
     expect files_in("out").is_empty()
   })
 }
+
+test "a second story is refused, and nothing is saved" with scenarios {
+  with_tool(() => {
+    write_file("story.csv", "year,event\n10,fire\n")
+    write_file("more.csv", "year,event\n20,scrape\n")
+    run = run_command(
+      "--story story.csv --out out --size 20 --seed 1 --width 16 --ages 50 --story more.csv"
+    )
+    expect run.exit_code == 2 and run.stdout == ""
+    expect run.stderr.contains("--story was given twice") and files_in("out").is_empty()
+  })
+}
+
+test "any option that's given twice is refused by name, even with the same value" with scenarios {
+  once = "--out out --story story.csv --ages 40 --seed 1 --size 5 --from east --width 16"
+  words = once.words().list()
+  at = 2 * each(0..words.size / 2)
+  again = "{words[at]}{each(" ", "=")}{words[at + 1]}"
+  with_tool(() => {
+    write_file("story.csv", "")
+    run = run_command("{once} {again}")
+    expect run.exit_code == 2 and run.stderr.contains("{words[at]} was given twice")
+    expect files_in("out").is_empty()
+  })
+}
+
+test "-o and --out are one option" with scenarios {
+  folders = each("-o a --out b", "--out a -o b", "-o a -ob")
+  with_tool(() => {
+    run = run_command("{folders} --ages 0 {small}")
+    expect run.exit_code == 2 and run.stderr.contains("--out was given twice")
+    expect files_in("a").is_empty() and files_in("b").is_empty()
+  })
+}
