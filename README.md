@@ -30,6 +30,8 @@ another boulder, so use a folder for each boulder.
 | `--from` | east | the side that's shown: `north`, `northeast` and so on. The south is sunny |
 | `--width` | 1600 | the portraits' width, from 16 to 6000 pixels |
 
+An option that's given twice is refused, even with the same value. `-o` is another name for `--out`.
+
 The largest size takes about two minutes, and the largest width about 3 GB of memory. The exit code
 is 2 for a bad option, species list or story. It's 1 if something couldn't be saved, and the folder
 may then hold a mix of new files and earlier ones.

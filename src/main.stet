@@ -146,7 +146,7 @@ fn run(options: Options) {
 }
 
 fn main() -> u8 {
-  options = cli.read<Options>("lichens") catch e { return cli.report(e) }
+  options = cli.read<Options>("lichens", reject_repeats: true) catch e { return cli.report(e) }
   run(options) catch e {
     return match e {
       BadInput(bad) => io.report(2, "lichens: {system.unquoted_line(bad.message)}")
