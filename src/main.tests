@@ -838,7 +838,7 @@ test "a planting doesn't take in a smog, and the run goes on" with scenarios {
       Bare rock                    12253     84.8
 
       Year 0: smog killed 0 patches and 0 colonies
-      Year 29: planted Map lichen, which did not take
+      Year 29: planted Map lichen, which did not take in the smog
 
       """
   })
@@ -889,7 +889,7 @@ test "a smog that begins in a planting's year counts only if its row is earlier"
       Year 0: planted Rim lichen as colony 1
       Year 0: smog killed 1 patch and 1 colony
       Year 0: scrape killed 0 patches and 0 colonies
-      Year 0: planted Rim lichen, which did not take
+      Year 0: planted Rim lichen, which did not take in the smog
       Year 0: planted Rusty tile as colony 2
 
       """
@@ -920,7 +920,7 @@ test "a planting doesn't take until the summit's dead crust has flaked off" with
       Bare rock               14451    100.0
 
       Year 150: fire killed 14452 patches and 4 colonies
-      Year 158: planted Rim, which did not take
+      Year 158: planted Rim, which did not take on dead crust
       Year 159: planted Rim as colony 5
 
       """
@@ -935,10 +935,10 @@ test "a planting takes a living summit only as the list allows, and is counted b
     expect printed("two.csv -o out --story story.csv --ages 1 {small}").ends_with("""
 
       Year 1: planted Meek as colony 1
-      Year 1: planted Meek, which did not take
+      Year 1: planted Meek, which did not take on colony 1 (Meek)
       Year 1: planted Bold as colony 2
-      Year 1: planted Meek, which did not take
-      Year 1: planted Bold, which did not take
+      Year 1: planted Meek, which did not take on colony 2 (Bold)
+      Year 1: planted Bold, which did not take on colony 2 (Bold)
 
       """)
     expect saved_rows("out/colonies.csv") == [["1", "2", "Bold", "1", "1"]]
@@ -948,16 +948,17 @@ test "a planting takes a living summit only as the list allows, and is counted b
 }
 
 test "a planting that fails changes no table, portrait or band of the chart" with scenarios {
-  rows = each(
-    "0,smog,,30\n29,plant,Rim lichen,\n",
-    "0,plant,Rim lichen,\n21,fire,,\n23,plant,Rim lichen,\n",
+  (rows, reason) = each(
+    ("0,smog,,30\n29,plant,Rim lichen,\n", "in the smog"),
+    ("0,plant,Rim lichen,\n21,fire,,\n23,plant,Rim lichen,\n", "on dead crust"),
   )
   with_tool(() => {
     write_file("tried.csv", "year,event,lichens,until\n{rows}")
     write_file("plain.csv", "year,event,lichens,until\n{rows.trim().cut_last('\n').0}")
     tried = printed("-o tried --story tried.csv --ages 600 {small}")
     plain = printed("-o plain --story plain.csv --ages 600 {small}")
-    expect tried.strip_prefix(plain)?.cut(':').1 == " planted Rim lichen, which did not take\n"
+    expect tried.strip_prefix(plain)?.cut(':').1
+      == " planted Rim lichen, which did not take {reason}\n"
     for name in ["cover.csv", "colonies.csv", "year-600.ppm"] {
       expect saved_bytes("tried/{name}") == saved_bytes("plain/{name}")
     }
@@ -1086,5 +1087,61 @@ test "-o and --out are one option" with scenarios {
     run = run_command("{folders} --ages 0 {small}")
     expect run.exit_code == 2 and run.stderr.contains("--out was given twice")
     expect files_in("a").is_empty() and files_in("b").is_empty()
+  })
+}
+
+test "a failed planting gives the first reason that applies at its own turn" with scenarios {
+  with_tool(() => {
+    write_file(
+      "story.csv",
+      "year,event,lichens\n0,plant,Rim lichen\n0,plant,Map lichen\n0,plant,Rim lichen\n0,smog,Map lichen\n0,plant,Map lichen\n0,plant,Rock shield\n0,plant,Rim lichen\n0,fire,\n0,plant,Dust lichen\n0,plant,Map lichen\n",
+    )
+    stdout = printed("--story story.csv --out out --size 20 --seed 1 --width 16 --ages 0")
+    expect stdout == """
+      Year 0           colonies  patches  percent
+      Map lichen              0        0      0.0
+      Sunburst lichen         0        0      0.0
+      Rock shield             0        0      0.0
+      Rim lichen              0        0      0.0
+      Rusty tile              0        0      0.0
+      Salted shield           0        0      0.0
+      Dust lichen             0        0      0.0
+      Dead crust                       1      0.0
+      Bare rock                    14451    100.0
+
+      Year 0: planted Rim lichen as colony 1
+      Year 0: planted Map lichen, which did not take on colony 1 (Rim lichen)
+      Year 0: planted Rim lichen, which did not take on colony 1 (Rim lichen)
+      Year 0: smog killed 0 patches and 0 colonies
+      Year 0: planted Map lichen, which did not take in the smog
+      Year 0: planted Rock shield as colony 2
+      Year 0: planted Rim lichen, which did not take on colony 2 (Rock shield)
+      Year 0: fire killed 1 patch and 1 colony
+      Year 0: planted Dust lichen, which did not take on dead crust
+      Year 0: planted Map lichen, which did not take in the smog
+
+      """
+  })
+}
+
+test "a failed planting names the colony that held the summit in its year" with scenarios {
+  with_tool(() => {
+    write_file("story.csv", "year,event,lichens\n150,plant,Map lichen\n")
+    stdout = printed("--story story.csv --out out --size 20 --seed 13 --width 16 --ages 200")
+    expect stdout == """
+      Year 200         colonies  patches  percent
+      Map lichen              3      287      2.0
+      Sunburst lichen         4      340      2.3
+      Rock shield             2     1706     11.7
+      Rim lichen              4     2826     19.4
+      Rusty tile              4      423      2.9
+      Salted shield           1      184      1.3
+      Dust lichen             3      878      6.0
+      Dead crust                     617      4.2
+      Bare rock                     7275     50.0
+
+      Year 150: planted Map lichen, which did not take on colony 14 (Rim lichen)
+
+      """
   })
 }
