@@ -525,7 +525,7 @@ fn with_plantings(drafts: [Draft], lichens: [[Bool; 3]; 6]) -> List<Draft> {
   longer
 }
 
-test "whatever the story, each planting does to the summit what a plain model says" (
+test "whatever the story, each planting does and says what a plain model does" (
   rivals: [Rival; 3],
   drafts: Drafts,
   lichens: [[Bool; 3]; 6],
@@ -533,12 +533,13 @@ test "whatever the story, each planting does to the summit what a plain model sa
   rock = Rock.new(50, 1)
   rows = with_plantings(drafts, lichens)
   events = rows.map(Draft.event)
-  var growth = crowded(rock, list_of(rivals), rows)
+  list = List.filled_by(3, kind => Species { ..list_of(rivals)[kind], name: "L{kind}" })
+  var growth = crowded(rock, list, rows)
   for year in 0..=120 by 10 {
     day = year * 365
     growth.grow_before_turn(rock, year)
     var top = growth.ground.patches[0], colonies = copy growth.ground.colonies
-    var effects = List<Effect>()
+    var accounts = List<Text>()
     for row, event in events {
       if event.year != year or not event.covers(rock.sites[0].position, 25) { continue }
       match (event.kind, top) {
@@ -547,19 +548,21 @@ test "whatever the story, each planting does to the summit what a plain model sa
         (:smog, :living(id, _)) if event.names(colonies[id].species) => top = :dead(id, day, :smog)
         (:plant, _) => {
           kind = event.lichens[0]
-          var takes = match top {
-            :bare => true
-            :dead(_, died, _) => died <= day - 9 * 365
-            :living(id, _) => list_of(rivals)[kind].overgrows.has(colonies[id].species)
-          }
-
+          var reasons = List<Text>()
           for smog_row, smog in events {
             is_on = (smog.year, smog_row) < (year, row) and year < (smog.until else 999)
-            if smog.kind is :smog and smog.names(kind) and is_on { takes = false }
+            if smog.kind is :smog and smog.names(kind) and is_on { reasons.push("in the smog") }
           }
 
-          effects.push(if takes { :planted(colonies.size) } else { :did_not_take })
-          if takes {
+          if top is :dead(_, died, _) and died > day - 9 * 365 { reasons.push("on dead crust") }
+          if top is :living(id, _) and not list[kind].overgrows.has(colonies[id].species) {
+            reasons.push("on colony {id + 1} (L{colonies[id].species})")
+          }
+
+          if reasons.first() is some(reason) {
+            accounts.push("L{kind}, which did not take {reason}")
+          } else {
+            accounts.push("L{kind} as colony {colonies.size + 1}")
             top = :living(colonies.size, day)
             colonies.push(Colony { species: kind, origin: 0, landed: day })
           }
@@ -570,8 +573,7 @@ test "whatever the story, each planting does to the summit what a plain model sa
 
     done = growth.outcomes.size
     growth.run_until(rock, year)
-    plantings = growth.outcomes[done..].filter(outcome => outcome.event.kind is :plant)
-    expect plantings.map(outcome => outcome.effect) == effects
+    expect growth.outcomes[done..].filter_map(outcome => outcome.planting(list)) == accounts
     expect growth.ground.patches[0] == top and growth.ground.colonies == colonies
   }
 }
