@@ -1,7 +1,7 @@
 # Notes
 
 ## Open questions
-- Should a planting take when a living colony holds the summit? The ticket names only dead crust and smog as reasons to fail, but always taking would break rules 3 and 4. So for now it takes the patch at once if the list lets its lichen overgrow the holder's, and otherwise doesn't take. A scrape in an earlier row clears the way.
+None.
 
 ## Rules that must always hold
 1. Each patch of rock has one living owner at most.
@@ -26,6 +26,7 @@
 20. A story with no planting gives the same results as before there were plantings.
 21. A run that was accepted, and still is, gives the same history, tables and portraits as before.
 22. Blank columns and capitals in a word never change the history.
+23. The reason given for a failed planting is true of the summit, or the smog, at that planting's turn.
 
 ## Other rules
 - The table is given both by species and by colony.

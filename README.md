@@ -105,14 +105,15 @@ A planted colony counts as having landed that day, gets the next number in `colo
 lives like any other. Its line says what happened:
 
     Year 0: planted Rock shield as colony 1
-    Year 29: planted Map lichen, which did not take
+    Year 29: planted Map lichen, which did not take on colony 1 (Rock shield)
 
-Sun, damp and shade don't affect whether it takes. It doesn't take:
-- on dead crust.
-- during a smog on that lichen. One that ends in that year is over, and one that begins in that year
-  counts only if its row is earlier.
-- on a living colony, unless the list lets the planted lichen overgrow that one's. A `scrape` in an
-  earlier row can clear the way.
+Sun, damp and shade don't affect whether it takes. If it doesn't, its line and the poster give the
+first of these reasons that applies:
+- `in the smog`, during a smog on that lichen. One that ends in that year is over, and one that begins
+  in that year counts only if its row is earlier.
+- `on dead crust`.
+- `on colony 1 (Rock shield)`, if a living colony holds the summit and the list doesn't let the planted
+  lichen overgrow that one's. A `scrape` in an earlier row can clear the way.
 
 A planting that fails uses no number and changes nothing on the boulder, and the run goes on.
 

@@ -250,7 +250,10 @@ test "a planting is marked, and listed with its lichen, its caption and what cam
   event = Event { year: 0, kind: :plant, lichens: [2] }
   outcomes = [
     Outcome { event: Event { ..event, caption: "Watch this one grow" }, effect: :planted(0) },
-    Outcome { event: Event { ..event, year: 29, lichens: [1] }, effect: :did_not_take },
+    Outcome {
+      event: Event { ..event, year: 29, lichens: [1] },
+      effect: :did_not_take(:colony(0, 2)),
+    },
   ]
   svg = story_poster(outcomes, 158, "R&B")
   expect labels(svg)
@@ -259,7 +262,7 @@ test "a planting is marked, and listed with its lichen, its caption and what cam
     .contains(
       "|1. Plant|2. Plant|What happened"
         + "|1. Plant|Year 0|Watch this one grow|Planted R&amp;B 2 as colony 1."
-        + "|2. Plant|Year 29|Planted R&amp;B 1, which did not take.|The lichens|"
+        + "|2. Plant|Year 29|Planted R&amp;B 1, which did not take on colony 1 (R&amp;B 2).|The lichens|"
     )
   expect svg.contains(`d="M0 -12V340"`) and svg.contains(`d="M290 -12V340"`)
 }
@@ -275,7 +278,13 @@ test "whatever the story, no text runs into another or off the poster" (
   var outcomes = List<Outcome>()
   for (draft, words) in events.sorted_by(pair => pair.0.start) {
     event = Event { ..draft.event(), caption: words.syllable.text.repeat(3 * words.repeats).trim() }
-    effect: Effect = if event.kind is :plant { :planted(5000) } else { :losses(3_000_000, 5000) }
+    planting: Effect = if words.repeats % 2 == 0 {
+      :planted(5000)
+    } else {
+      :did_not_take(:colony(5000, 0))
+    }
+
+    effect: Effect = if event.kind is :plant { planting } else { :losses(3_000_000, 5000) }
     if event.year <= last_year { outcomes.push(Outcome { event, effect }) }
   }
 

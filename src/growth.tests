@@ -588,7 +588,7 @@ test "leaving out the plantings that failed changes nothing, down to the plans a
   var tried = crowded(rock, list_of(rivals), rows), finished = copy tried, kept = List<Draft>()
   finished.run_until(rock, 120)
   for at, outcome in finished.outcomes {
-    if outcome.effect is not :did_not_take { kept.push(rows[at]) }
+    if outcome.effect is not :did_not_take(_) { kept.push(rows[at]) }
   }
 
   var plain = crowded(rock, list_of(rivals), kept)

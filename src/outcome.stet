@@ -4,8 +4,14 @@ import ./ground { Ground }
 import ./species { Species }
 import ./story { Event }
 
+// What kept a planting from taking. A colony's kind is its lichen's position in the list.
+pub type Obstacle = smog | dead_crust | colony(id: Size, kind: Size)
+
 // Losses are the living patches that an event killed, and the colonies that it left with none.
-pub type Effect = losses(patches: Int, colonies: Int) | planted(colony: Size) | did_not_take
+pub type Effect =
+  | losses(patches: Int, colonies: Int)
+  | planted(colony: Size)
+  | did_not_take(Obstacle)
 
 pub data Outcome { event: Event, effect: Effect }
 
@@ -53,7 +59,16 @@ pub fn Outcome.planting(self, list: [Species]) -> Text? {
   match @effect {
     :losses(_, _) => none
     :planted(id) => "{list[@event.lichen()].name} as colony {id + 1}"
-    :did_not_take => "{list[@event.lichen()].name}, which did not take"
+    :did_not_take(obstacle) =>
+      "{list[@event.lichen()].name}, which did not take {obstacle.phrase(list)}"
+  }
+}
+
+fn Obstacle.phrase(self, list: [Species]) -> Text {
+  match self {
+    :smog => "in the smog"
+    :dead_crust => "on dead crust"
+    :colony(id, kind) => "on colony {id + 1} ({list[kind].name})"
   }
 }
 

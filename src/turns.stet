@@ -38,12 +38,16 @@ fn Growth.plant(edit self, rock: Rock, kind: Size) -> Effect {
         == (old @ground).colonies + [Colony { species: kind, origin: summit, landed: @today }]
       and @ground.patches == (old @ground).patches.with_item_at(summit, :living(id, @today))
   } else {
-    result is :did_not_take and identical(self, old self)
+    result is :did_not_take(_) and identical(self, old self)
   }
 
-  if @story.is_smogged_at(@outcomes.size, kind) { return :did_not_take }
+  if @story.is_smogged_at(@outcomes.size, kind) { return :did_not_take(:smog) }
   colony = @ground.colonies.size
-  if not @ground.plant(kind, summit, @today) { return :did_not_take }
+  if not @ground.plant(kind, summit, @today) {
+    holder = @ground.patches[summit].owner() else return :did_not_take(:dead_crust)
+    return :did_not_take(:colony(holder, @ground.colonies[holder].species))
+  }
+
   @plan_life(rock, colony, summit)
   :planted(colony)
 }
