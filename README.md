@@ -147,6 +147,8 @@ src/turns.stet and src/growth.stet):
   tested.
 - A planting that fails changes nothing on the boulder and uses no number. That the later years are
   the same as without it is only tested.
+- The reason that's found for a failed planting is true at its turn, and is the smog whenever that
+  applies. If it's a colony, that's the summit's living holder, with the right lichen.
 - A colony that's listed as planted is of its row's lichen, and began on the summit on that day.
 
 Those proofs cover each event by itself. It's only tested that the run carries out every event that it

@@ -41,6 +41,18 @@ fn Growth.plant(edit self, rock: Rock, kind: Size) -> Effect {
     result is :did_not_take(_) and identical(self, old self)
   }
 
+  // The reason that it gives is true at this turn, and a smog comes before the others.
+  claim (result is :did_not_take(:smog)) == @story.is_smogged_at(@outcomes.size, kind)
+  claim if result is :did_not_take(:dead_crust) {
+    @ground.patches[summit] is :dead(_, died, _) and @today - died < 9 * 365
+  }
+
+  claim if result is :did_not_take(:colony(id, theirs)) {
+    @ground.patches[summit] is :living(owner, _)
+      and owner == id
+      and @ground.colonies[id].species == theirs
+  }
+
   if @story.is_smogged_at(@outcomes.size, kind) { return :did_not_take(:smog) }
   colony = @ground.colonies.size
   if not @ground.plant(kind, summit, @today) {
