@@ -1145,3 +1145,44 @@ test "a failed planting names the colony that held the summit in its year" with 
       """
   })
 }
+
+test "names match whatever the spaces inside them, and are shown as the list spells them"
+    with scenarios {
+  with_tool(() => {
+    write_file(
+      "list.csv",
+      "name,color,growth,likes,overgrows\nMap  lichen,#bcc24e,1,either,\nRock shield,#b4c9a2,1,either,Map lichen\n",
+    )
+    write_file("story.csv", "year,event,lichens\n120,smog,rock\u{a0}shield\n")
+    stdout =
+      printed("list.csv --story story.csv --out out --size 20 --seed 1 --width 16 --ages 119,120")
+    expect stdout == """
+      Year 119     colonies  patches  percent
+      Map  lichen         1     4481     31.0
+      Rock shield         3     1603     11.1
+      Dead crust                   0      0.0
+      Bare rock                 8368     57.9
+
+      Year 120     colonies  patches  percent
+      Map  lichen         1     4556     31.5
+      Rock shield         0        0      0.0
+      Dead crust                1662     11.5
+      Bare rock                 8234     57.0
+
+      Year 120: smog killed 1662 patches and 3 colonies
+
+      """
+  })
+}
+
+test "a name that looks like another row's is refused" with scenarios {
+  (rows, message) = each(
+    ("Bare  rock,#aabbcc,1,sun\n", "2: Bare  rock is a row of the table, so choose another name"),
+    ("Map\u{a0}lichen,#aabbcc,1,sun\nMap lichen,#bcc24e,1,sun\n", "3: Map lichen is listed twice"),
+  )
+  with_tool(() => {
+    expect run_list("list.csv", "name,color,growth,likes\n{rows}")
+      == CommandResult { exit_code: 2, stderr: "lichens: list.csv, line {message}\n" }
+    expect files_in("out").is_empty()
+  })
+}
