@@ -37,6 +37,48 @@ test "words and names match in any case, and with any space around them" {
   ]
 }
 
+table Space   | text: Str {
+  ordinary    | " "
+  hard        | "\u{a0}"
+  ogham       | "\u{1680}"
+  em          | "\u{2003}"
+  figure      | "\u{2007}"
+  thin        | "\u{2009}"
+  narrow_hard | "\u{202f}"
+  ideographic | "\u{3000}"
+}
+
+type Run = List<Space> where 1 <= it.size <= 3
+
+fn spaced(name: Str, run: Run) -> Text { name.replace(" ", run.map(space => space.text).join("")) }
+
+fn list_of(first: Str, second: Str, overgrown: Str = "") -> List<Species> {
+  parse_list(
+    "name,color,growth,likes,overgrows\n{first},#000000,1,sun,\n{second},#000000,1,sun,{overgrown}"
+  )
+}
+
+test "wherever names are matched, any run of spaces is as good as any other" (
+  listed_with: Run,
+  named_with: Run,
+) {
+  (listed, named) = (spaced("Old man's beard", listed_with), spaced("old MAN'S beard", named_with))
+  list = list_of(listed, "Oldman's beard", overgrown: named)
+  expect list[0].name == listed and list[1].overgrows == [0]
+  story = parse_story("year,event,lichens\n1,smog,{named}\n2,plant,{named};{listed}", list)
+  expect story.events.map(event => event.lichens) == [[0], [0]]
+
+  expect list_of(listed, named) fails InvalidSheet { line: 3, .. }
+  expect list_of("Other", listed, overgrown: named) fails InvalidSheet { line: 3, .. }
+  for row in ["Bare rock", "dead crust"] {
+    expect list_of(listed, spaced(row, named_with)) fails InvalidSheet { line: 3, .. }
+  }
+}
+
+test "a tab or a line break can stand for the space in a listed name" {
+  expect events_of(header + "1,smog,,\"Rock{each("\t", "\r\n", " \n")}shield\",,")[0].lichens == [2]
+}
+
 test "events go by year, and then in the file's order" (years: List<u8>) {
   var text = "year,event,caption\n", expected = List<(Int, Int)>()
   for row, year in years {
