@@ -25,7 +25,7 @@ None.
 19. The tables count a planted colony exactly, and its printed line says what really happened.
 20. A story with no planting gives the same results as before there were plantings.
 21. A run that was accepted, and still is, gives the same history, tables and portraits as before.
-22. Blank columns and capitals in a word never change the history.
+22. Blank columns, capitals in a word, and doubled or hard spaces in a name never change the history.
 23. The reason given for a failed planting is true of the summit, or the smog, at that planting's turn.
 
 ## Other rules
@@ -42,7 +42,9 @@ None.
 - A colony slows after one and a half lifespans. A creep onto the next patch keeps the pace that it set out with, unless shade comes or goes.
 - Uneven footing costs a colony up to 45% of its pace, which makes its outline lobed.
 - A colony that's cut into pieces is still one colony. Colonies are numbered from 1 in the order that they landed.
-- Names in the list are matched without regard to case, and spaces and line breaks around them are dropped. An unknown column, an unknown rival, a repeated name or a control character inside a name is refused, and so is a name that matches Bare rock or Dead crust.
+- Spaces and line breaks around the list's names and words are dropped. An unknown column, an unknown rival, a repeated name or a control character inside a name is refused, and so is a name that matches Bare rock or Dead crust.
+- Under `overgrows` or `lichens`, a tab or a line break inside a name counts as a space. A character of no width doesn't.
+- The poster shows a run of ordinary spaces in a name as one, though the printout and the tables keep them all.
 - An empty row may have any number of cells, and they may hold spaces of any kind or line breaks. Above the header, only an empty line is skipped.
 - A blank column's heading and cells may hold those too, and a file with only blank columns counts as empty. A row may stop short of blank headings at the header's end, but one that's longer than the header is refused, even if its extra cells are blank.
 - Warnings of slow lichens come in the list's order, before the growing starts. Only growth and lifespan decide them. A run that's refused gives only its refusal.

@@ -57,6 +57,9 @@ and cells are all blank is ignored, and anything under a blank heading is refuse
 | `lifespan` | the years that a patch lives before it can die | 100 |
 | `spores` | `rare`, `common` or `abundant` | `common` |
 
+Names match in any case, and any run of spaces inside one, even hard spaces, counts as one ordinary
+space. They're shown as the list spells them.
+
 If a lichen's growth times its lifespan is 2 mm or less, it may stay as specks, since a patch of rock
 is about that wide. Each such lichen gets a warning on standard error, and the run goes on.
 

@@ -65,6 +65,9 @@ Row is csv.Csv
 const optional_columns: [Str] = ["overgrows", "form", "lifespan", "spores"]
 const word_columns: [Str] = ["likes", "form", "spores"]
 
+// Names match if their keys do, which ignore case and count any run of spaces as one.
+pub fn name_key(name: Str) -> Text { unicode.name_key(unicode.words(name).join(" ")) }
+
 // No lichen shares its name with another, or with one of the table's own rows.
 pub spec fn has_distinct_names(list: [Species]) -> Bool {
   every at in 0..list.size {
@@ -86,12 +89,12 @@ pub fn parse_list(text: Str) -> List<Species> {
   for position, (line, row) in rows {
     invariant every at in 0..position {
       name = rows[at].1.name
-      name != dead_name and name != bare_name and positions.get(unicode.name_key(name)) == at
+      name != dead_name and name != bare_name and positions.get(name_key(name)) == at
     }
 
     if name_problem(row.name) is some(reason) { fail InvalidSheet { line, reason } }
-    key = unicode.name_key(row.name)
-    if key == unicode.name_key(dead_name) or key == unicode.name_key(bare_name) {
+    key = name_key(row.name)
+    if key == name_key(dead_name) or key == name_key(bare_name) {
       fail InvalidSheet { line, reason: "{row.name} is a row of the table, so choose another name" }
     }
 
@@ -147,12 +150,12 @@ fn parse_color(text: Str) -> u32? {
   u32.of(try digits.parse_digits(16))
 }
 
-// Reads names with semicolons between them. The positions are keyed by `unicode.name_key`.
+// Reads names with semicolons between them. The positions are keyed by `name_key`.
 pub fn parse_names(cell: Str, positions: Map<Text, Int>, line: Int) -> List<Int> {
   var named = List<Int>()
   for name in cell.split(';') {
     if name.is_blank() { continue }
-    position = positions.get(unicode.name_key(name))
+    position = positions.get(name_key(name))
       else fail InvalidSheet { line, reason: "{name.trim()} isn't in the list" }
     named.push_unique(position)
   }

@@ -5,7 +5,7 @@ import unicode
 import ./growth { Year }
 import ./sheet { InvalidSheet }
 import ./side { Side }
-import ./species { Species, parse_names }
+import ./species { Species, name_key, parse_names }
 
 // The columns that each takes, besides `year`, `event` and `caption`.
 pub table Kind | takes_side: Bool | takes_lichens: Bool | takes_until: Bool {
@@ -133,7 +133,7 @@ const optional_columns: [Str] = ["side", "lichens", "until", "caption"]
 
 pub fn parse_story(text: Str, list: [Species]) -> Story {
   var positions = Map<Text, Int>(), events = List<Event>()
-  for position, kind in list { positions[unicode.name_key(kind.name)] = position }
+  for position, kind in list { positions[name_key(kind.name)] = position }
   for (line, row) in sheet.rows<Row>(text, optional_columns) {
     events.push(parse_event(row, positions, line))
   }
