@@ -1,7 +1,7 @@
 # Notes
 
 ## Open questions
-None.
+- Should a row with more cells than its header be accepted if the extra ones are blank? For now it's refused, since a stray comma, as in a growth of `1,5`, would otherwise shift the later cells without a word.
 
 ## Rules that must always hold
 1. Each patch of rock has one living owner at most.
@@ -46,7 +46,7 @@ None.
 - Under `overgrows` or `lichens`, a tab or a line break inside a name counts as a space. A character of no width doesn't.
 - The poster shows a run of ordinary spaces in a name as one, though the printout and the tables keep them all.
 - An empty row may have any number of cells, and they may hold spaces of any kind or line breaks. Above the header, only an empty line is skipped.
-- A blank column's heading and cells may hold those too, and a file with only blank columns counts as empty. A row may stop short of blank headings at the header's end, but one that's longer than the header is refused, even if its extra cells are blank.
+- A blank column's heading and cells may hold those too, and a file with only blank columns counts as empty. A row may stop short of blank headings at the header's end.
 - Warnings of slow lichens come in the list's order, before the growing starts. Only growth and lifespan decide them. A run that's refused gives only its refusal.
 - On the poster, a name or a word that's too long for its place is set in smaller type.
 - A run replaces the files that it writes, and never removes others, such as portraits of other ages.

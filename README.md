@@ -19,12 +19,13 @@ A run takes about ten seconds. It prints who holds how much rock at each age, an
 Both CSV files begin with a UTF-8 byte-order mark, so that Excel shows accented names properly.
 
 A run replaces the files that it writes. It never removes portraits of other ages, even if they show
-another boulder, so use a folder for each boulder.
+another boulder, so use a folder for each boulder. A run that's stopped may leave a mix of old and new
+files.
 
 | Option | Default | |
 |-|-|-|
 | `--story` | none | a CSV file of fires, scrapes, smog, shade and plantings |
-| `--ages` | 40,90,160,300 | the years to show, from 0 to 10000 |
+| `--ages` | 40,90,160,300 | the years to show, from 0 to 10000. A comma always separates two years, so `1,000` is years 1 and 0 |
 | `--seed` | 1 | each gives another boulder and history |
 | `--size` | 60 | about how wide the boulder is, from 5 to 300 cm |
 | `--from` | east | the side that's shown: `north`, `northeast` and so on. The south is sunny |
@@ -61,7 +62,9 @@ Names match in any case, and any run of spaces inside one, even hard spaces, cou
 space. They're shown as the list spells them.
 
 If a lichen's growth times its lifespan is 2 mm or less, it may stay as specks, since a patch of rock
-is about that wide. Each such lichen gets a warning on standard error, and the run goes on.
+is about that wide. Each such lichen gets a warning on standard error, and the run goes on. One just
+over that limit gets no warning, but may still stay as specks, as may a damp lover that's planted on
+the sunny summit.
 
 ## The story
 It's a CSV file with a row for each event, and is read as the species list is. This is
@@ -171,7 +174,7 @@ Proved of the table (src/census.stet):
   with bare rock they cover the boulder once.
 - A species' number of colonies is how many of them hold a living patch.
 - No two rows of an age have exactly the same name, for any list that's accepted. That names which
-  differ only in case or in the spaces around them are refused is only tested.
+  differ only in case or in their spaces are refused is only tested.
 - Each row has the right name and figures, and its share to the nearest tenth of a percent. Putting
   the rows in `cover.csv`, the printout and the poster is only tested, as is writing `colonies.csv`.
 
@@ -184,18 +187,21 @@ Only tested, on generated lists, stories and seeds:
   covers overgrowing, sun and damp, slowing with age, shade, and creeping back after a scrape.
 - That adding an event changes nothing before its year.
 - That a story gives the same history without its failed plantings, and that a planting takes or
-  fails as it should when other events share its year.
+  fails as it should, and prints the right reason, when other events share its year.
 - That no spore takes hold in its smog, and that shade changes nothing if every lichen likes either.
 - That patches do die in their time, and that a colony dies out once it has stopped.
 - That the command shows the same history whatever the ages, side and width.
 - That empty rows change nothing but line numbers.
+- That blank columns, capitals in a word and the spaces in a name don't change what a file means.
+- That a file that isn't UTF-8 is refused at the right line.
 - Which lichens get a warning.
 - That no text on the poster overlaps, in a font as wide as Times.
 
 Only tested, mostly on fixed cases: reading the list and the story; that patches are of about equal
 size; how often spores land and take hold; that centers die first; that each portrait and panel shows
 its own year from the side that was asked for; that the chart agrees with the table and the story;
-the byte-order marks; and how the pictures look.
+the byte-order marks; that a repeated option is refused; that Chromium shows the poster at full width
+and prints it on one page (test/poster.py); and how the pictures look.
 
 The proofs don't say that a run finishes. Indexes and arithmetic that aren't proved safe are checked
 as the program runs.
