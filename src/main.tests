@@ -6,14 +6,11 @@ import server/scenarios {
 import ./picture { Picture }
 import ./species { Liking }
 import ./side { Side }
+import ./test_helpers/commands {
+  between, files_in, printed, refused, run_list, saved_bytes, saved_rows, saved_text, small,
+  story_command, two_lichens,
+}
 
-const two_lichens = """
-  name,color,growth,likes,overgrows,spores
-  Meek,#ffff00,0.5,either,,abundant
-  Bold,#0000ff,0.3,either,Meek,abundant
-  """
-
-const small = "--size 16 --width 32"
 const portrait_tag = `<image width="800" `
 
 fn with_tool(scene: fn()) {
@@ -21,24 +18,8 @@ fn with_tool(scene: fn()) {
     ("two.csv", two_lichens),
     ("cover.csv", two_lichens),
     ("bad.csv", "name,color,growth,likes\nA,red,1,sun\n"),
-    ("slow.csv", "name,color,growth,likes,lifespan,spores\nRing,#e8922e,0.3,either,40,rare\n"),
-    ("brief.csv", "name,color,growth,likes,lifespan,spores\nRing,#e8922e,0.5,either,20,rare\n"),
-    ("sun.csv", "name,color,growth,likes,lifespan,spores\nRing,#e8922e,1.0,sun,55,rare\n"),
   ]
   scenarios.run(main, autostart: false, files: files, scene)
-}
-
-fn printed(arguments: Str) -> Text {
-  run = run_command(arguments)
-  expect run.exit_code == 0
-  run.stdout
-}
-
-fn saved_bytes(path: Str) -> List<u8> { read_file_bytes(path) else panic("{path} wasn't saved") }
-
-fn saved_rows(path: Str) -> List<List<Text>> {
-  text = read_file(path) else panic("{path} wasn't saved")
-  text.lines()[1..].map(line => line.split(',').map(cell => "{cell}"))
 }
 
 test "the saved and printed tables match a count of the patches" with scenarios {
@@ -126,9 +107,15 @@ test "whatever the list and the seed, other ages, sides and widths show the same
   })
 }
 
+// Grows a list of one rare lichen, given its growth, liking and lifespan.
+fn printed_for_ring(habits: Str, options: Str) -> Text {
+  write_file("ring.csv", "name,color,growth,likes,lifespan,spores\nRing,#e8922e,{habits},rare\n")
+  printed("ring.csv --out out --width 16 {options}")
+}
+
 test "colonies that stopped spreading long ago are gone from the table" with scenarios {
   with_tool(() => {
-    expect printed("slow.csv --out out --size 8 --width 16 --seed 5 --ages 350") == """
+    expect printed_for_ring("0.3,either,40", "--size 8 --seed 5 --ages 350") == """
       Year 350    colonies  patches  percent
       Ring               0        0      0.0
       Dead crust                  0      0.0
@@ -136,7 +123,7 @@ test "colonies that stopped spreading long ago are gone from the table" with sce
 
       """
 
-    expect printed("brief.csv --out out --size 6 --width 16 --seed 22 --ages 140") == """
+    expect printed_for_ring("0.5,either,20", "--size 6 --seed 22 --ages 140") == """
       Year 140    colonies  patches  percent
       Ring               0        0      0.0
       Dead crust                  0      0.0
@@ -144,7 +131,7 @@ test "colonies that stopped spreading long ago are gone from the table" with sce
 
       """
 
-    expect printed("sun.csv --out out --size 10 --width 16 --seed 1 --ages 350") == """
+    expect printed_for_ring("1.0,sun,55", "--size 10 --seed 1 --ages 350") == """
       Year 350    colonies  patches  percent
       Ring               0        0      0.0
       Dead crust                  0      0.0
@@ -156,7 +143,7 @@ test "colonies that stopped spreading long ago are gone from the table" with sce
 
 test "a seed gives its known history while the colonies are young" with scenarios {
   with_tool(() => {
-    expect printed("slow.csv --out out --size 8 --width 16 --seed 5 --ages 200,260,285") == """
+    expect printed_for_ring("0.3,either,40", "--size 8 --seed 5 --ages 200,260,285") == """
       Year 200    colonies  patches  percent
       Ring               1       45      1.9
       Dead crust                  0      0.0
@@ -221,11 +208,6 @@ fn portrait_alone(year: u8, side: Side) -> Picture {
   portrait(View.new(rock, side, 32), Survey.of(rock, growth.ground, year))
 }
 
-fn between(text: Str, start: Str, end: Str) -> Text {
-  rest = text.cut_text(start).1 else panic("{start} is missing")
-  rest.cut_text(end).0
-}
-
 test "each portrait and panel shows its own year, from the side that was asked for" with scenarios {
   side = each(Side.all)
   years: [u8; 3] = [61, 130, 200]
@@ -233,7 +215,7 @@ test "each portrait and panel shows its own year, from the side that was asked f
   expect Set.of(pictures.map(picture => picture.to_ppm())).size == 3
   with_tool(() => {
     _ = printed("two.csv -o out --seed 3 --ages 200,61,130 --from {side.name} {small}")
-    poster = read_file("out/display.svg") else panic("the poster wasn't saved")
+    poster = saved_text("out/display.svg")
     expect poster.contains("Seen from the {side.name}.")
     panels = poster.cut_text("Who holds the rock").0.split_text(portrait_tag).list()[1..]
     expect panels.size == 3
@@ -255,7 +237,7 @@ test "each portrait and panel shows its own year, from the side that was asked f
 test "the chart's bands are as thick as the table says, at each age" with scenarios {
   with_tool(() => {
     _ = printed("two.csv -o out --seed 3 --ages 61,130,200 {small}")
-    poster = read_file("out/display.svg") else panic("the poster wasn't saved")
+    poster = saved_text("out/display.svg")
     bands = poster.lines().filter(line => line.starts_with("<polygon ")).reversed()
     expect bands.size == 4
     for year in [61, 130, 200] {
@@ -283,15 +265,9 @@ test "a run replaces its own files and leaves others, and is seen from the east"
 
 test "bad input exits with 2, and a failed save with 1" with scenarios {
   with_tool(() => {
-    expect run_command("bad.csv -o out") == CommandResult {
-      exit_code: 2,
-      stderr: "lichens: bad.csv, line 2: color must look like #b9c93a\n",
-    }
+    expect run_command("bad.csv -o out") == refused("bad.csv, line 2: color must look like #b9c93a")
 
-    expect run_command("missing.csv -o out") == CommandResult {
-      exit_code: 2,
-      stderr: "lichens: \"missing.csv\": no such file or folder\n",
-    }
+    expect run_command("missing.csv -o out") == refused("\"missing.csv\": no such file or folder")
 
     for options in [
       "",
@@ -326,17 +302,6 @@ test "a run that's refused for its list's name leaves the earlier display alone"
   })
 }
 
-fn files_in(folder: Str) -> Map<Text, List<u8>> {
-  var files = Map<Text, List<u8>>()
-  main_host().edit_disk(disk => {
-    for path, contents in disk.files {
-      if path.strip_prefix("{folder}/") is some(name) { files[name] = contents }
-    }
-  })
-
-  files
-}
-
 test "whichever saved file the list is named after, the run is refused and changes none"
     with scenarios {
   with_tool(() => {
@@ -346,10 +311,8 @@ test "whichever saved file the list is named after, the run is refused and chang
     for name, contents in earlier {
       write_file("out/{name}", two_lichens)
       before = files_in("out")
-      expect run_command("out/{name} -o out --ages 5,61 {small}") == CommandResult {
-        exit_code: 2,
-        stderr: "lichens: {name} would overwrite the species list, so choose another folder\n",
-      }
+      expect run_command("out/{name} -o out --ages 5,61 {small}")
+        == refused("{name} would overwrite the species list, so choose another folder")
 
       expect files_in("out") == before
       write_file("out/{name}", contents)
@@ -386,11 +349,6 @@ test "whatever the name, each CSV file begins with one mark, and nothing else do
   })
 }
 
-fn run_list(file: Str, text: Str) -> CommandResult {
-  write_file(file, text)
-  run_command("{file} --out out --size 15 --width 16 --ages 200")
-}
-
 test "a spreadsheet's empty rows are skipped" with scenarios {
   sheet = "\u{feff}name,color,growth,likes\r\n,,,\r\nLécanore,#dddad0,1,either\r\n , ,\"\",\r\n"
     + "Sunburst,#e8922e,1,sun\r\n,,,\r\n"
@@ -403,33 +361,28 @@ test "a spreadsheet's empty rows are skipped" with scenarios {
 
     """
   with_tool(() => {
-    expect run_list("sheet.csv", sheet) == CommandResult { exit_code: 0, stdout }
+    expect run_list(sheet) == CommandResult { exit_code: 0, stdout }
   })
 }
 
 test "an empty row counts as a line, but not as a lichen" with scenarios {
   with_tool(() => {
-    expect run_list("sheet.csv", "name,color,growth,likes\nRim,#dddad0,1,either\n,,,\n,,,sun\n")
-      == CommandResult {
-        exit_code: 2,
-        stderr: "lichens: sheet.csv, line 4: growth is empty, but must be a number\n",
-      }
+    expect run_list("name,color,growth,likes\nRim,#dddad0,1,either\n,,,\n,,,sun\n")
+      == refused("list.csv, line 4: growth is empty, but must be a number")
 
-    expect run_list("sheet.csv", "name,color,growth,likes\n,,,\n,,,\n") == CommandResult {
-      exit_code: 2,
-      stderr: "lichens: sheet.csv, line 1: the list has no lichens\n",
-    }
+    expect run_list("name,color,growth,likes\n,,,\n,,,\n")
+      == refused("list.csv, line 1: the list has no lichens")
   })
 }
 
 fn slow_warning(line: Int, name: Str) -> Text {
-  "lichens: slow.csv, line {line}: {name} grows 2 mm or less in a lifespan, "
+  "lichens: list.csv, line {line}: {name} grows 2 mm or less in a lifespan, "
     + "so it may stay as specks; raise its growth or lifespan\n"
 }
 
 test "a lichen that may stay as specks gets a warning, and the run goes on" with scenarios {
   with_tool(() => {
-    usual = run_list("slow.csv", "name,color,growth,likes\nArctic map,#bcc24e,0.02,either\n")
+    usual = run_list("name,color,growth,likes\nArctic map,#bcc24e,0.02,either\n")
     expect usual.exit_code == 0 and usual.stderr == slow_warning(2, "Arctic map")
     expect usual.stdout == """
       Year 200    colonies  patches  percent
@@ -439,15 +392,12 @@ test "a lichen that may stay as specks gets a warning, and the run goes on" with
 
       """
 
-    given = run_list(
-      "slow.csv",
-      """
+    given = run_list("""
         name,color,growth,likes,lifespan
         Arctic map,#bcc24e,0.02,either,5000
         Brief dust,#8fc096,0.5,either,4
 
-        """,
-    )
+        """)
     expect given.exit_code == 0 and given.stderr == slow_warning(3, "Brief dust")
     expect given.stdout == """
       Year 200    colonies  patches  percent
@@ -481,8 +431,8 @@ test "just the lichens that grow 2 mm or less in a lifespan get a warning, in or
   }
 
   with_tool(() => {
-    write_file("slow.csv", text)
-    run = run_command("slow.csv -o out --size 5 --width 16 --ages 0,1")
+    write_file("list.csv", text)
+    run = run_command("list.csv -o out --size 5 --width 16 --ages 0,1")
     expect run.exit_code == 0 and run.stderr == warnings
   })
 }
@@ -490,27 +440,23 @@ test "just the lichens that grow 2 mm or less in a lifespan get a warning, in or
 test "a run that's refused gives only its refusal, even with a slow lichen" with scenarios {
   slow = "name,color,growth,likes\nArctic map,#bcc24e,0.02,either\n"
   with_tool(() => {
-    expect run_list("slow.csv", slow + "Rim,red,1,sun\n") == CommandResult {
-      exit_code: 2,
-      stderr: "lichens: slow.csv, line 3: color must look like #b9c93a\n",
-    }
+    expect run_list(slow + "Rim,red,1,sun\n")
+      == refused("list.csv, line 3: color must look like #b9c93a")
 
     write_file("cover.csv", slow)
-    expect run_command("cover.csv -o . {small}") == CommandResult {
-      exit_code: 2,
-      stderr: "lichens: cover.csv would overwrite the species list, so choose another folder\n",
-    }
+    expect run_command("cover.csv -o . {small}")
+      == refused("cover.csv would overwrite the species list, so choose another folder")
   })
 }
 
 test "a lichen can't take the name of one of the table's own rows" with scenarios {
   header = "name,color,growth,likes\n"
-  reason = "is a row of the table, so choose another name\n"
+  reason = "is a row of the table, so choose another name"
   with_tool(() => {
-    expect run_list("names.csv", header + "Rim,#dddad0,1,either\nBare rock,#aabbcc,1,either\n")
-      == CommandResult { exit_code: 2, stderr: "lichens: names.csv, line 3: Bare rock {reason}" }
-    expect run_list("names.csv", header + " dead CRUST ,#aabbcc,1,either\n")
-      == CommandResult { exit_code: 2, stderr: "lichens: names.csv, line 2: dead CRUST {reason}" }
+    expect run_list(header + "Rim,#dddad0,1,either\nBare rock,#aabbcc,1,either\n")
+      == refused("list.csv, line 3: Bare rock {reason}")
+    expect run_list(header + " dead CRUST ,#aabbcc,1,either\n")
+      == refused("list.csv, line 2: dead CRUST {reason}")
     expect files_in("out").is_empty()
 
     longer = header + "Bare rock lichen,#aabbcc,1,either\nDead crusts,#aabb00,1,either\n"
@@ -522,19 +468,15 @@ test "a lichen can't take the name of one of the table's own rows" with scenario
       Bare rock                      1574     19.5
 
       """
-    expect run_list("names.csv", longer) == CommandResult { exit_code: 0, stdout }
+    expect run_list(longer) == CommandResult { exit_code: 0, stdout }
   })
 }
 
 test "an event comes before its year's count, and one after the last age doesn't happen"
     with scenarios {
   with_tool(() => {
-    write_file(
-      "story.csv",
-      "\u{feff}Year,Event,Caption\r\n151,scrape,Too late to be seen\r\n,,\r\n150, Fire ,\"A hot, dry August\"\r\n",
-    )
-    stdout = printed("--story story.csv --out out --size 20 --seed 1 --width 16 --ages 149,150")
-    expect stdout == """
+    story = "\u{feff}Year,Event,Caption\r\n151,scrape,Too late to be seen\r\n,,\r\n150, Fire ,\"A hot, dry August\"\r\n"
+    expect printed(story_command(story, "149,150")) == """
       Year 149         colonies  patches  percent
       Map lichen              6     1762     12.2
       Sunburst lichen         3     4103     28.4
@@ -587,12 +529,8 @@ test "a fire on one side spares the colonies on the other" with scenarios {
 
 test "each smog kills the lichens that it names" with scenarios {
   with_tool(() => {
-    write_file(
-      "story.csv",
-      "year,event,lichens,until\n100,smog,salted SHIELD,\n100,smog,Sunburst lichen; Dust lichen,130\n",
-    )
-    stdout = printed("--story story.csv --out out --size 20 --seed 1 --width 16 --ages 100")
-    expect stdout == """
+    story = "year,event,lichens,until\n100,smog,salted SHIELD,\n100,smog,Sunburst lichen; Dust lichen,130\n"
+    expect printed(story_command(story, "100")) == """
       Year 100         colonies  patches  percent
       Map lichen              5     1486     10.3
       Sunburst lichen         0        0      0.0
@@ -613,9 +551,8 @@ test "each smog kills the lichens that it names" with scenarios {
 
 test "a smog lasts in full though a shorter one ends within it" with scenarios {
   with_tool(() => {
-    write_file("story.csv", "year,event,until\n170,smog,180\n150,smog,220\n")
-    stdout = printed("--story story.csv --out out --size 20 --seed 1 --width 16 --ages 158,159,220")
-    expect stdout == """
+    story = "year,event,until\n170,smog,180\n150,smog,220\n"
+    expect printed(story_command(story, "158,159,220")) == """
       Year 158         colonies  patches  percent
       Map lichen              0        0      0.0
       Sunburst lichen         0        0      0.0
@@ -658,14 +595,9 @@ test "a smog lasts in full though a shorter one ends within it" with scenarios {
 
 test "events of one year go in the file's order" with scenarios {
   with_tool(() => {
-    write_file("story.csv", "year,event,side,until\n120,scrape,,\n120,fire,,\n20,shade,south,80\n")
-    write_file(
-      "list.csv",
-      "name,color,growth,likes,overgrows,lifespan\nRim,#dddad0,0.6,either,,60\nShield,#b4c9a2,1.1,either,Rim,50\n",
-    )
-    stdout =
-      printed("list.csv --story story.csv --out out --size 20 --seed 1 --width 16 --ages 119,120")
-    expect stdout == """
+    list = "name,color,growth,likes,overgrows,lifespan\nRim,#dddad0,0.6,either,,60\nShield,#b4c9a2,1.1,either,Rim,50\n"
+    story = "year,event,side,until\n120,scrape,,\n120,fire,,\n20,shade,south,80\n"
+    expect printed(story_command(story, "119,120", list)) == """
       Year 119    colonies  patches  percent
       Rim                2     1997     13.8
       Shield             5     5107     35.3
@@ -703,9 +635,7 @@ test "a bad story is refused with its file and line, and nothing is saved" with 
     ),
   )
   with_tool(() => {
-    write_file("story.csv", story)
-    expect run_command("--story story.csv --out out --size 20 --width 16 --ages 100")
-      == CommandResult { exit_code: 2, stderr: "lichens: story.csv, {message}\n" }
+    expect run_command(story_command(story, "100")) == refused("story.csv, {message}")
     expect run_command("--story missing.csv --out out").exit_code == 2
     expect files_in("out").is_empty()
   })
@@ -717,10 +647,7 @@ test "the story is never overwritten" with scenarios {
     write_file("out/{name}", "year,event\n50,fire\n")
     before = files_in("out")
     expect run_command("--story out/{name} --out out --size 20 --width 16 --ages 100")
-      == CommandResult {
-        exit_code: 2,
-        stderr: "lichens: {name} would overwrite the story, so choose another folder\n",
-      }
+      == refused("{name} would overwrite the story, so choose another folder")
 
     expect files_in("out") == before
   })
@@ -741,7 +668,7 @@ test "the poster has the events that happened, and its chart drops in a fire's y
   with_tool(() => {
     write_file("story.csv", "year,event,caption\n151,fire,Hot\n601,scrape,Too late\n")
     losses = between(printed("-o out --story story.csv --ages 600 {small}"), "fire killed ", "\n")
-    poster = read_file("out/display.svg") else panic("the poster wasn't saved")
+    poster = saved_text("out/display.svg")
     expect poster.contains(">Hot<") and poster.contains("Killed {losses}.")
     expect not poster.contains("Too late")
 
@@ -753,12 +680,8 @@ test "the poster has the events that happened, and its chart drops in a fire's y
 
 test "a planting is counted in its own year, and printed as the list spells it" with scenarios {
   with_tool(() => {
-    write_file(
-      "story.csv",
-      "year,event,lichens,caption\n0, Plant , dust LICHEN ,The first flake\n1,plant,Map lichen,Too late to be seen\n",
-    )
-    stdout = printed("--story story.csv --out out --size 20 --seed 1 --width 16 --ages 0")
-    expect stdout == """
+    story = "year,event,lichens,caption\n0, Plant , dust LICHEN ,The first flake\n1,plant,Map lichen,Too late to be seen\n"
+    expect printed(story_command(story, "0")) == """
       Year 0           colonies  patches  percent
       Map lichen              0        0      0.0
       Sunburst lichen         0        0      0.0
@@ -778,9 +701,8 @@ test "a planting is counted in its own year, and printed as the list spells it" 
 
 test "a planting after a scrape gets the next number" with scenarios {
   with_tool(() => {
-    write_file("story.csv", "year,event,lichens,until\n150,scrape,,\n150,plant,Rock shield,\n")
-    stdout = printed("--story story.csv --out out --size 20 --seed 1 --width 16 --ages 149,150")
-    expect stdout == """
+    story = "year,event,lichens,until\n150,scrape,,\n150,plant,Rock shield,\n"
+    expect printed(story_command(story, "149,150")) == """
       Year 149         colonies  patches  percent
       Map lichen              6     1762     12.2
       Sunburst lichen         3     4103     28.4
@@ -812,9 +734,8 @@ test "a planting after a scrape gets the next number" with scenarios {
 
 test "a planting doesn't take in a smog, and the run goes on" with scenarios {
   with_tool(() => {
-    write_file("story.csv", "year,event,lichens,until\n0,smog,,30\n29,plant,Map lichen,\n")
-    stdout = printed("--story story.csv --out out --size 20 --seed 1 --width 16 --ages 29,100")
-    expect stdout == """
+    story = "year,event,lichens,until\n0,smog,,30\n29,plant,Map lichen,\n"
+    expect printed(story_command(story, "29,100")) == """
       Year 29          colonies  patches  percent
       Map lichen              0        0      0.0
       Sunburst lichen         0        0      0.0
@@ -846,9 +767,8 @@ test "a planting doesn't take in a smog, and the run goes on" with scenarios {
 
 test "a smog that ends in a planting's year is over" with scenarios {
   with_tool(() => {
-    write_file("story.csv", "year,event,lichens,until\n30,plant,Map lichen,\n0,smog,,30\n")
-    stdout = printed("--story story.csv --out out --size 20 --seed 1 --width 16 --ages 30")
-    expect stdout == """
+    story = "year,event,lichens,until\n30,plant,Map lichen,\n0,smog,,30\n"
+    expect printed(story_command(story, "30")) == """
       Year 30          colonies  patches  percent
       Map lichen              1        1      0.0
       Sunburst lichen         0        0      0.0
@@ -869,12 +789,8 @@ test "a smog that ends in a planting's year is over" with scenarios {
 
 test "a smog that begins in a planting's year counts only if its row is earlier" with scenarios {
   with_tool(() => {
-    write_file(
-      "story.csv",
-      "year,event,lichens,until\n0,plant,Rim lichen,\n0,smog,Rim lichen,\n0,scrape,,\n0,plant,Rim lichen,\n0,plant,Rusty tile,\n",
-    )
-    stdout = printed("--story story.csv --out out --size 20 --seed 1 --width 16 --ages 0")
-    expect stdout == """
+    story = "year,event,lichens,until\n0,plant,Rim lichen,\n0,smog,Rim lichen,\n0,scrape,,\n0,plant,Rim lichen,\n0,plant,Rusty tile,\n"
+    expect printed(story_command(story, "0")) == """
       Year 0           colonies  patches  percent
       Map lichen              0        0      0.0
       Sunburst lichen         0        0      0.0
@@ -898,17 +814,9 @@ test "a smog that begins in a planting's year counts only if its row is earlier"
 
 test "a planting doesn't take until the summit's dead crust has flaked off" with scenarios {
   with_tool(() => {
-    write_file(
-      "story.csv",
-      "year,event,lichens,until\n150,fire,,\n158,plant,Rim,\n159,plant,Rim,\n",
-    )
-    write_file(
-      "list.csv",
-      "name,color,growth,likes,lifespan,spores\nRim,#dddad0,2,either,1000,abundant\n",
-    )
-    stdout =
-      printed("list.csv --story story.csv --out out --size 20 --seed 1 --width 16 --ages 158,159")
-    expect stdout == """
+    list = "name,color,growth,likes,lifespan,spores\nRim,#dddad0,2,either,1000,abundant\n"
+    story = "year,event,lichens,until\n150,fire,,\n158,plant,Rim,\n159,plant,Rim,\n"
+    expect printed(story_command(story, "158,159", list)) == """
       Year 158    colonies  patches  percent
       Rim                0        0      0.0
       Dead crust              14452    100.0
@@ -973,20 +881,17 @@ test "a planting that fails changes no table, portrait or band of the chart" wit
 
 test "a spreadsheet's blank columns are ignored" with scenarios {
   with_tool(() => {
-    plain = run_list("list.csv", "name,color,growth,likes\nRim,#dddad0,1,sun\n")
-    expect run_list("list.csv", "name,color,growth,likes,\nRim,#dddad0,1,sun,\n")
+    plain = run_list("name,color,growth,likes\nRim,#dddad0,1,sun\n")
+    expect run_list("name,color,growth,likes,\nRim,#dddad0,1,sun,\n")
       == CommandResult { exit_code: 0, stdout: plain.stdout }
   })
 }
 
 test "a cell under a blank heading is refused, and nothing is saved" with scenarios {
   with_tool(() => {
-    write_file("story.csv", "year,event,,\n10,fire,,\n20,scrape,,north\n")
-    expect run_command("--story story.csv --out out --size 20 --seed 1 --width 16 --ages 50")
-      == CommandResult {
-        exit_code: 2,
-        stderr: "lichens: story.csv, line 3: column 4 has no heading\n",
-      }
+    story = "year,event,,\n10,fire,,\n20,scrape,,north\n"
+    expect run_command(story_command(story, "50"))
+      == refused("story.csv, line 3: column 4 has no heading")
 
     expect files_in("out").is_empty()
   })
@@ -994,14 +899,9 @@ test "a cell under a blank heading is refused, and nothing is saved" with scenar
 
 test "words with capitals are read, among blank columns too" with scenarios {
   with_tool(() => {
-    write_file(
-      "list.csv",
-      "name,color,,growth,likes,form,spores,\nGold,#e8922e,,1,Sun,Rosette,ABUNDANT,\nDust,#8fc096, ,1,DAMP,Powder,Common,\n",
-    )
-    write_file("story.csv", ",year,event,side, ,\n,80,fire,south,,\n")
-    stdout =
-      printed("list.csv --story story.csv --out out --size 20 --seed 1 --width 16 --ages 100")
-    expect stdout == """
+    list = "name,color,,growth,likes,form,spores,\nGold,#e8922e,,1,Sun,Rosette,ABUNDANT,\nDust,#8fc096, ,1,DAMP,Powder,Common,\n"
+    story = ",year,event,side, ,\n,80,fire,south,,\n"
+    expect printed(story_command(story, "100", list)) == """
       Year 100    colonies  patches  percent
       Gold               6     3305     22.9
       Dust               0        0      0.0
@@ -1014,17 +914,12 @@ test "words with capitals are read, among blank columns too" with scenarios {
   })
 }
 
-const not_utf8 = "this isn't UTF-8 text, so save the file as CSV UTF-8\n"
+const not_utf8 = "this isn't UTF-8 text, so save the file as CSV UTF-8"
 
 test "a Windows-1252 list is refused with its line, and with advice" with scenarios {
   with_tool(() => {
-    write_file("list.csv", concat([
-      "name,color,growth,likes\r\nL",
-      [0xe9],
-      "canore,#dddad0,1,sun\r\n",
-    ]))
-    expect run_command("list.csv --out out")
-      == CommandResult { exit_code: 2, stderr: "lichens: list.csv, line 2: {not_utf8}" }
+    expect run_list(concat(["name,color,growth,likes\r\nL", [0xe9], "canore,#dddad0,1,sun\r\n"]))
+      == refused("list.csv, line 2: {not_utf8}")
   })
 }
 
@@ -1047,10 +942,8 @@ test "wherever a list or a story stops being UTF-8, it's refused at that line" (
   option = each("", "--story ")
   with_tool(() => {
     write_file("sheet.csv", contents)
-    expect run_command("{option}sheet.csv --out out") == CommandResult {
-      exit_code: 2,
-      stderr: "lichens: sheet.csv, line {above.split('\n').count()}: {not_utf8}",
-    }
+    expect run_command("{option}sheet.csv --out out")
+      == refused("sheet.csv, line {above.split('\n').count()}: {not_utf8}")
 
     expect files_in("out").is_empty()
   })
@@ -1058,11 +951,9 @@ test "wherever a list or a story stops being UTF-8, it's refused at that line" (
 
 test "a second story is refused, and nothing is saved" with scenarios {
   with_tool(() => {
-    write_file("story.csv", "year,event\n10,fire\n")
+    command = story_command("year,event\n10,fire\n", "50")
     write_file("more.csv", "year,event\n20,scrape\n")
-    run = run_command(
-      "--story story.csv --out out --size 20 --seed 1 --width 16 --ages 50 --story more.csv"
-    )
+    run = run_command("{command} --story more.csv")
     expect run.exit_code == 2 and run.stdout == ""
     expect run.stderr.contains("--story was given twice") and files_in("out").is_empty()
   })
@@ -1092,12 +983,8 @@ test "-o and --out are one option" with scenarios {
 
 test "a failed planting gives the first reason that applies at its own turn" with scenarios {
   with_tool(() => {
-    write_file(
-      "story.csv",
-      "year,event,lichens\n0,plant,Rim lichen\n0,plant,Map lichen\n0,plant,Rim lichen\n0,smog,Map lichen\n0,plant,Map lichen\n0,plant,Rock shield\n0,plant,Rim lichen\n0,fire,\n0,plant,Dust lichen\n0,plant,Map lichen\n",
-    )
-    stdout = printed("--story story.csv --out out --size 20 --seed 1 --width 16 --ages 0")
-    expect stdout == """
+    story = "year,event,lichens\n0,plant,Rim lichen\n0,plant,Map lichen\n0,plant,Rim lichen\n0,smog,Map lichen\n0,plant,Map lichen\n0,plant,Rock shield\n0,plant,Rim lichen\n0,fire,\n0,plant,Dust lichen\n0,plant,Map lichen\n"
+    expect printed(story_command(story, "0")) == """
       Year 0           colonies  patches  percent
       Map lichen              0        0      0.0
       Sunburst lichen         0        0      0.0
@@ -1126,9 +1013,8 @@ test "a failed planting gives the first reason that applies at its own turn" wit
 
 test "a failed planting names the colony that held the summit in its year" with scenarios {
   with_tool(() => {
-    write_file("story.csv", "year,event,lichens\n150,plant,Map lichen\n")
-    stdout = printed("--story story.csv --out out --size 20 --seed 13 --width 16 --ages 200")
-    expect stdout == """
+    story = "year,event,lichens\n150,plant,Map lichen\n"
+    expect printed(story_command(story, "200", seed: 13)) == """
       Year 200         colonies  patches  percent
       Map lichen              3      287      2.0
       Sunburst lichen         4      340      2.3
@@ -1149,14 +1035,9 @@ test "a failed planting names the colony that held the summit in its year" with 
 test "names match whatever the spaces inside them, and are shown as the list spells them"
     with scenarios {
   with_tool(() => {
-    write_file(
-      "list.csv",
-      "name,color,growth,likes,overgrows\nMap  lichen,#bcc24e,1,either,\nRock shield,#b4c9a2,1,either,Map lichen\n",
-    )
-    write_file("story.csv", "year,event,lichens\n120,smog,rock\u{a0}shield\n")
-    stdout =
-      printed("list.csv --story story.csv --out out --size 20 --seed 1 --width 16 --ages 119,120")
-    expect stdout == """
+    list = "name,color,growth,likes,overgrows\nMap  lichen,#bcc24e,1,either,\nRock shield,#b4c9a2,1,either,Map lichen\n"
+    story = "year,event,lichens\n120,smog,rock\u{a0}shield\n"
+    expect printed(story_command(story, "119,120", list)) == """
       Year 119     colonies  patches  percent
       Map  lichen         1     4481     31.0
       Rock shield         3     1603     11.1
@@ -1181,8 +1062,7 @@ test "a name that looks like another row's is refused" with scenarios {
     ("Map\u{a0}lichen,#aabbcc,1,sun\nMap lichen,#bcc24e,1,sun\n", "3: Map lichen is listed twice"),
   )
   with_tool(() => {
-    expect run_list("list.csv", "name,color,growth,likes\n{rows}")
-      == CommandResult { exit_code: 2, stderr: "lichens: list.csv, line {message}\n" }
+    expect run_list("name,color,growth,likes\n{rows}") == refused("list.csv, line {message}")
     expect files_in("out").is_empty()
   })
 }
