@@ -14,12 +14,7 @@ import ./test_helpers/commands {
 const portrait_tag = `<image width="800" `
 
 fn with_tool(scene: fn()) {
-  files: List<(Str, [u8])> = [
-    ("two.csv", two_lichens),
-    ("cover.csv", two_lichens),
-    ("bad.csv", "name,color,growth,likes\nA,red,1,sun\n"),
-  ]
-  scenarios.run(main, autostart: false, files: files, scene)
+  scenarios.run(main, autostart: false, files: [("two.csv", two_lichens)], scene)
 }
 
 test "the saved and printed tables match a count of the patches" with scenarios {
@@ -265,6 +260,7 @@ test "a run replaces its own files and leaves others, and is seen from the east"
 
 test "bad input exits with 2, and a failed save with 1" with scenarios {
   with_tool(() => {
+    write_file("bad.csv", "name,color,growth,likes\nA,red,1,sun\n")
     expect run_command("bad.csv -o out") == refused("bad.csv, line 2: color must look like #b9c93a")
 
     expect run_command("missing.csv -o out") == refused("\"missing.csv\": no such file or folder")
@@ -284,39 +280,25 @@ test "bad input exits with 2, and a failed save with 1" with scenarios {
   })
 }
 
-test "the species list is never overwritten" with scenarios {
-  with_tool(() => {
-    expect run_command("cover.csv -o . {small}").exit_code == 2
-    expect read_file("cover.csv") == two_lichens
-  })
-}
-
-test "a run that's refused for its list's name leaves the earlier display alone" with scenarios {
-  with_tool(() => {
-    _ = printed("-o out --ages 61 {small}")
-    names = ["year-061.ppm", "display.svg", "cover.csv"]
-    earlier = names.map(name => saved_bytes("out/{name}"))
-    write_file("out/colonies.csv", two_lichens)
-    expect run_command("out/colonies.csv -o out --ages 61 {small}").exit_code == 2
-    for index, name in names { expect saved_bytes("out/{name}") == earlier[index] }
-  })
-}
-
 test "whichever saved file the list is named after, the run is refused and changes none"
     with scenarios {
+  (ages, file_count) = each(("61", 4), ("5,61", 5))
+  reason = "would overwrite the species list, so choose another folder"
   with_tool(() => {
-    _ = printed("-o out --ages 5,61 {small}")
+    _ = printed("-o out --ages {ages} {small}")
     earlier = files_in("out")
-    expect earlier.size == 5
+    expect earlier.size == file_count
     for name, contents in earlier {
       write_file("out/{name}", two_lichens)
       before = files_in("out")
-      expect run_command("out/{name} -o out --ages 5,61 {small}")
-        == refused("{name} would overwrite the species list, so choose another folder")
-
+      expect run_command("out/{name} -o out --ages {ages} {small}") == refused("{name} {reason}")
       expect files_in("out") == before
       write_file("out/{name}", contents)
     }
+
+    write_file("cover.csv", two_lichens)
+    expect run_command("cover.csv -o . {small}") == refused("cover.csv {reason}")
+    expect saved_text("cover.csv") == two_lichens
   })
 }
 
