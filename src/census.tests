@@ -1,4 +1,4 @@
-import ./layouts { huddle }
+import ./test_helpers/layouts { huddle }
 import ./species { Species }
 
 // By year 12, the second colony has lost its only patch, and one patch has died.

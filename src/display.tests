@@ -1,9 +1,9 @@
 import shading
-import ./layouts { huddle }
+import ./test_helpers/layouts { huddle }
 import ./outcome { Effect }
 import ./portrait { portrait }
 import ./rock { Rock }
-import ./stories { Draft }
+import ./test_helpers/drafts { Draft }
 import ./survey { Survey }
 import ./view { View }
 import ./side { Side }

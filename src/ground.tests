@@ -1,4 +1,4 @@
-import ./layouts { huddle, row }
+import ./test_helpers/layouts { huddle, row }
 
 // Species 1 overgrows species 0. Species 2 names itself, which a list read from CSV never does.
 fn three_patches() -> Ground {

@@ -1,7 +1,7 @@
 import ./ground { Colony }
 import ./history { Gains, History, share_of_rate }
 import ./species { Spores, parse_list, sample_csv }
-import ./stories { Draft, Drafts, told }
+import ./test_helpers/drafts { Draft, Drafts, story_of_rows, told }
 import ./story { parse_story }
 
 fn lichen(growth: F64, lifespan: Int = 5000, take overgrows: List<Int> = []) -> Species {
@@ -9,8 +9,8 @@ fn lichen(growth: F64, lifespan: Int = 5000, take overgrows: List<Int> = []) -> 
 }
 
 // Returns a boulder on which no spores land by themselves, with a colony of each (kind, patch).
-fn planted(rock: Rock, list: [Species], spores: [(Size, Size)], rows: Str = "") -> Growth {
-  var growth = Growth.new(rock, list, 1, stories.of_rows(rows, list))
+fn sown(rock: Rock, list: [Species], spores: [(Size, Size)], rows: Str = "") -> Growth {
+  var growth = Growth.new(rock, list, 1, story_of_rows(rows, list))
   growth.queue.clear()
   for (kind, at) in spores { growth.sow(rock, kind, at) }
   growth
@@ -27,7 +27,7 @@ fn from_summit(rock: Rock, at: Size) -> F32 {
 test "a colony spreads at most at its species' rate, and at least at half of it" {
   rock = Rock.new(120, 1)
   (rate, years) = each((0.25, 100), (1.0, 25), (25.0, 1))
-  var growth = planted(rock, [lichen(rate)], [(0, 0)])
+  var growth = sown(rock, [lichen(rate)], [(0, 0)])
   growth.run_until(rock, years)
   for at, patch in growth.ground.patches {
     if from_summit(rock, at) > 25 { expect patch == :bare }
@@ -38,8 +38,7 @@ test "a colony spreads at most at its species' rate, and at least at half of it"
 test "two colonies that may not overgrow each other fill the rock, and their border stays put" {
   rock = Rock.new(80, 1)
   second_kind = each(0, 1)
-  var growth =
-    planted(rock, [lichen(2.0), lichen(2.0)], [(0, 0), (second_kind, rock.sites.size - 1)])
+  var growth = sown(rock, [lichen(2.0), lichen(2.0)], [(0, 0), (second_kind, rock.sites.size - 1)])
   growth.run_until(rock, 100)
   met = copy growth.ground.patches
   expect held(growth, 0) > 200 and held(growth, 1) > 200
@@ -52,14 +51,14 @@ test "two colonies that may not overgrow each other fill the rock, and their bor
 test "a listed overgrower takes all of its rival, whichever reached the border first" {
   rock = Rock.new(80, 1)
   list = [lichen(each(0.5, 20.0)), lichen(2.0, overgrows: [0])]
-  var growth = planted(rock, list, [(0, 0), (1, rock.sites.size - 1)])
+  var growth = sown(rock, list, [(0, 0), (1, rock.sites.size - 1)])
   growth.run_until(rock, 300)
   expect held(growth, 1) == rock.sites.size
 }
 
 test "an old colony is a ring around a dead center" {
   rock = Rock.new(120, 1)
-  var growth = planted(rock, [lichen(1.0, lifespan: 20)], [(0, 0)])
+  var growth = sown(rock, [lichen(1.0, lifespan: 20)], [(0, 0)])
   growth.run_until(rock, 19)
   expect not growth.ground.patches.any(patch => patch is :dead(_, _, _))
 
@@ -72,7 +71,7 @@ test "an old colony is a ring around a dead center" {
 
 test "a ring stops spreading after three lifespans, and dies out" {
   rock = Rock.new(160, 1)
-  var growth = planted(rock, [lichen(1.0, lifespan: 20)], [(0, 0)])
+  var growth = sown(rock, [lichen(1.0, lifespan: 20)], [(0, 0)])
   growth.run_until(rock, 60)
   expect held(growth, 0) > 0
 
@@ -98,7 +97,7 @@ test "whatever their habits, colonies gain nothing after three lifespans, and di
   })
 
   // The last spore lands in year 45, and no colony outlasts 3 + 1.34 lifespans.
-  var growth = planted(rock, list, [(0, 0)])
+  var growth = sown(rock, list, [(0, 0)])
   for year in 1..=176 {
     before = copy growth.ground.patches
     growth.run_until(rock, year)
@@ -128,7 +127,7 @@ test "whatever their habits, colonies gain nothing after three lifespans, and di
 test "a rival that can't overgrow moves in once the dead crust has flaked off" {
   rock = Rock.new(80, 1)
   list = [lichen(2.0, lifespan: 60), lichen(2.0)]
-  var growth = planted(rock, list, [(0, 0), (1, rock.sites.size - 1)])
+  var growth = sown(rock, list, [(0, 0), (1, rock.sites.size - 1)])
   growth.run_until(rock, 300)
   expect held(growth, 1) == rock.sites.size
 }
@@ -155,7 +154,7 @@ test "on a crowded rock, each patch that a colony gains touches one that it held
     lichen(0.4, lifespan: 60),
   ]
   spores = List.filled_by(12, i => (Size(i % 3), Size(i * rock.sites.size / 12)))
-  var growth = planted(rock, list, spores), gains = 0
+  var growth = sown(rock, list, spores), gains = 0
 
   // At these rates, no colony can cross two patches in a year.
   for year in 1..=240 {
@@ -269,7 +268,7 @@ fn landings(rock: Rock, spores: Spores, likes: Liking, rows: Str = "") -> List<C
   speck = lichen(1e-9, lifespan: 1)
   var list = List.filled(201, Species { ..speck, spores, likes })
   list[0] = speck
-  var growth = Growth.new(rock, list, 1, stories.of_rows(rows, list))
+  var growth = Growth.new(rock, list, 1, story_of_rows(rows, list))
   growth.run_until(rock, 10_000)
   growth.ground.colonies.filter(colony => colony.species != 0)
 }
@@ -337,7 +336,7 @@ test "the most extreme habits still run to the end" {
   rate = each(1e-300, F64.max_value())
   lifespan = each(1, Int.max_value())
   list = [lichen(rate, lifespan, [1]), lichen(rate, lifespan, [0])]
-  var growth = planted(rock, list, [(0, 0), (1, 99)])
+  var growth = sown(rock, list, [(0, 0), (1, 99)])
   growth.run_until(rock, 300)
   expected = if lifespan == 1 { 0 } else if rate < 1.0 { 2 } else { rock.sites.size }
   expect held(growth, 0) + held(growth, 1) == expected
@@ -354,7 +353,7 @@ test "whatever the story, each creep arrives on the day that it's due" (
 test "survivors creep back over scraped rock, but not over their own burned crust" {
   rock = Rock.new(60, 1)
   rows = each("50,scrape,north,", "50,fire,north,", "50,fire,north,\n70,scrape,north,")
-  var growth = planted(rock, [lichen(2.0)], [(0, 0)], rows)
+  var growth = sown(rock, [lichen(2.0)], [(0, 0)], rows)
   growth.run_until(rock, 50)
   survivors = held(growth, 0)
   expect growth.outcomes[0].effect == :losses(rock.sites.size - survivors, 0)
@@ -367,7 +366,7 @@ test "survivors creep back over scraped rock, but not over their own burned crus
 test "a creep that was beaten to a patch has no head start once that's scraped" {
   list = [lichen(0.2), lichen(3.0)]
   rows = List.filled_by(20, at => "{5 * at + 5},scrape,{["north", "east"][at % 2]},").join("\n")
-  expect checked_run(list, each(1..=3), stories.of_rows(rows, list)).bare > 1000
+  expect checked_run(list, each(1..=3), story_of_rows(rows, list)).bare > 1000
 }
 
 // Starts six colonies, since so small a rock gets few spores.
@@ -429,7 +428,7 @@ test "a lichen's spores take hold in just the decades when no smog is on it" (dr
 test "a smog begins and ends after that day's spores" {
   rock = Rock.new(50, 1)
   (day, landed, alive) = each((365.0, 1, 0), (366.0, 0, 0), (730.0, 0, 0), (731.0, 1, 1))
-  var growth = planted(rock, [lichen(1e-9)], [], "1,smog,,2")
+  var growth = sown(rock, [lichen(1e-9)], [], "1,smog,,2")
   growth.plan(day, :spore(0))
   growth.run_until(rock, 3)
   expect growth.ground.colonies.size == landed and held(growth, 0) == alive
@@ -444,14 +443,14 @@ test "creeps keep to their pace as overlapping shades come and go from year to y
     "{4 * at},shade,{["south", "", "west", "northeast"][at % 4]},{4 * at + 1 + at % 7}"
   })
 
-  gains = checked_run(list, 1, stories.of_rows(rows.join("\n"), list))
+  gains = checked_run(list, 1, story_of_rows(rows.join("\n"), list))
   expect gains.bare > 100 and gains.overgrown > 100
 }
 
 test "a creep that shade would slow for over 10000 years still finishes once it's gone" {
   rock = Rock.new(50, 1)
   list = [Species { ..lichen(0.003), likes: :sun }]
-  var growth = planted(rock, list, [], each("0,shade,,10", "2,shade,,10"))
+  var growth = sown(rock, list, [], each("0,shade,,10", "2,shade,,10"))
   growth.run_until(rock, 1)
   growth.sow(rock, 0, 0)
   growth.run_until(rock, 2500)
@@ -479,7 +478,7 @@ test "shades that overlap or meet are as one" {
     "50,shade,north,150\n50,shade,south,150",
   )
   grounds = [rows, "50,shade,,150", ""].map(story => {
-    var growth = Growth.new(rock, list, 1, stories.of_rows(story, list))
+    var growth = Growth.new(rock, list, 1, story_of_rows(story, list))
     growth.run_until(rock, 200)
     growth.ground
   })
@@ -501,14 +500,14 @@ test "in sun or shade, a planted colony lives and dies as one whose spore landed
   list = [Species { ..lichen(4.0, lifespan: 20), likes: each(Liking.all) }]
   shade = "{each(0, 30)},shade,"
   story = parse_story("year,event,lichens\n{shade}\n7,plant,lichen", list)
-  var growth = Growth.new(rock, list, 1, story), sown = planted(rock, list, [], "{shade},")
+  var growth = Growth.new(rock, list, 1, story), landed = sown(rock, list, [], "{shade},")
   growth.queue.clear()
-  sown.run_until(rock, 7)
-  sown.sow(rock, 0, summit)
+  landed.run_until(rock, 7)
+  landed.sow(rock, 0, summit)
   for year in 7..=100 {
     growth.run_until(rock, year)
-    sown.run_until(rock, year)
-    expect growth.ground == sown.ground
+    landed.run_until(rock, year)
+    expect growth.ground == landed.ground
   }
 
   expect held(growth, 0) == 0 and growth.ground.patches.count(patch => patch is :dead(0, _, _)) > 5

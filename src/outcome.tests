@@ -1,6 +1,6 @@
 import shading { vec3 }
 import ./ground { Patch }
-import ./layouts { row }
+import ./test_helpers/layouts { row }
 import ./rock { Site }
 import ./species { Species }
 

@@ -1,21 +1,9 @@
+import ./test_helpers/sheets { Blank, refusal_by }
+
 data Pair { left: Text, right: Text }
 Pair is csv.Csv
 
 fn pairs_of(text: Str) -> List<(Int, Pair)> { rows<Pair>(text, []) }
-
-fn refusal_of(text: Str) -> Text {
-  _ = pairs_of(text) catch e { return "{e.line}: {e.reason}" }
-  "accepted"
-}
-
-table Blank  | cell: Str {
-  empty      | ""
-  quoted     | "\"\""
-  spaces     | " \t"
-  hard_space | "\u{a0}"
-  no_width   | "\u{200b}"
-  line_break | "\"\r\n \""
-}
 
 data BlankColumn { place: u8, cells: [Blank; 3] }
 
@@ -52,7 +40,8 @@ test "anything under any blank heading is refused with its line and column" (
   if grid[0][column] == "left" or grid[0][column] == "Right" { return }
   if is_alone { grid[row] = List.filled(5, Text("")) }
   grid[row][column] = "x"
-  expect refusal_of(text_of(grid)) == "{line_of(grid, row)}: column {column + 1} has no heading"
+  expect refusal_by(pairs_of, text_of(grid))
+    == "{line_of(grid, row)}: column {column + 1} has no heading"
 }
 
 test "a row may stop short of blank headings, but not of others, and can't outrun the header" {

@@ -1,11 +1,8 @@
+import ./test_helpers/sheets { Blank, refusal_by }
+
 const header = "name,color,growth,likes,overgrows,form,lifespan,spores\n"
 
-fn refusal(rows: Str) -> Text { refusal_of(header + rows) }
-
-fn refusal_of(text: Str) -> Text {
-  _ = parse_list(text) catch e { return "{e.line}: {e.reason}" }
-  "accepted"
-}
+fn refusal(rows: Str) -> Text { refusal_by(parse_list, header + rows) }
 
 test "every column is read" {
   list = parse_list(
@@ -89,7 +86,7 @@ test "the name of a row is refused in any case, and with any space around it" {
 
 test "a mistake is refused with its line" {
   expect refusal("") == "1: the list has no lichens"
-  expect refusal_of("") == "1: the list has no lichens"
+  expect refusal_by(parse_list, "") == "1: the list has no lichens"
   expect refusal("A,#000000,1,sun,,,,\na,#000000,1,sun,,,,") == "3: a is listed twice"
   expect refusal("A,#000000,1,sun,B,,,") == "2: B isn't in the list"
   expect refusal("A,#000000,1,sun,a,,,") == "2: A can't overgrow itself"
@@ -169,7 +166,7 @@ test "whichever column has a mistake, the refusal gives its line and its name" (
   }
 
   text = "\n".repeat(above) + headings.join(",") + "\n".repeat(below + 1) + row.join(",")
-  message = refusal_of(text)
+  message = refusal_by(parse_list, text)
   expect message.starts_with("{line}: ") and words.all(word => message.contains(word))
 }
 
@@ -178,14 +175,6 @@ test "a misspelled column is refused" {
     line: 1,
     ..,
   }
-}
-
-table Blank  | cell: Str {
-  empty      | ""
-  quoted     | "\"\""
-  spaces     | " \t"
-  hard_space | "\u{a0}"
-  line_break | "\"\r\n \""
 }
 
 type EmptyRow = List<Blank> where it.size <= 10
@@ -212,7 +201,7 @@ test "empty rows of any width, anywhere below the header, change only line numbe
   expect list.map(without_line) == parse_list(rows.join("\n")).map(without_line)
   for mistake in ["B,red,1,sun,,,,", "B,#000000,0,sun,,,,", "B,#000000", "\"B"] {
     reason = refusal(mistake).trim_prefix("2: ")
-    expect refusal_of(text + mistake) == "{text.count("\n") + 1}: {reason}"
+    expect refusal_by(parse_list, text + mistake) == "{text.count("\n") + 1}: {reason}"
   }
 }
 

@@ -1,4 +1,5 @@
 import ./species { parse_list, sample_csv }
+import ./test_helpers/sheets { refusal_by }
 
 const header = "year,event,side,lichens,until,caption\n"
 
@@ -6,12 +7,7 @@ const sample_story: Str = embed "../story.csv"
 
 fn events_of(text: Str) -> List<Event> { parse_story(text, parse_list(sample_csv)).events }
 
-fn refusal_of(text: Str) -> Text {
-  _ = events_of(text) catch e { return "{e.line}: {e.reason}" }
-  "accepted"
-}
-
-fn refusal(rows: Str) -> Text { refusal_of(header + rows) }
+fn refusal(rows: Str) -> Text { refusal_by(events_of, header + rows) }
 
 test "every column is read" {
   expect events_of(sample_story) == [
@@ -90,8 +86,9 @@ test "events go by year, and then in the file's order" (years: List<u8>) {
 }
 
 test "a mistake is refused with its line" {
-  expect refusal_of("year,event,where\n").starts_with("1: the column \"where\" isn't one of year, ")
-  expect refusal_of("year,side\n") == "1: the column \"event\" is missing"
+  expect refusal_by(events_of, "year,event,where\n")
+    .starts_with("1: the column \"where\" isn't one of year, ")
+  expect refusal_by(events_of, "year,side\n") == "1: the column \"event\" is missing"
   expect refusal("1,fire,,,,\n,,\n1,flood,,,,")
     == "4: event must be one of fire, scrape, smog, shade, plant"
   expect refusal("1,,,,,").starts_with("2: event must be ")
@@ -128,7 +125,8 @@ test "a planting names exactly one lichen, and has no side or end" {
   ) == [Event { year: 0, kind: :plant, lichens: [2], caption: "Hi" }]
   expect refusal("1,plant,,{each("", " ", ";", "Map lichen; Rim lichen")},,")
     == "2: lichens must name exactly one lichen for plant"
-  expect refusal_of("year,event\n1,plant") == "2: lichens must name exactly one lichen for plant"
+  expect refusal_by(events_of, "year,event\n1,plant")
+    == "2: lichens must name exactly one lichen for plant"
   expect refusal("1,plant,,Moss,,") == "2: Moss isn't in the list"
   expect refusal("1,plant,east,Map lichen,,") == "2: side must be blank for plant"
   expect refusal("1,plant,,Map lichen,2,") == "2: until must be blank for plant"

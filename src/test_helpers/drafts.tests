@@ -1,9 +1,9 @@
 // Stories for tests. The generated ones are for three lichens, and their years often tie.
-import ./side { Side }
-import ./species { Species }
-import ./story { Event, Kind, Story, parse_story }
+import ../side { Side }
+import ../species { Species }
+import ../story { Event, Kind, Story, parse_story }
 
-pub fn of_rows(rows: Str, list: [Species]) -> Story {
+pub fn story_of_rows(rows: Str, list: [Species]) -> Story {
   parse_story("year,event,side,until\n{rows}", list)
 }
 

@@ -1,6 +1,6 @@
 // Made-up rock for tests that place each colony by hand.
 import shading { Vec3, vec3 }
-import ./rock { Site }
+import ../rock { Site }
 
 // The patches all touch, and are no distance apart, so that a colony can reach any of them at once.
 pub fn huddle(count: Size) -> Frozen<List<Site>> {
