@@ -1,8 +1,9 @@
 import ./ground { Colony }
 import ./history { Gains, History, share_of_rate }
 import ./species { Spores, parse_list, sample_csv }
-import ./test_helpers/drafts { Draft, Drafts, story_of_rows, told }
 import ./story { parse_story }
+import ./test_helpers/drafts { Draft, Drafts, story_of_rows, told }
+import ./test_helpers/habits { Habits, list_of }
 
 fn lichen(growth: F64, lifespan: Int = 5000, take overgrows: List<Int> = []) -> Species {
   Species { name: "lichen", color: 0, growth, lifespan, overgrows }
@@ -82,23 +83,16 @@ test "a ring stops spreading after three lifespans, and dies out" {
   }
 }
 
-type TenthsOfMillimeters = Int where 1 <= it <= 40
-type ShortLifespan = Int where 1 <= it <= 30
-data Habits { rate: TenthsOfMillimeters, lifespan: ShortLifespan, likes: Liking, overgrows: Bool }
-
 test "whatever their habits, colonies gain nothing after three lifespans, and die in their time" (
   habits: [Habits; 3],
 ) {
   rock = Rock.new(50, 1)
-  list = List.filled_by(3, kind => {
-    Habits { rate, lifespan, likes, overgrows } = habits[kind]
-    rivals: List<Int> = if overgrows { [(kind + 1) % 3] } else { [] }
-    Species { ..lichen(F64(rate) / 10.0, lifespan, rivals), likes }
-  })
+  list = list_of(habits)
+  longest = list.map(species => species.lifespan).max() else panic("the list has three lichens")
 
   // The last spore lands in year 45, and no colony outlasts 3 + 1.34 lifespans.
   var growth = sown(rock, list, [(0, 0)])
-  for year in 1..=176 {
+  for year in 1..=45 + (longest * 434).ceil_div(100) {
     before = copy growth.ground.patches
     growth.run_until(rock, year)
     for at, patch in growth.ground.patches {
@@ -218,29 +212,11 @@ test "on bare, cleared and rivals' ground, each creep arrives on the day that it
   expect gains.bare > 100 and gains.cleared > 100 and gains.overgrown > 100
 }
 
-// The fast ones go at up to 400 mm a year, and so cross a patch in a few days.
-data Rival {
-  rate: TenthsOfMillimeters,
-  is_fast: Bool,
-  lifespan: ShortLifespan,
-  likes: Liking,
-  overgrows: [Bool; 3],
-}
-
-fn list_of(rivals: [Rival; 3]) -> List<Species> {
-  List.filled_by(3, kind => {
-    Rival { rate, is_fast, lifespan, likes, overgrows } = rivals[kind]
-    growth = F64(rate) * if is_fast { 10.0 } else { 0.1 }
-    others = [0, 1, 2].filter(other => other != kind and overgrows[other])
-    Species { ..lichen(growth, lifespan, others), likes, spores: :abundant }
-  })
-}
-
 test "whatever the list and the seed, each creep arrives on the day that it's due" (
-  rivals: [Rival; 3],
+  habits: [Habits; 3],
   seed: Int,
 ) {
-  _ = checked_run(list_of(rivals), seed)
+  _ = checked_run(list_of(habits), seed)
 }
 
 test "a lichen keeps a twentieth of its rate in the poorest spot, and all of it in the best" {
@@ -343,11 +319,11 @@ test "the most extreme habits still run to the end" {
 }
 
 test "whatever the story, each creep arrives on the day that it's due" (
-  rivals: [Rival; 3],
+  habits: [Habits; 3],
   seed: Int,
   drafts: Drafts,
 ) {
-  _ = checked_run(list_of(rivals), seed, told(drafts))
+  _ = checked_run(list_of(habits), seed, told(drafts))
 }
 
 test "survivors creep back over scraped rock, but not over their own burned crust" {
@@ -377,15 +353,15 @@ fn crowded(rock: Rock, list: [Species], drafts: [Draft]) -> Growth {
 }
 
 test "adding an event changes nothing before its year, down to the order of the plans" (
-  rivals: [Rival; 3],
+  habits: [Habits; 3],
   drafts: Drafts,
   added: Draft,
   row: u8,
 ) {
   rock = Rock.new(50, 1)
   at = Int(row) % (drafts.size + 1)
-  var plain = crowded(rock, list_of(rivals), drafts)
-  var longer = crowded(rock, list_of(rivals), drafts[..at] + [added] + drafts[at..])
+  var plain = crowded(rock, list_of(habits), drafts)
+  var longer = crowded(rock, list_of(habits), drafts[..at] + [added] + drafts[at..])
   for year in 0..added.event().year {
     plain.run_until(rock, year)
     longer.run_until(rock, year)
@@ -395,11 +371,11 @@ test "adding an event changes nothing before its year, down to the order of the 
 }
 
 test "each event up to the last year happens once, in order, and pausing changes none" (
-  rivals: [Rival; 3],
+  habits: [Habits; 3],
   drafts: Drafts,
 ) {
   rock = Rock.new(50, 1)
-  var straight = crowded(rock, list_of(rivals), drafts), paused = copy straight
+  var straight = crowded(rock, list_of(habits), drafts), paused = copy straight
   straight.run_until(rock, 100)
   for year in 0..=100 { paused.run_until(rock, year) }
   expect paused.ground == straight.ground and paused.outcomes == straight.outcomes
@@ -457,9 +433,9 @@ test "a creep that shade would slow for over 10000 years still finishes once it'
   expect rock.sites[0].neighbors.all(at => growth.ground.patches[at].owner() == 0)
 }
 
-test "if every lichen likes either, shade changes nothing" (rivals: [Rival; 3], drafts: Drafts) {
+test "if every lichen likes either, shade changes nothing" (habits: [Habits; 3], drafts: Drafts) {
   rock = Rock.new(50, 1)
-  list = list_of(rivals).map(kind => Species { ..kind, likes: :either })
+  list = list_of(habits).map(kind => Species { ..kind, likes: :either })
   var plain = crowded(rock, list, [])
   var shaded = crowded(rock, list, drafts.map(draft => Draft { ..draft, kind: :shade }))
   for year in 0..=150 by 10 {
@@ -525,14 +501,14 @@ fn with_plantings(drafts: [Draft], lichens: [[Bool; 3]; 6]) -> List<Draft> {
 }
 
 test "whatever the story, each planting does and says what a plain model does" (
-  rivals: [Rival; 3],
+  habits: [Habits; 3],
   drafts: Drafts,
   lichens: [[Bool; 3]; 6],
 ) {
   rock = Rock.new(50, 1)
   rows = with_plantings(drafts, lichens)
   events = rows.map(Draft.event)
-  list = List.filled_by(3, kind => Species { ..list_of(rivals)[kind], name: "L{kind}" })
+  list = List.filled_by(3, kind => Species { ..list_of(habits)[kind], name: "L{kind}" })
   var growth = crowded(rock, list, rows)
   for year in 0..=120 by 10 {
     day = year * 365
@@ -578,19 +554,19 @@ test "whatever the story, each planting does and says what a plain model does" (
 }
 
 test "leaving out the plantings that failed changes nothing, down to the plans and their luck" (
-  rivals: [Rival; 3],
+  habits: [Habits; 3],
   drafts: Drafts,
   lichens: [[Bool; 3]; 6],
 ) {
   rock = Rock.new(50, 1)
   rows = with_plantings(drafts, lichens).sorted_by(draft => draft.start)
-  var tried = crowded(rock, list_of(rivals), rows), finished = copy tried, kept = List<Draft>()
+  var tried = crowded(rock, list_of(habits), rows), finished = copy tried, kept = List<Draft>()
   finished.run_until(rock, 120)
   for at, outcome in finished.outcomes {
     if outcome.effect is not :did_not_take(_) { kept.push(rows[at]) }
   }
 
-  var plain = crowded(rock, list_of(rivals), kept)
+  var plain = crowded(rock, list_of(habits), kept)
   for year in 0..=150 by 10 {
     tried.run_until(rock, year)
     plain.run_until(rock, year)

@@ -10,6 +10,7 @@ import ./test_helpers/commands {
   between, files_in, printed, refused, run_list, saved_bytes, saved_rows, saved_text, small,
   story_command, two_lichens,
 }
+import ./test_helpers/habits { Habits, csv_of }
 
 const portrait_tag = `<image width="800" `
 
@@ -56,28 +57,6 @@ test "a year's table is the same whichever other ages are chosen" with scenarios
       and among.starts_with("Year 0 ")
       and among.ends_with(alone)
   })
-}
-
-data Habits { rate: u8, lifespan: u8, likes: Liking, overgrows: [Bool; 3] }
-
-fn csv_of(list: [Habits; 3]) -> Text {
-  var text = "name,color,growth,likes,overgrows,lifespan,spores\n"
-  for kind, habits in list {
-    rivals = [0, 1, 2].filter(other => other != kind and habits.overgrows[other])
-    names = rivals.map(rival => "L{rival}").join(";")
-    (growth, lifespan) = ((F64(habits.rate) + 1.0) / 20.0, Int(habits.lifespan) + 1)
-    text.add("L{kind},#80c0{kind}0,{growth},{habits.likes.name},{names},{lifespan},abundant\n")
-  }
-
-  text
-}
-
-test "a list allows just the overgrowth that it names" (list: [Habits; 3]) {
-  for kind, species in parse_list(csv_of(list)) {
-    for rival in 0..3 {
-      expect species.overgrows.has(rival) == (rival != kind and list[kind].overgrows[rival])
-    }
-  }
 }
 
 test "whatever the list and the seed, other ages, sides and widths show the same history" (

@@ -1,3 +1,4 @@
+import ./test_helpers/habits { Habits, csv_of }
 import ./test_helpers/sheets { Blank, refusal_by }
 
 const header = "name,color,growth,likes,overgrows,form,lifespan,spores\n"
@@ -42,6 +43,14 @@ test "a lichen may overgrow one that's listed later, in any spelling" {
   list =
     parse_list(header + "A,#000000,1,sun, c ;B;;b,,,\nB,#000000,1,sun,A,,,\nC,#000000,1,sun,,,,")
   expect list.map(species => species.overgrows) == [[2, 1], [0], []]
+}
+
+test "a list allows just the overgrowth that it names" (list: [Habits; 3]) {
+  for kind, species in parse_list(csv_of(list)) {
+    for rival in 0..3 {
+      expect species.overgrows.has(rival) == (rival != kind and list[kind].overgrows[rival])
+    }
+  }
 }
 
 test "a line break at the end of a name's cell isn't part of the name" {
