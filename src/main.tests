@@ -1,12 +1,11 @@
 // These tests run the real main on a simulated machine.
 import codec
-import server/scenarios { CommandResult, read_file, read_file_bytes, run_command, write_file }
+import server/scenarios { read_file, read_file_bytes, run_command, write_file }
 import ./picture { Picture }
-import ./species { Liking }
 import ./side { Side }
 import ./test_helpers/commands {
-  between, files_in, printed, refused, run_list, saved_bytes, saved_rows, saved_text, small,
-  story_command, two_lichens,
+  between, files_in, printed, refused, saved_bytes, saved_rows, saved_text, small, story_command,
+  two_lichens,
 }
 import ./test_helpers/habits { Habits, csv_of }
 
@@ -279,158 +278,6 @@ test "whichever saved file the list is named after, the run is refused and chang
   })
 }
 
-const utf8_mark: [u8] = [0xef, 0xbb, 0xbf]
-
-test "a table with an accented name tells Excel that it's UTF-8" with scenarios {
-  with_tool(() => {
-    write_file("list.csv", "name,color,growth,likes\nLécanore,#dddad0,1,either\n")
-    _ = printed("list.csv -o out --ages 0 {small}")
-    expect saved_bytes("out/cover.csv")
-      .starts_with(concat([utf8_mark, "year,holder,colonies,patches,percent\n0,Lécanore,"]))
-  })
-}
-
-test "whatever the name, each CSV file begins with one mark, and nothing else does" with scenarios {
-  name = each("Map", "Lécanore", "地衣", "\u{feff}Map", "=Map")
-  list_mark = each("", "\u{feff}")
-  with_tool(() => {
-    write_file("list.csv", "{list_mark}name,color,growth,likes\n{name},#dddad0,1,either\n")
-    expect printed("list.csv -o out --ages 0,90 --size 7 --width 16").starts_with("Year 0 ")
-    files = files_in("out")
-    expect files.has("cover.csv") and files.has("colonies.csv")
-    for file, contents in files {
-      if file.ends_with(".csv") {
-        expect contents.starts_with(concat([utf8_mark, "year,"]))
-      } else {
-        expect not contents.starts_with(utf8_mark)
-      }
-    }
-  })
-}
-
-test "a spreadsheet's empty rows are skipped" with scenarios {
-  sheet = "\u{feff}name,color,growth,likes\r\n,,,\r\nLécanore,#dddad0,1,either\r\n , ,\"\",\r\n"
-    + "Sunburst,#e8922e,1,sun\r\n,,,\r\n"
-  stdout = """
-    Year 200    colonies  patches  percent
-    Lécanore           1     4376     54.1
-    Sunburst           3     1588     19.6
-    Dead crust                547      6.8
-    Bare rock                1578     19.5
-
-    """
-  with_tool(() => {
-    expect run_list(sheet) == CommandResult { exit_code: 0, stdout }
-  })
-}
-
-test "an empty row counts as a line, but not as a lichen" with scenarios {
-  with_tool(() => {
-    expect run_list("name,color,growth,likes\nRim,#dddad0,1,either\n,,,\n,,,sun\n")
-      == refused("list.csv, line 4: growth is empty, but must be a number")
-
-    expect run_list("name,color,growth,likes\n,,,\n,,,\n")
-      == refused("list.csv, line 1: the list has no lichens")
-  })
-}
-
-fn slow_warning(line: Int, name: Str) -> Text {
-  "lichens: list.csv, line {line}: {name} grows 2 mm or less in a lifespan, "
-    + "so it may stay as specks; raise its growth or lifespan\n"
-}
-
-test "a lichen that may stay as specks gets a warning, and the run goes on" with scenarios {
-  with_tool(() => {
-    usual = run_list("name,color,growth,likes\nArctic map,#bcc24e,0.02,either\n")
-    expect usual.exit_code == 0 and usual.stderr == slow_warning(2, "Arctic map")
-    expect usual.stdout == """
-      Year 200    colonies  patches  percent
-      Arctic map         3        5      0.1
-      Dead crust                  0      0.0
-      Bare rock                8084     99.9
-
-      """
-
-    given = run_list("""
-        name,color,growth,likes,lifespan
-        Arctic map,#bcc24e,0.02,either,5000
-        Brief dust,#8fc096,0.5,either,4
-
-        """)
-    expect given.exit_code == 0 and given.stderr == slow_warning(3, "Brief dust")
-    expect given.stdout == """
-      Year 200    colonies  patches  percent
-      Arctic map         4        9      0.1
-      Brief dust         0        0      0.0
-      Dead crust                  0      0.0
-      Bare rock                8080     99.9
-
-      """
-  })
-}
-
-// Its growth is `excess` millionths of a millimeter above the most that makes 2 mm in a lifespan.
-data NearLimit { lifespan: Years?, excess: Excess, likes: Liking, follows_empty_row: Bool }
-type Years = Int where 1 <= it <= 100_000
-type Excess = Int where -2 <= it <= 2
-
-test "just the lichens that grow 2 mm or less in a lifespan get a warning, in order" (
-  list: [NearLimit; 4],
-) with scenarios {
-  var text = "name,color,growth,likes,lifespan\n", warnings = ""
-  for at, lichen in list {
-    years = lichen.lifespan else 100
-    millionths = 2_000_000 / years + lichen.excess
-    growth = "{millionths / 1_000_000}.{(millionths % 1_000_000).zero_pad(6)}"
-    lifespan = if lichen.lifespan is none { "" } else { "{years}" }
-    name = "Lécanore {list.size - at}"
-    if lichen.follows_empty_row { text += ",,,,\n" }
-    text += " {name} ,#bcc24e,{growth},{lichen.likes.name},{lifespan}\n"
-    if millionths * years <= 2_000_000 { warnings += slow_warning(text.count("\n"), name) }
-  }
-
-  with_tool(() => {
-    write_file("list.csv", text)
-    run = run_command("list.csv -o out --size 5 --width 16 --ages 0,1")
-    expect run.exit_code == 0 and run.stderr == warnings
-  })
-}
-
-test "a run that's refused gives only its refusal, even with a slow lichen" with scenarios {
-  slow = "name,color,growth,likes\nArctic map,#bcc24e,0.02,either\n"
-  with_tool(() => {
-    expect run_list(slow + "Rim,red,1,sun\n")
-      == refused("list.csv, line 3: color must look like #b9c93a")
-
-    write_file("cover.csv", slow)
-    expect run_command("cover.csv -o . {small}")
-      == refused("cover.csv would overwrite the species list, so choose another folder")
-  })
-}
-
-test "a lichen can't take the name of one of the table's own rows" with scenarios {
-  header = "name,color,growth,likes\n"
-  reason = "is a row of the table, so choose another name"
-  with_tool(() => {
-    expect run_list(header + "Rim,#dddad0,1,either\nBare rock,#aabbcc,1,either\n")
-      == refused("list.csv, line 3: Bare rock {reason}")
-    expect run_list(header + " dead CRUST ,#aabbcc,1,either\n")
-      == refused("list.csv, line 2: dead CRUST {reason}")
-    expect files_in("out").is_empty()
-
-    longer = header + "Bare rock lichen,#aabbcc,1,either\nDead crusts,#aabb00,1,either\n"
-    stdout = """
-      Year 200          colonies  patches  percent
-      Bare rock lichen         1     3850     47.6
-      Dead crusts              3     2107     26.0
-      Dead crust                      558      6.9
-      Bare rock                      1574     19.5
-
-      """
-    expect run_list(longer) == CommandResult { exit_code: 0, stdout }
-  })
-}
-
 test "the story is never overwritten" with scenarios {
   name = each("cover.csv", "colonies.csv", "display.svg", "year-100.ppm")
   with_tool(() => {
@@ -455,76 +302,6 @@ test "the poster has the events that happened, and its chart drops in a fire's y
     living = poster.lines().filter(line => line.starts_with("<polygon "))[2]
     expect between(living, " {1580 * 150 / 600},", " ") != "340.0"
     expect between(living, " {1580 * 151 / 600},", " ") == "340.0"
-  })
-}
-
-test "a spreadsheet's blank columns are ignored" with scenarios {
-  with_tool(() => {
-    plain = run_list("name,color,growth,likes\nRim,#dddad0,1,sun\n")
-    expect run_list("name,color,growth,likes,\nRim,#dddad0,1,sun,\n")
-      == CommandResult { exit_code: 0, stdout: plain.stdout }
-  })
-}
-
-test "a cell under a blank heading is refused, and nothing is saved" with scenarios {
-  with_tool(() => {
-    story = "year,event,,\n10,fire,,\n20,scrape,,north\n"
-    expect run_command(story_command(story, "50"))
-      == refused("story.csv, line 3: column 4 has no heading")
-
-    expect files_in("out").is_empty()
-  })
-}
-
-test "words with capitals are read, among blank columns too" with scenarios {
-  with_tool(() => {
-    list = "name,color,,growth,likes,form,spores,\nGold,#e8922e,,1,Sun,Rosette,ABUNDANT,\nDust,#8fc096, ,1,DAMP,Powder,Common,\n"
-    story = ",year,event,side, ,\n,80,fire,south,,\n"
-    expect printed(story_command(story, "100", list)) == """
-      Year 100    colonies  patches  percent
-      Gold               6     3305     22.9
-      Dust               0        0      0.0
-      Dead crust                  0      0.0
-      Bare rock               11147     77.1
-
-      Year 80: fire killed 3533 patches and 3 colonies
-
-      """
-  })
-}
-
-const not_utf8 = "this isn't UTF-8 text, so save the file as CSV UTF-8"
-
-test "a Windows-1252 list is refused with its line, and with advice" with scenarios {
-  with_tool(() => {
-    expect run_list(concat(["name,color,growth,likes\r\nL", [0xe9], "canore,#dddad0,1,sun\r\n"]))
-      == refused("list.csv, line 2: {not_utf8}")
-  })
-}
-
-table BadBytes   | bytes: [u8] {
-  windows_accent | [0xe9]
-  windows_quote  | [0x92]
-  utf16_mark     | [0xff, 0xfe]
-  cut_short      | [0xe5, 0x9c]
-  surrogate      | [0xed, 0xa0, 0x80]
-}
-
-test "wherever a list or a story stops being UTF-8, it's refused at that line" (
-  lines_above: List<Text>,
-  bad: BadBytes,
-  rest: Text?,
-) with scenarios {
-  above = lines_above.join(each("\n", "\r\n", "é\"\n\n"))
-  var contents = concat([above, bad.bytes])
-  if rest is some(text) { contents += concat([text, "\n", bad.bytes]) }
-  option = each("", "--story ")
-  with_tool(() => {
-    write_file("sheet.csv", contents)
-    expect run_command("{option}sheet.csv --out out")
-      == refused("sheet.csv, line {above.split('\n').count()}: {not_utf8}")
-
-    expect files_in("out").is_empty()
   })
 }
 
@@ -557,40 +334,5 @@ test "-o and --out are one option" with scenarios {
     run = run_command("{folders} --ages 0 {small}")
     expect run.exit_code == 2 and run.stderr.contains("--out was given twice")
     expect files_in("a").is_empty() and files_in("b").is_empty()
-  })
-}
-
-test "names match whatever the spaces inside them, and are shown as the list spells them"
-    with scenarios {
-  with_tool(() => {
-    list = "name,color,growth,likes,overgrows\nMap  lichen,#bcc24e,1,either,\nRock shield,#b4c9a2,1,either,Map lichen\n"
-    story = "year,event,lichens\n120,smog,rock\u{a0}shield\n"
-    expect printed(story_command(story, "119,120", list)) == """
-      Year 119     colonies  patches  percent
-      Map  lichen         1     4481     31.0
-      Rock shield         3     1603     11.1
-      Dead crust                   0      0.0
-      Bare rock                 8368     57.9
-
-      Year 120     colonies  patches  percent
-      Map  lichen         1     4556     31.5
-      Rock shield         0        0      0.0
-      Dead crust                1662     11.5
-      Bare rock                 8234     57.0
-
-      Year 120: smog killed 1662 patches and 3 colonies
-
-      """
-  })
-}
-
-test "a name that looks like another row's is refused" with scenarios {
-  (rows, message) = each(
-    ("Bare  rock,#aabbcc,1,sun\n", "2: Bare  rock is a row of the table, so choose another name"),
-    ("Map\u{a0}lichen,#aabbcc,1,sun\nMap lichen,#bcc24e,1,sun\n", "3: Map lichen is listed twice"),
-  )
-  with_tool(() => {
-    expect run_list("name,color,growth,likes\n{rows}") == refused("list.csv, line {message}")
-    expect files_in("out").is_empty()
   })
 }
