@@ -48,7 +48,12 @@ test "an event comes before its year's count, and one after the last age doesn't
 
 test "events of one year go in the file's order" with scenarios {
   with_tool(() => {
-    list = "name,color,growth,likes,overgrows,lifespan\nRim,#dddad0,0.6,either,,60\nShield,#b4c9a2,1.1,either,Rim,50\n"
+    list = """
+      name,color,growth,likes,overgrows,lifespan
+      Rim,#dddad0,0.6,either,,60
+      Shield,#b4c9a2,1.1,either,Rim,50
+
+      """
     story = "year,event,side,until\n120,scrape,,\n120,fire,,\n20,shade,south,80\n"
     expect printed(story_command(story, "119,120", list)) == """
       Year 119    colonies  patches  percent
@@ -95,7 +100,12 @@ test "a fire on one side spares the colonies on the other" with scenarios {
 
 test "each smog kills the lichens that it names" with scenarios {
   with_tool(() => {
-    story = "year,event,lichens,until\n100,smog,salted SHIELD,\n100,smog,Sunburst lichen; Dust lichen,130\n"
+    story = """
+      year,event,lichens,until
+      100,smog,salted SHIELD,
+      100,smog,Sunburst lichen; Dust lichen,130
+
+      """
     expect printed(story_command(story, "100")) == """
       Year 100         colonies  patches  percent
       Map lichen              5     1486     10.3

@@ -6,7 +6,12 @@ import ../test_helpers/commands { files_in, printed, refused, run_list, story_co
 test "names match whatever the spaces inside them, and are shown as the list spells them"
     with scenarios {
   with_tool(() => {
-    list = "name,color,growth,likes,overgrows\nMap  lichen,#bcc24e,1,either,\nRock shield,#b4c9a2,1,either,Map lichen\n"
+    list = """
+      name,color,growth,likes,overgrows
+      Map  lichen,#bcc24e,1,either,
+      Rock shield,#b4c9a2,1,either,Map lichen
+
+      """
     story = "year,event,lichens\n120,smog,rock\u{a0}shield\n"
     expect printed(story_command(story, "119,120", list)) == """
       Year 119     colonies  patches  percent

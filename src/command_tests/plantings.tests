@@ -5,7 +5,12 @@ import ../test_helpers/commands { between, printed, saved_bytes, saved_rows, sma
 
 test "a planting is counted in its own year, and printed as the list spells it" with scenarios {
   with_tool(() => {
-    story = "year,event,lichens,caption\n0, Plant , dust LICHEN ,The first flake\n1,plant,Map lichen,Too late to be seen\n"
+    story = """
+      year,event,lichens,caption
+      0, Plant , dust LICHEN ,The first flake
+      1,plant,Map lichen,Too late to be seen
+
+      """
     expect printed(story_command(story, "0")) == """
       Year 0           colonies  patches  percent
       Map lichen              0        0      0.0
@@ -114,7 +119,15 @@ test "a smog that ends in a planting's year is over" with scenarios {
 
 test "a smog that begins in a planting's year counts only if its row is earlier" with scenarios {
   with_tool(() => {
-    story = "year,event,lichens,until\n0,plant,Rim lichen,\n0,smog,Rim lichen,\n0,scrape,,\n0,plant,Rim lichen,\n0,plant,Rusty tile,\n"
+    story = """
+      year,event,lichens,until
+      0,plant,Rim lichen,
+      0,smog,Rim lichen,
+      0,scrape,,
+      0,plant,Rim lichen,
+      0,plant,Rusty tile,
+
+      """
     expect printed(story_command(story, "0")) == """
       Year 0           colonies  patches  percent
       Map lichen              0        0      0.0
@@ -203,7 +216,20 @@ test "a failed planting names the colony that held the summit in its year" with 
 
 test "a failed planting gives the first reason that applies at its own turn" with scenarios {
   with_tool(() => {
-    story = "year,event,lichens\n0,plant,Rim lichen\n0,plant,Map lichen\n0,plant,Rim lichen\n0,smog,Map lichen\n0,plant,Map lichen\n0,plant,Rock shield\n0,plant,Rim lichen\n0,fire,\n0,plant,Dust lichen\n0,plant,Map lichen\n"
+    story = """
+      year,event,lichens
+      0,plant,Rim lichen
+      0,plant,Map lichen
+      0,plant,Rim lichen
+      0,smog,Map lichen
+      0,plant,Map lichen
+      0,plant,Rock shield
+      0,plant,Rim lichen
+      0,fire,
+      0,plant,Dust lichen
+      0,plant,Map lichen
+
+      """
     expect printed(story_command(story, "0")) == """
       Year 0           colonies  patches  percent
       Map lichen              0        0      0.0

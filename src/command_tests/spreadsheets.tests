@@ -51,7 +51,12 @@ test "a cell under a blank heading is refused, and nothing is saved" with scenar
 
 test "words with capitals are read, among blank columns too" with scenarios {
   with_tool(() => {
-    list = "name,color,,growth,likes,form,spores,\nGold,#e8922e,,1,Sun,Rosette,ABUNDANT,\nDust,#8fc096, ,1,DAMP,Powder,Common,\n"
+    list = """
+      name,color,,growth,likes,form,spores,
+      Gold,#e8922e,,1,Sun,Rosette,ABUNDANT,
+      Dust,#8fc096, ,1,DAMP,Powder,Common,
+
+      """
     story = ",year,event,side, ,\n,80,fire,south,,\n"
     expect printed(story_command(story, "100", list)) == """
       Year 100    colonies  patches  percent
