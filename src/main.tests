@@ -2,7 +2,7 @@
 // its care of its inputs, and command_tests/ has a file for each other topic.
 import server/scenarios { run_command, write_file }
 import ./test_helpers/commands {
-  files_in, printed, refused, saved_text, small, story_command, two_lichens,
+  files_in, printed, refused, run_list, saved_text, small, story_command, two_lichens,
 }
 
 pub fn with_tool(scene: fn()) {
@@ -13,7 +13,6 @@ test "bad input exits with 2, and a failed save with 1" with scenarios {
   with_tool(() => {
     write_file("bad.csv", "name,color,growth,likes\nA,red,1,sun\n")
     expect run_command("bad.csv -o out") == refused("bad.csv, line 2: color must look like #b9c93a")
-
     expect run_command("missing.csv -o out") == refused("\"missing.csv\": no such file or folder")
 
     for options in [
@@ -28,6 +27,18 @@ test "bad input exits with 2, and a failed save with 1" with scenarios {
     }
 
     expect run_command("-o two.csv/out {small}").exit_code == 1
+  })
+}
+
+test "a bad list is refused with its file and line" with scenarios {
+  header = "name,color,growth,likes"
+  with_tool(() => {
+    expect run_list("{header}\nRim,#dddad0,1,sun,\n")
+      == refused("list.csv, line 2: a row has a different number of cells than the header")
+    expect run_list("{header}\nRim,#dddad0,1,Sunny\n")
+      == refused("list.csv, line 2: likes must be one of the allowed values (sun, damp, either)")
+    expect run_list("{header},overgrows\nRock shield,#b4c9a2,1,sun,ROCK  shield\n")
+      == refused("list.csv, line 2: Rock shield can't overgrow itself")
   })
 }
 

@@ -57,6 +57,12 @@ test "a line break at the end of a name's cell isn't part of the name" {
   expect parse_list(header + "\"Map lichen\n\",#000000,1,sun,,,,")[0].name == "Map lichen"
 }
 
+test "a word may have any space around it, but a color only ordinary spaces and tabs" {
+  space = each("\u{a0}", "\n")
+  expect refusal("A, \t#000000\t ,1,\"{space}Sun{space}\",,\"{space}\",,") == "accepted"
+  expect refusal("A,\"#000000{space}\",1,sun,,,,") == "2: color must look like #b9c93a"
+}
+
 table Piece    | text: Str  | is_space: Bool | is_printable: Bool {
   word         | "Map"      | false          | true
   accented     | "È"        | false          | true

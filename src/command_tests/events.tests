@@ -169,12 +169,33 @@ test "a smog lasts in full though a shorter one ends within it" with scenarios {
   })
 }
 
+test "shades are printed in order of year, with no losses" with scenarios {
+  with_tool(() => {
+    rows = "Bare rock lichen,#aabbcc,1,either\nDead crusts,#aabb00,1,either\n"
+    write_file("list.csv", "name,color,growth,likes\n{rows}")
+    write_file("story.csv", "year,event,side,until\n90,shade,,\n20,shade,west,120\n")
+    expect printed("list.csv --story story.csv --out out --size 15 --width 16 --ages 200") == """
+      Year 200          colonies  patches  percent
+      Bare rock lichen         1     3850     47.6
+      Dead crusts              3     2107     26.0
+      Dead crust                      558      6.9
+      Bare rock                      1574     19.5
+
+      Year 20: shade
+      Year 90: shade
+
+      """
+  })
+}
+
 test "a bad story is refused with its file and line, and nothing is saved" with scenarios {
   (story, message) = each(
     (
       "year,event,lichens\n50,fire,\n,,\n900,smog,Beard lichen\n",
       "line 4: Beard lichen isn't in the list",
     ),
+    ("year,event\n10,flood\n", "line 2: event must be one of fire, scrape, smog, shade, plant"),
+    ("year,event,lichens\n10,smog,;\n", "line 2: lichens must name a lichen, or be blank for all"),
     ("year,event,until\n50,shade,50\n", "line 2: until must be later than year"),
     (
       "year,event,lichens,until\n10,plant,,\n",

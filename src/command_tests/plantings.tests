@@ -5,13 +5,14 @@ import ../test_helpers/commands { between, printed, saved_bytes, saved_rows, sma
 
 test "a planting is counted in its own year, and printed as the list spells it" with scenarios {
   with_tool(() => {
-    story = """
+    in_capitals = """
       year,event,lichens,caption
       0, Plant , dust LICHEN ,The first flake
       1,plant,Map lichen,Too late to be seen
 
       """
-    expect printed(story_command(story, "0")) == """
+    named_twice = "year,event,lichens,,\n0,plant,\";dust\nlichen; Dust lichen;\"\n"
+    expect printed(story_command(each(in_capitals, named_twice), "0")) == """
       Year 0           colonies  patches  percent
       Map lichen              0        0      0.0
       Sunburst lichen         0        0      0.0

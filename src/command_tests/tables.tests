@@ -125,7 +125,9 @@ test "a seed gives its known history while the colonies are young" with scenario
 
       """
 
-    expect printed("--out out --size 20 --width 16 --ages 90,160") == """
+    built_in = printed("--out out --size 20 --width 16 --ages 90,160")
+    expect printed("--out out --size 20 --width 40 --from northwest --ages 160,90,160") == built_in
+    expect built_in == """
       Year 90          colonies  patches  percent
       Map lichen              4     1157      8.0
       Sunburst lichen         3     1272      8.8
