@@ -1,6 +1,6 @@
 // The ages at which the boulder is shown.
-import ./ground { days_per_year, flaking_days }
-import ./growth { Year }
+import ./calendar { Year, days_per_year }
+import ./ground { flaking_days }
 import ./story { Event, Story, no_story }
 
 pub type Ages { pub readonly years: List<Year> }

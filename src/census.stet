@@ -1,7 +1,8 @@
 // Counts who holds how much rock, and writes the counts as tables.
 import csv
 import unicode
-import ./ground { Ground, Patch, days_per_year }
+import ./calendar { days_per_year }
+import ./ground { Ground, Patch }
 import ./species { bare_name, dead_name, has_distinct_names }
 
 pub data Census {

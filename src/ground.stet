@@ -1,10 +1,9 @@
 // Who holds each patch of the rock. Every change of hands goes through this module, so the rules
 // that are claimed here hold whatever the simulation tries.
+import ./calendar { Day, days_per_year }
 import ./rock { Site }
 import ./species { Species }
 import ./story { Event }
-
-pub const days_per_year = 365
 
 // A dead crust stays on the rock this long, and nothing can grow there until it has flaked off.
 pub const flaking_days = 9 * days_per_year
@@ -12,8 +11,6 @@ pub const flaking_days = 9 * days_per_year
 // A colony gains no patch from the day that it's this many of its species' lifespans old. Otherwise
 // the remains of old rings would chase each other around the rock in spirals for ever.
 pub const spreading_lifespans = 3
-
-pub type Day = Size
 
 // A colony's id is its position in `Ground.colonies`.
 pub data Colony { species: Size, origin: Size, landed: Day }

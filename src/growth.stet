@@ -4,15 +4,13 @@ part pausing, turns
 
 import random
 import shading { Vec3, saturate, smoothstep, vec3 }
-import ./ground { Colony, Day, Ground, Patch, days_per_year, flaking_days, spreading_lifespans }
+import ./calendar { Day, Year, days_per_year, max_years }
+import ./ground { Colony, Ground, Patch, flaking_days, spreading_lifespans }
 import ./noise
 import ./outcome { Effect, Outcome, strike }
 import ./rock { Rock, Site, patch_area, summit }
 import ./species { Liking, Species }
 import ./story { Story, Weather, no_story }
-
-pub const max_years = 10_000
-pub type Year = Int where 0 <= it <= max_years
 
 // Climbing over a rival goes at this share of the usual pace, after a year spent at its edge.
 const overgrowing_pace = 0.45

@@ -3,9 +3,10 @@ import cli
 import io
 import system
 import ./ages { Ages, default_ages }
+import ./calendar { Year }
 import ./census { Census, colonies_csv, cover_csv, text_table }
 import ./display { Panel, display_svg }
-import ./growth { Growth, Year }
+import ./growth { Growth }
 import ./portrait { portrait }
 import ./rock { Rock }
 import ./species { Species, has_distinct_names, parse_list, sample_csv }

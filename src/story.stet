@@ -2,7 +2,7 @@
 import csv
 import shading { Vec3 }
 import unicode
-import ./growth { Year }
+import ./calendar { Year }
 import ./sheet { InvalidSheet }
 import ./side { Side }
 import ./species { Species, name_key, parse_names }

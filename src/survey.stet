@@ -1,8 +1,8 @@
 // Turns the patches into what a portrait needs to know about a point: whose it is, how old it is,
 // and how far it is from its colony's edge.
 import shading { Rgb, Vec3, rgb, saturate, srgb }
-import ./ground { Day, Ground, Patch, days_per_year, flaking_days }
-import ./growth { Year }
+import ./calendar { Day, Year, days_per_year }
+import ./ground { Ground, Patch, flaking_days }
 import ./rock { Rock, spacing }
 import ./species { Form }
 import ./view { Spot }
