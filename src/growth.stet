@@ -1,5 +1,6 @@
-// The passing of the years. Spores land, colonies creep and old patches die, as events in a queue.
-// This module decides when each is tried, and the ground decides whether it's allowed.
+// The passing of the years. Spores land, colonies creep and old patches die, as plans in a queue.
+// This module decides when each is tried, and the ground decides whether it's allowed. Time moves
+// in steps, each of which is one plan or one turn of the story.
 part pausing, turns
 
 import random
@@ -15,7 +16,7 @@ import ./story { Story, Weather, no_story }
 // Climbing over a rival goes at this share of the usual pace, after a year spent at its edge.
 const overgrowing_pace = 0.45
 
-// A patch as it was when an event was planned. If it has changed since, the event is dropped, and
+// A patch as it was when a plan was made. If it has changed since, the plan is dropped, and
 // that change has planned whatever comes next.
 data Seen { at: Size, patch: Patch }
 
@@ -29,9 +30,9 @@ data Creep {
   arrives: F64,   // the day before it's rounded, so that changes of pace add no error
 }
 
-type Event = spore(kind: Size) | creep(Creep) | wither(Seen) | flake(Seen)
+type Plan = spore(kind: Size) | creep(Creep) | wither(Seen) | flake(Seen)
 
-data Planned { day: Day, event: Event }
+data Planned { day: Day, plan: Plan }
 
 fn is_sooner(a: Planned, b: Planned) -> Bool { a.day < b.day }
 
@@ -46,7 +47,7 @@ pub type Growth {
   next_turn: Year?,
   weather: Weather,
 }
-  // No event is overdue, and nothing on the ground is dated in the future.
+  // No step is overdue, and nothing on the ground is dated in the future.
   claim is_heap(@queue.items(), is_sooner)
   claim every planned in @queue.items() { planned.day >= @today }
   claim if @next_turn is some(year) { year * 365 >= @today }
@@ -115,37 +116,37 @@ pub fn Growth.new(rock: Rock, list: [Species], seed: Int, story: Story = no_stor
   growth
 }
 
-// Returns how many events there were.
+// Returns how many steps there were.
 pub fn Growth.run_until(edit self, rock: Rock, year: Year) -> ignorable Size {
   require year * days_per_year >= @today
 
-  // It handles each event that's due, and does nothing else but set the date.
+  // It takes each step that's due, and does nothing else but set the date.
   claim replayed(old self, rock, year * 365, result) is some(end)
     and identical(self, Growth { ..end, today: year * 365 })
-  claim not @has_event_by(year * 365)
+  claim not @has_step_by(year * 365)
   claim every at, event in @story.events { (at < @outcomes.size) == (event.year <= year) }
 
   last_day = year * days_per_year
-  var events: Size = 0
+  var steps: Size = 0
   while @next_day() is some(day) and day <= last_day {
-    invariant replayed(old self, rock, last_day, events) is some(now) and identical(self, now)
+    invariant replayed(old self, rock, last_day, steps) is some(now) and identical(self, now)
     invariant @today >= old @today
 
     @today = day
     spec dated = self
-    prove identical(replayed(old self, rock, last_day, events + 1), stepped(dated, rock))
+    prove identical(replayed(old self, rock, last_day, steps + 1), stepped(dated, rock))
     @step(rock)
     prove stepped(dated, rock) is some(next) and identical(self, next)
-    events += 1
+    steps += 1
   }
 
   @today = last_day
-  events
+  steps
 }
 
 fn Growth.has_plan_by(self, day: Day) -> Bool { @queue.peek() is some(next) and next.day <= day }
 
-spec fn Growth.has_event_by(self, day: Day) -> Bool {
+spec fn Growth.has_step_by(self, day: Day) -> Bool {
   @has_plan_by(day) or (@next_turn is some(year) and year * days_per_year <= day)
 }
 
@@ -179,17 +180,17 @@ fn Growth.step(edit self, rock: Rock) {
   }
 
   next = @queue.pop(is_sooner) else panic("the queue isn't empty")
-  @handle(rock, next.event)
+  @handle(rock, next.plan)
 }
 
-fn Growth.handle(edit self, rock: Rock, event: Event) {
-  // With the type's claims, this dates each change on the day of its event.
+fn Growth.handle(edit self, rock: Rock, plan: Plan) {
+  // With the type's claims, this dates each change on the day of its plan.
   claim @today == old @today
   claim every at, patch in @ground.patches {
     patch == (old @ground).patches[at] or patch is :living(_, _) | :dead(_, _, :age)
   }
 
-  match event {
+  match plan {
     :spore(kind) => {
       @plan_spore(rock, kind)
       at = @rng.below(rock.sites.size)
@@ -260,14 +261,14 @@ fn Growth.plan_spore(edit self, rock: Rock, kind: Size) {
   @plan(-(1.0 - @rng.float()).ln() / per_day, :spore(kind))
 }
 
-// Rounds the wait up to whole days. An event that no run could last long enough to see is left out.
-fn Growth.plan(edit self, days: F64, event: Event) {
+// Rounds the wait up to whole days. A plan that no run could last long enough to see is left out.
+fn Growth.plan(edit self, days: F64, plan: Plan) {
   wait = max(days.ceil(), 1.0).to_int(1, max_years * days_per_year) else {
-    if event is :creep(creep) { @distant.push(creep) }
+    if plan is :creep(creep) { @distant.push(creep) }
     return
   }
 
-  @queue.push(Planned { day: @today + wait, event }, is_sooner)
+  @queue.push(Planned { day: @today + wait, plan }, is_sooner)
 }
 
 const shaded_site = Site { position: Vec3.zero(), sun: 0, damp: 1, neighbors: [] }

@@ -16,18 +16,18 @@ pub fn pausing_changes_nothing(
   before = paused.run_until(rock, pause)
   spec middle = paused
   after = paused.run_until(rock, end)
-  events = straight.run_until(rock, end)
+  steps = straight.run_until(rock, end)
   proof replays_join(start, middle, rock, pause * 365, end * 365, before, after)
-  proof replay_stops_once(start, rock, end * 365, events, before + after)
-  proof replay_stops_once(start, rock, end * 365, before + after, events)
+  proof replay_stops_once(start, rock, end * 365, steps, before + after)
+  proof replay_stops_once(start, rock, end * 365, before + after, steps)
   proof_only(identical(paused, straight))
 }
 
-// Returns the state after this many events, or none if fewer are due by the last day.
-spec fn replayed(start: Growth, rock: Rock, last_day: Day, events: Int) -> Growth? {
-  if events <= 0 { return start }
-  before = try replayed(start, rock, last_day, events - 1)
-  if not before.has_event_by(last_day) { return none }
+// Returns the state after this many steps, or none if fewer are due by the last day.
+spec fn replayed(start: Growth, rock: Rock, last_day: Day, steps: Int) -> Growth? {
+  if steps <= 0 { return start }
+  before = try replayed(start, rock, last_day, steps - 1)
+  if not before.has_step_by(last_day) { return none }
 
   // A pause changes only the date. Setting it first spares these proofs from looking inside a step.
   stepped(Growth { ..before, today: try before.next_day() }, rock)
@@ -65,16 +65,16 @@ proof fn replays_join(
   }
 }
 
-proof fn replay_may_end_later(start: Growth, rock: Rock, pause: Day, end: Day, events: Int) {
-  require pause <= end, replayed(start, rock, pause, events) is not none
-  claim identical(replayed(start, rock, end, events), replayed(start, rock, pause, events))
+proof fn replay_may_end_later(start: Growth, rock: Rock, pause: Day, end: Day, steps: Int) {
+  require pause <= end, replayed(start, rock, pause, steps) is not none
+  claim identical(replayed(start, rock, end, steps), replayed(start, rock, pause, steps))
 
-  if events > 0 { replay_may_end_later(start, rock, pause, end, events - 1) }
+  if steps > 0 { replay_may_end_later(start, rock, pause, end, steps - 1) }
 }
 
 proof fn replay_stops_once(start: Growth, rock: Rock, last_day: Day, fewer: Int, more: Int) {
   claim if 0 <= fewer < more and replayed(start, rock, last_day, more) is not none {
-    replayed(start, rock, last_day, fewer) is some(earlier) and earlier.has_event_by(last_day)
+    replayed(start, rock, last_day, fewer) is some(earlier) and earlier.has_step_by(last_day)
   }
 
   if more > 0 { replay_stops_once(start, rock, last_day, fewer, more - 1) }

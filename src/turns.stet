@@ -111,11 +111,11 @@ fn withdraw(
 ) -> List<Creep> {
   var chosen = List<Creep>()
   for planned in queue.unordered() {
-    if planned.event is :creep(creep) and is_chosen(creep) { chosen.push(creep) }
+    if planned.plan is :creep(creep) and is_chosen(creep) { chosen.push(creep) }
   }
 
   if not chosen.is_empty() {
-    queue.retain(planned => not (planned.event is :creep(creep) and is_chosen(creep)), is_sooner)
+    queue.retain(planned => not (planned.plan is :creep(creep) and is_chosen(creep)), is_sooner)
   }
 
   chosen.append(distant.filter(is_chosen))
