@@ -13,8 +13,8 @@ pub data Census {
   bare: Int,
 }
 
-spec fn is_held_by_species(ground: Ground, patch: Patch, kind: Int) -> Bool {
-  patch is :living(id, _) and id < ground.colonies.size and ground.colonies[id].species == kind
+spec fn is_held_by_species(ground: Ground, patch: Patch, lichen: Int) -> Bool {
+  patch is :living(id, _) and id < ground.colonies.size and ground.colonies[id].lichen == lichen
 }
 
 pub fn Census.of(ground: Ground, year: u16) -> Census {
@@ -28,9 +28,9 @@ pub fn Census.of(ground: Ground, year: u16) -> Census {
       == ground.patches.count(patch => patch is :living(owner, _) and owner == id)
   }
 
-  claim every kind in 0..ground.species.size {
-    result.by_species[kind]
-      == ground.patches.count(patch => is_held_by_species(ground, patch, kind))
+  claim every lichen in 0..ground.species.size {
+    result.by_species[lichen]
+      == ground.patches.count(patch => is_held_by_species(ground, patch, lichen))
   }
 
   claim result.dead
@@ -49,7 +49,7 @@ pub fn Census.of(ground: Ground, year: u16) -> Census {
 
     if patch is :living(id, _) {
       by_colony[id] += 1
-      by_species[ground.colonies[id].species] += 1
+      by_species[ground.colonies[id].lichen] += 1
     } else if patch.is_clear(Int(year) * days_per_year) {
       bare += 1
     } else {
@@ -68,18 +68,18 @@ pub data Holder { name: Text, colonies: Int?, patches: Int }
 pub fn Census.holders(self, ground: Ground) -> List<Holder> {
   require @by_species.size == ground.species.size, @by_colony.size <= ground.colonies.size
 
-  spec kinds = ground.species.size
-  claim result.size == kinds + 2
-  claim every kind in 0..kinds {
-    result[kind].name == ground.species[kind].name
-      and result[kind].patches == @by_species[kind]
-      and result[kind].colonies is some(count)
+  spec list_size = ground.species.size
+  claim result.size == list_size + 2
+  claim every lichen in 0..list_size {
+    result[lichen].name == ground.species[lichen].name
+      and result[lichen].patches == @by_species[lichen]
+      and result[lichen].colonies is some(count)
       and count == range_list(0, @by_colony.size)
-        .count(id => ground.colonies[id].species == kind and @by_colony[id] > 0)
+        .count(id => ground.colonies[id].lichen == lichen and @by_colony[id] > 0)
   }
 
-  claim result[kinds] == Holder { name: "Dead crust", colonies: none, patches: @dead }
-  claim result[kinds + 1] == Holder { name: "Bare rock", colonies: none, patches: @bare }
+  claim result[list_size] == Holder { name: "Dead crust", colonies: none, patches: @dead }
+  claim result[list_size + 1] == Holder { name: "Bare rock", colonies: none, patches: @bare }
 
   // No two rows have the same name.
   claim if has_distinct_names(ground.species) {
@@ -90,12 +90,12 @@ pub fn Census.holders(self, ground: Ground) -> List<Holder> {
 
   var colonies = List.filled(@by_species.size, 0)
   for id, patches in @by_colony {
-    if patches > 0 { colonies[ground.colonies[id].species] += 1 }
+    if patches > 0 { colonies[ground.colonies[id].lichen] += 1 }
   }
 
   var holders = List<Holder>()
-  for kind, patches in @by_species {
-    holders.push(Holder { name: ground.species[kind].name, colonies: colonies[kind], patches })
+  for lichen, patches in @by_species {
+    holders.push(Holder { name: ground.species[lichen].name, colonies: colonies[lichen], patches })
   }
 
   holders.push(Holder { name: dead_name, colonies: none, patches: @dead })
@@ -105,13 +105,13 @@ pub fn Census.holders(self, ground: Ground) -> List<Holder> {
 
 // A species' number of colonies is how many held a living patch when they were counted, even though
 // the table is written after more have landed.
-pub proof fn table_counts_living_colonies(counted: Ground, later: Ground, year: u16, kind: Size) {
+pub proof fn table_counts_living_colonies(counted: Ground, later: Ground, year: u16, lichen: Size) {
   require identical(later.species, counted.species), counted.colonies.is_prefix_of(later.colonies)
-  require kind < counted.species.size
+  require lichen < counted.species.size
 
-  claim Census.of(counted, year).holders(later)[kind].colonies is some(count)
+  claim Census.of(counted, year).holders(later)[lichen].colonies is some(count)
     and count == range_list(0, counted.colonies.size).count(id => {
-      counted.colonies[id].species == kind
+      counted.colonies[id].lichen == lichen
         and counted.patches.any(patch => patch is :living(owner, _) and owner == id)
     })
 

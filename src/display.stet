@@ -103,7 +103,7 @@ fn placed(left: Int, top: Int, content: Html) -> Html {
   "<g transform=\"translate({left} {top})\">\n{content}</g>\n"
 }
 
-fn fill_of(kind: Species) -> Text { "#{Int(kind.color).hex(6)}" }
+fn fill_of(species: Species) -> Text { "#{Int(species.color).hex(6)}" }
 
 const dead_fill = "#6b5b43"
 const bare_fill = "#847c73"
@@ -139,10 +139,10 @@ fn wrapped(text: Str, room: Int) -> List<Html> {
 }
 
 // The sample is centered on the origin of whatever it fills.
-fn sample_pattern(index: Int, kind: Species) -> Html {
+fn sample_pattern(index: Int, species: Species) -> Html {
   corner = -sample_width / 2
   """
-    <pattern id="sample-{index}" patternUnits="userSpaceOnUse" x="{corner}" y="{corner}" width="{sample_width}" height="{sample_width}"><image width="{sample_width}" height="{sample_width}" href="{url_of(sample(kind))}"/></pattern>
+    <pattern id="sample-{index}" patternUnits="userSpaceOnUse" x="{corner}" y="{corner}" width="{sample_width}" height="{sample_width}"><image width="{sample_width}" height="{sample_width}" href="{url_of(sample(species))}"/></pattern>
 
     """
 }
@@ -158,7 +158,7 @@ fn dot_svg(list: [Species], index: Int, color: Str, radius: Int) -> Html {
 
 fn name_width(list: [Species]) -> Int {
   var widest = text_width(dead_name)
-  for kind in list { widest = max(widest, text_width(kind.name)) }
+  for species in list { widest = max(widest, text_width(species.name)) }
   min(widest, max_name_width)
 }
 
@@ -238,12 +238,12 @@ fn species_svg(list: [Species]) -> (Html, Int) {
   left = name_left + name_width(list) + gap
   room = full_width - left
   var lines = List<Html>(), top = 66
-  for index, kind in list {
+  for index, species in list {
     next_row = top + sample_width + 10
-    lines.push(sample_pattern(index, kind))
-    lines.push(placed(0, top, dot_svg(list, index, fill_of(kind), sample_width / 2 - 1)))
-    lines.push(placed(name_left, top, "<text>{fitted(kind.name, max_name_width)}</text>"))
-    for line in wrapped(habits(kind, list), room) {
+    lines.push(sample_pattern(index, species))
+    lines.push(placed(0, top, dot_svg(list, index, fill_of(species), sample_width / 2 - 1)))
+    lines.push(placed(name_left, top, "<text>{fitted(species.name, max_name_width)}</text>"))
+    for line in wrapped(habits(species, list), room) {
       lines.push(placed(left, top, "<text fill=\"#a9ad9c\">{line}</text>"))
       top += line_height
     }
@@ -254,14 +254,14 @@ fn species_svg(list: [Species]) -> (Html, Int) {
   ("<text font-size=\"32\">The lichens</text>\n{lines}", top - line_height)
 }
 
-fn habits(kind: Species, list: [Species]) -> Text {
-  liking = match kind.likes {
+fn habits(species: Species, list: [Species]) -> Text {
+  liking = match species.likes {
     :sun => "likes sun"
     :damp => "likes damp"
     :either => "grows in sun or damp"
   }
 
-  rivals = kind.overgrows.map(rival => list[rival].name).join(", ")
+  rivals = species.overgrows.map(rival => list[rival].name).join(", ")
   overgrowth = if rivals.is_empty() { "" } else { " Overgrows {rivals}." }
-  "A {kind.form.name} that {liking}. Spreads up to {kind.growth} mm a year, and dies back after {kind.lifespan.with_noun("year", "years")}.{overgrowth}"
+  "A {species.form.name} that {liking}. Spreads up to {species.growth} mm a year, and dies back after {species.lifespan.with_noun("year", "years")}.{overgrowth}"
 }

@@ -153,11 +153,11 @@ type Repeats = Int where 1 <= it <= 30
 data Name { syllable: Syllable, repeats: Repeats }
 
 test "whatever the names, no text runs into another or off the poster" (names: [Name; 3]) {
-  list = List.filled_by(3, kind => Species {
-    name: names[kind].syllable.text.repeat(names[kind].repeats).trim(),
+  list = List.filled_by(3, lichen => Species {
+    name: names[lichen].syllable.text.repeat(names[lichen].repeats).trim(),
     color: 0,
     growth: 1.0,
-    overgrows: [0, 1, 2].filter(rival => rival != kind),
+    overgrows: [0, 1, 2].filter(rival => rival != lichen),
   })
 
   var ground = Ground.new(list, huddle(1))
@@ -167,7 +167,7 @@ test "whatever the names, no text runs into another or off the poster" (names: [
   picture = Picture { width: 1, height: 1, pixels: [shading.white] }
   panels = [Panel.new(start, picture), Panel.new(census, picture)]
   svg = display_svg(ground, Side.north, panels, [start, census])
-  expect list.all(kind => svg.count(">{kind.name}<") >= 3)
+  expect list.all(species => svg.count(">{species.name}<") >= 3)
   expect_no_overlap(svg)
 }
 
@@ -211,7 +211,7 @@ test "each lichen's dots show its own sample, in the key and in each panel" {
 }
 
 fn story_poster(outcomes: [Outcome], last_year: u16, name: Str = "Map") -> Text {
-  list = List.filled_by(3, kind => Species { name: "{name} {kind}", color: 0, growth: 1.0 })
+  list = List.filled_by(3, lichen => Species { name: "{name} {lichen}", color: 0, growth: 1.0 })
   ground = Ground.new(list, huddle(1))
   census = Census.of(ground, last_year)
   timeline: List<Census> = if last_year == 0 { [census] } else { [Census.of(ground, 0), census] }

@@ -13,7 +13,7 @@ pub const flaking_days = 9 * days_per_year
 pub const spreading_lifespans = 3
 
 // A colony's id is its position in `Ground.colonies`.
-pub data Colony { species: Size, origin: Size, landed: Day }
+pub data Colony { lichen: Size, origin: Size, landed: Day }
 
 pub type Cause = age | fire | smog
 
@@ -31,7 +31,7 @@ pub type Ground {
   pub readonly patches: List<Patch>,
 }
   claim @patches.size == @sites.size
-  claim every colony in @colonies { colony.species < @species.size }
+  claim every colony in @colonies { colony.lichen < @species.size }
   claim every patch in @patches {
     if patch is :living(id, _) | :dead(id, _, _) { id < @colonies.size }
   }
@@ -40,7 +40,7 @@ pub type Ground {
   claim every patch in @patches {
     if patch is :living(id, since) {
       spec colony = @colonies[id]
-      since - colony.landed < 3 * @species[colony.species].lifespan * days_per_year
+      since - colony.landed < 3 * @species[colony.lichen].lifespan * days_per_year
     }
   }
 
@@ -59,12 +59,12 @@ pub type Ground {
   claim every method {
     every at in 0..(old @patches).size {
       if (old @patches)[at] is :living(owner, since) {
-        spec loser = (old @colonies)[owner].species
+        spec loser = (old @colonies)[owner].lichen
         match @patches[at] {
           :bare => true
           :living(taker, day) => (taker == owner and day == since)
-            or (@colonies[taker].species != loser
-              and @species[@colonies[taker].species].overgrows.has(loser))
+            or (@colonies[taker].lichen != loser
+              and @species[@colonies[taker].lichen].overgrows.has(loser))
           :dead(whose, day, cause) => whose == owner
             and (cause != :age or day - since >= @species[loser].lifespan * days_per_year)
         }
@@ -104,7 +104,7 @@ pub type Ground {
 spec fn is_within_reach(ground: Ground, colony: Int, at: Int, today: Day) -> Bool {
   require 0 <= colony < ground.colonies.size, 0 <= at < ground.patches.size
 
-  millimeters_a_year = ground.species[ground.colonies[colony].species].growth
+  millimeters_a_year = ground.species[ground.colonies[colony].lichen].growth
   any from in ground.sites[at].neighbors {
     ground.patches.get(from) is some(:living(owner, since))
       and owner == colony
@@ -121,7 +121,7 @@ pub fn Ground.new(take list: List<Species>, sites: Frozen<List<Site>>) -> Ground
   Ground { species: list, sites, colonies: [], patches: List.filled(sites.size, Patch.bare) }
 }
 
-pub fn Ground.species_of(self, colony: Size) -> read Species { @species[@colonies[colony].species] }
+pub fn Ground.species_of(self, colony: Size) -> read Species { @species[@colonies[colony].lichen] }
 
 // Returns the living colony that holds the patch.
 pub fn Patch.owner(self) -> Size? {
@@ -140,54 +140,54 @@ pub fn Patch.is_clear(self, today: Day) -> Bool {
 }
 
 // Starts a new colony, unless the spore lands on a crust.
-pub fn Ground.settle(edit self, kind: Size, at: Size, today: Day) -> Bool {
-  require kind < @species.size, at < @patches.size
+pub fn Ground.settle(edit self, lichen: Size, at: Size, today: Day) -> Bool {
+  require lichen < @species.size, at < @patches.size
   claim result == (old @patches)[at].is_clear(today)
   claim if result {
     @patches == (old @patches).with_item_at(at, :living((old @colonies).size, today))
-      and @colonies == old @colonies + [Colony { species: kind, origin: at, landed: today }]
+      and @colonies == old @colonies + [Colony { lichen, origin: at, landed: today }]
   } else {
     identical(self, old self)
   }
 
-  @patches[at].is_clear(today) and @plant(kind, at, today)
+  @patches[at].is_clear(today) and @plant(lichen, at, today)
 }
 
 // A planting takes on clear rock, or on a living rival that the list lets it overgrow.
-pub spec fn Ground.is_open_to(self, kind: Int, at: Int, today: Int) -> Bool {
-  require 0 <= kind < @species.size, 0 <= at < @patches.size
+pub spec fn Ground.is_open_to(self, lichen: Int, at: Int, today: Int) -> Bool {
+  require 0 <= lichen < @species.size, 0 <= at < @patches.size
 
   match @patches[at] {
     :bare => true
     :dead(_, died, _) => today - died >= 9 * 365
     :living(owner, _) => {
-      theirs = @colonies[owner].species
-      kind != theirs and @species[kind].overgrows.has(theirs)
+      theirs = @colonies[owner].lichen
+      lichen != theirs and @species[lichen].overgrows.has(theirs)
     }
   }
 }
 
-pub fn Ground.plant(edit self, kind: Size, at: Size, today: Day) -> Bool {
-  require kind < @species.size, at < @patches.size
-  claim result == (old self).is_open_to(kind, at, today)
+pub fn Ground.plant(edit self, lichen: Size, at: Size, today: Day) -> Bool {
+  require lichen < @species.size, at < @patches.size
+  claim result == (old self).is_open_to(lichen, at, today)
   claim if result {
     @patches == (old @patches).with_item_at(at, :living((old @colonies).size, today))
-      and @colonies == old @colonies + [Colony { species: kind, origin: at, landed: today }]
+      and @colonies == old @colonies + [Colony { lichen, origin: at, landed: today }]
   } else {
     identical(self, old self)
   }
 
-  is_overgrowing = @patches[at].owner() is some(owner) and @may_overgrow(kind, owner)
+  is_overgrowing = @patches[at].owner() is some(owner) and @may_overgrow(lichen, owner)
   if not is_overgrowing and not @patches[at].is_clear(today) { return false }
   id = @colonies.size
-  @colonies.push(Colony { species: kind, origin: at, landed: today })
+  @colonies.push(Colony { lichen, origin: at, landed: today })
   @patches[at] = :living(id, today)
   true
 }
 
-fn Ground.may_overgrow(self, kind: Size, owner: Size) -> Bool {
-  rival = @colonies[owner].species
-  kind != rival and @species[kind].overgrows.has(rival)
+fn Ground.may_overgrow(self, lichen: Size, owner: Size) -> Bool {
+  rival = @colonies[owner].lichen
+  lichen != rival and @species[lichen].overgrows.has(rival)
 }
 
 fn Ground.has_stopped(self, colony: Size, today: Day) -> Bool {
@@ -202,7 +202,7 @@ pub fn Ground.may_take(self, colony: Size, at: Size, today: Day) -> Bool {
     :bare => true
     // A colony doesn't grow back into its own dead center, which is why old ones are rings.
     :dead(whose, _, _) => whose != colony and @patches[at].is_clear(today)
-    :living(owner, _) => @may_overgrow(@colonies[colony].species, owner)
+    :living(owner, _) => @may_overgrow(@colonies[colony].lichen, owner)
   }
 }
 
@@ -228,7 +228,7 @@ pub fn Ground.spread(edit self, colony: Size, at: Size, today: Day) -> Bool {
   // crust has flaked off, or a rival that the list allows, once it has reached them. From then on
   // it's refused them all.
   spec days_old = today - (old @colonies)[colony].landed
-  spec lifespan = (old @species)[(old @colonies)[colony].species].lifespan
+  spec lifespan = (old @species)[(old @colonies)[colony].lichen].lifespan
   spec is_young = days_old < 3 * lifespan * 365
   spec is_able = is_young and is_within_reach(old self, colony, at, today)
   claim if (old @patches)[at] is :bare { result == is_able }
@@ -237,7 +237,7 @@ pub fn Ground.spread(edit self, colony: Size, at: Size, today: Day) -> Bool {
   }
 
   claim if (old @patches)[at] is :living(owner, _) {
-    spec (mine, theirs) = (@colonies[colony].species, @colonies[owner].species)
+    spec (mine, theirs) = (@colonies[colony].lichen, @colonies[owner].lichen)
     result == (is_able and mine != theirs and @species[mine].overgrows.has(theirs))
   }
 
@@ -252,7 +252,7 @@ pub fn Ground.wither(edit self, at: Size, today: Day) -> Bool {
 
   // Only the patch's own age matters, and not whether its colony has stopped.
   claim if (old @patches)[at] is :living(owner, born)
-      and today - born >= @species[(old @colonies)[owner].species].lifespan * 365 {
+      and today - born >= @species[(old @colonies)[owner].lichen].lifespan * 365 {
     result
       and @patches == (old @patches).with_item_at(at, :dead(owner, today, :age))
       and @colonies == old @colonies
@@ -277,7 +277,7 @@ pub fn Ground.suffer(edit self, event: Event, radius: F32) {
       (:scrape, _) if is_there => after is :bare
       (:fire, :living(id, _)) if is_there => after == :dead(id, event.year * 365, :fire)
       (:smog, :living(id, _))
-        if event.lichens.is_empty() or event.lichens.has(@colonies[id].species) =>
+        if event.lichens.is_empty() or event.lichens.has(@colonies[id].lichen) =>
           after == :dead(id, event.year * 365, :smog)
       else => after == before
     }
@@ -295,7 +295,7 @@ pub fn Ground.suffer(edit self, event: Event, radius: F32) {
       (:scrape, _) if event.covers(@sites[at].position, radius) => Patch.bare
       (:fire, :living(id, _)) if event.covers(@sites[at].position, radius) =>
         :dead(id, today, :fire)
-      (:smog, :living(id, _)) if event.names(@colonies[id].species) => :dead(id, today, :smog)
+      (:smog, :living(id, _)) if event.names(@colonies[id].lichen) => :dead(id, today, :smog)
       else => patch
     }
   })

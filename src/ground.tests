@@ -2,12 +2,12 @@ import ./test_helpers/layouts { huddle, row }
 
 // Species 1 overgrows species 0. Species 2 names itself, which a list read from CSV never does.
 fn three_patches() -> Ground {
-  list = [
+  list: List<Species> = [
     Species { name: "meek", color: 0, growth: 1.0, lifespan: 10 },
     Species { name: "bold", color: 0, growth: 1.0, overgrows: [0] },
     Species { name: "cannibal", color: 0, growth: 1.0, overgrows: [2] },
   ]
-  Ground.new(list.map(kind => kind), huddle(3))
+  Ground.new(list, huddle(3))
 }
 
 test "of all pairs of species, only the listed one overgrows" {
@@ -36,7 +36,7 @@ test "a planting takes a living patch only from a species that it may overgrow" 
   if (planted, owner) == (1, 0) {
     expect ground.plant(planted, 0, 5)
     expect ground.patches == [:living(1, 5), :bare, :bare]
-    expect ground.colonies == before.colonies + [Colony { species: 1, origin: 0, landed: 5 }]
+    expect ground.colonies == before.colonies + [Colony { lichen: 1, origin: 0, landed: 5 }]
   } else {
     expect not ground.plant(planted, 0, 5)
     expect ground == before

@@ -30,7 +30,7 @@ data Creep {
   arrives: F64,   // the day before it's rounded, so that changes of pace add no error
 }
 
-type Plan = spore(kind: Size) | creep(Creep) | wither(Seen) | flake(Seen)
+type Plan = spore(lichen: Size) | creep(Creep) | wither(Seen) | flake(Seen)
 
 data Planned { day: Day, plan: Plan }
 
@@ -75,7 +75,7 @@ pub type Growth {
   claim every outcome in @outcomes {
     if outcome.effect is :planted(id) {
       @ground.colonies.get(id) is some(colony)
-        and outcome.event.lichens.has(colony.species)
+        and outcome.event.lichens.has(colony.lichen)
         and colony.origin == summit
         and colony.landed == outcome.event.year * 365
     }
@@ -112,7 +112,7 @@ pub fn Growth.new(rock: Rock, list: [Species], seed: Int, story: Story = no_stor
     weather: story.weather(-1, list.size),
   }
 
-  for kind in 0..list.size { growth.plan_spore(rock, kind) }
+  for lichen in 0..list.size { growth.plan_spore(rock, lichen) }
   growth
 }
 
@@ -191,11 +191,11 @@ fn Growth.handle(edit self, rock: Rock, plan: Plan) {
   }
 
   match plan {
-    :spore(kind) => {
-      @plan_spore(rock, kind)
+    :spore(lichen) => {
+      @plan_spore(rock, lichen)
       at = @rng.below(rock.sites.size)
-      takes_hold = @rng.chance(vigor_in(@weather, @ground.species[kind].likes, rock, at))
-      if takes_hold and not @weather.smogged[kind] { @sow(rock, kind, at) }
+      takes_hold = @rng.chance(vigor_in(@weather, @ground.species[lichen].likes, rock, at))
+      if takes_hold and not @weather.smogged[lichen] { @sow(rock, lichen, at) }
     }
     :creep(Creep { colony, from, held_since, to, .. }) => {
       if @ground.patches[from] != :living(colony, held_since) or not @is_unchanged(to) { return }
@@ -211,8 +211,8 @@ fn Growth.handle(edit self, rock: Rock, plan: Plan) {
 fn Growth.see(self, at: Size) -> Seen { Seen { at, patch: @ground.patches[at] } }
 fn Growth.is_unchanged(self, seen: Seen) -> Bool { @ground.patches[seen.at] == seen.patch }
 
-fn Growth.sow(edit self, rock: Rock, kind: Size, at: Size) {
-  if @ground.settle(kind, at, @today) { @plan_life(rock, @ground.colonies.size - 1, at) }
+fn Growth.sow(edit self, rock: Rock, lichen: Size, at: Size) {
+  if @ground.settle(lichen, at, @today) { @plan_life(rock, @ground.colonies.size - 1, at) }
 }
 
 // Plans what follows when a colony gains a patch: it creeps on, rivals close in, and it dies.
@@ -237,15 +237,15 @@ fn Growth.invite_neighbors(edit self, rock: Rock, at: Size) {
 
 fn Growth.plan_creep(edit self, rock: Rock, colony: Size, from: Size, to: Size) {
   if not @ground.may_take(colony, to, @today) { return }
-  kind = @ground.species_of(colony)
+  species = @ground.species_of(colony)
   target = rock.sites[to]
   millimeters = rock.sites[from].millimeters_to(target)
 
   // The uneven footing gives a colony its lobed outline.
   footing = 1.0 - 0.45 * unevenness(target.position / 9, colony)
-  strength = stamina(kind, @today - @ground.colonies[colony].landed)
-  years =
-    millimeters / (kind.growth * vigor_in(@weather, kind.likes, rock, to) * footing * strength)
+  strength = stamina(species, @today - @ground.colonies[colony].landed)
+  years = millimeters
+    / (species.growth * vigor_in(@weather, species.likes, rock, to) * footing * strength)
   is_overgrowing = @ground.patches[to] is :living(_, _)
   wait = if is_overgrowing { 1.0 + years / overgrowing_pace } else { years }
   days = wait * F64(days_per_year)
@@ -255,10 +255,10 @@ fn Growth.plan_creep(edit self, rock: Rock, colony: Size, from: Size, to: Size) 
   @plan(days, :creep(creep))
 }
 
-fn Growth.plan_spore(edit self, rock: Rock, kind: Size) {
+fn Growth.plan_spore(edit self, rock: Rock, lichen: Size) {
   square_meters = F64(rock.sites.size) * patch_area / 1_000_000.0
-  per_day = @ground.species[kind].spores.per_century * square_meters / F64(100 * days_per_year)
-  @plan(-(1.0 - @rng.float()).ln() / per_day, :spore(kind))
+  per_day = @ground.species[lichen].spores.per_century * square_meters / F64(100 * days_per_year)
+  @plan(-(1.0 - @rng.float()).ln() / per_day, :spore(lichen))
 }
 
 // Rounds the wait up to whole days. A plan that no run could last long enough to see is left out.
@@ -295,8 +295,8 @@ fn vigor(likes: Liking, site: Site) -> F64 {
 
 // A colony slows after one and a half lifespans. A creep keeps the pace that it set out with, so it
 // may arrive after its colony has stopped, and then the ground refuses it.
-fn stamina(kind: Species, days_old: Int) -> F64 {
-  lifespans = F32(days_old) / days_per_year / F32(kind.lifespan)
+fn stamina(species: Species, days_old: Int) -> F64 {
+  lifespans = F32(days_old) / days_per_year / F32(species.lifespan)
   F64(smoothstep(spreading_lifespans, 1.5, lifespans))
 }
 

@@ -5,15 +5,15 @@ import ./story { parse_story }
 import ./test_helpers/drafts { Draft, Drafts, story_of_rows, told }
 import ./test_helpers/habits { Habits, list_of }
 
-fn lichen(growth: F64, lifespan: Int = 5000, take overgrows: List<Int> = []) -> Species {
+fn growing_at(growth: F64, lifespan: Int = 5000, take overgrows: List<Int> = []) -> Species {
   Species { name: "lichen", color: 0, growth, lifespan, overgrows }
 }
 
-// Returns a boulder on which no spores land by themselves, with a colony of each (kind, patch).
+// Returns a boulder on which no spores land by themselves, with a colony of each (lichen, patch).
 fn sown(rock: Rock, list: [Species], spores: [(Size, Size)], rows: Str = "") -> Growth {
   var growth = Growth.new(rock, list, 1, story_of_rows(rows, list))
   growth.queue.clear()
-  for (kind, at) in spores { growth.sow(rock, kind, at) }
+  for (lichen, at) in spores { growth.sow(rock, lichen, at) }
   growth
 }
 
@@ -28,7 +28,7 @@ fn from_summit(rock: Rock, at: Size) -> F32 {
 test "a colony spreads at most at its species' rate, and at least at half of it" {
   rock = Rock.new(120, 1)
   (rate, years) = each((0.25, 100), (1.0, 25), (25.0, 1))
-  var growth = sown(rock, [lichen(rate)], [(0, 0)])
+  var growth = sown(rock, [growing_at(rate)], [(0, 0)])
   growth.run_until(rock, years)
   for at, patch in growth.ground.patches {
     if from_summit(rock, at) > 25 { expect patch == :bare }
@@ -38,8 +38,9 @@ test "a colony spreads at most at its species' rate, and at least at half of it"
 
 test "two colonies that may not overgrow each other fill the rock, and their border stays put" {
   rock = Rock.new(80, 1)
-  second_kind = each(0, 1)
-  var growth = sown(rock, [lichen(2.0), lichen(2.0)], [(0, 0), (second_kind, rock.sites.size - 1)])
+  second_lichen = each(0, 1)
+  var growth =
+    sown(rock, [growing_at(2.0), growing_at(2.0)], [(0, 0), (second_lichen, rock.sites.size - 1)])
   growth.run_until(rock, 100)
   met = copy growth.ground.patches
   expect held(growth, 0) > 200 and held(growth, 1) > 200
@@ -51,7 +52,7 @@ test "two colonies that may not overgrow each other fill the rock, and their bor
 
 test "a listed overgrower takes all of its rival, whichever reached the border first" {
   rock = Rock.new(80, 1)
-  list = [lichen(each(0.5, 20.0)), lichen(2.0, overgrows: [0])]
+  list = [growing_at(each(0.5, 20.0)), growing_at(2.0, overgrows: [0])]
   var growth = sown(rock, list, [(0, 0), (1, rock.sites.size - 1)])
   growth.run_until(rock, 300)
   expect held(growth, 1) == rock.sites.size
@@ -59,7 +60,7 @@ test "a listed overgrower takes all of its rival, whichever reached the border f
 
 test "an old colony is a ring around a dead center" {
   rock = Rock.new(120, 1)
-  var growth = sown(rock, [lichen(1.0, lifespan: 20)], [(0, 0)])
+  var growth = sown(rock, [growing_at(1.0, lifespan: 20)], [(0, 0)])
   growth.run_until(rock, 19)
   expect not growth.ground.patches.any(patch => patch is :dead(_, _, _))
 
@@ -72,7 +73,7 @@ test "an old colony is a ring around a dead center" {
 
 test "a ring stops spreading after three lifespans, and dies out" {
   rock = Rock.new(160, 1)
-  var growth = sown(rock, [lichen(1.0, lifespan: 20)], [(0, 0)])
+  var growth = sown(rock, [growing_at(1.0, lifespan: 20)], [(0, 0)])
   growth.run_until(rock, 60)
   expect held(growth, 0) > 0
 
@@ -120,7 +121,7 @@ test "whatever their habits, colonies gain nothing after three lifespans, and di
 
 test "a rival that can't overgrow moves in once the dead crust has flaked off" {
   rock = Rock.new(80, 1)
-  list = [lichen(2.0, lifespan: 60), lichen(2.0)]
+  list = [growing_at(2.0, lifespan: 60), growing_at(2.0)]
   var growth = sown(rock, list, [(0, 0), (1, rock.sites.size - 1)])
   growth.run_until(rock, 300)
   expect held(growth, 1) == rock.sites.size
@@ -128,13 +129,14 @@ test "a rival that can't overgrow moves in once the dead crust has flaked off" {
 
 test "sun lovers end up on sunnier rock than damp lovers" {
   rock = Rock.new(200, each(0..3))
-  list = [Liking.sun, Liking.damp].map(likes => Species { ..lichen(2.0), likes, spores: :abundant })
+  list =
+    [Liking.sun, Liking.damp].map(likes => Species { ..growing_at(2.0), likes, spores: :abundant })
   var growth = Growth.new(rock, list, 1), sun = [F32(0); 2], patches = [F32(0); 2]
   growth.run_until(rock, 300)
   for at, patch in growth.ground.patches {
-    kind = growth.ground.colonies[patch.owner() else continue].species
-    sun[kind] += rock.sites[at].sun
-    patches[kind] += 1
+    lichen = growth.ground.colonies[patch.owner() else continue].lichen
+    sun[lichen] += rock.sites[at].sun
+    patches[lichen] += 1
   }
 
   expect sun[0] / patches[0] > sun[1] / patches[1] + 0.2
@@ -143,9 +145,9 @@ test "sun lovers end up on sunnier rock than damp lovers" {
 test "on a crowded rock, each patch that a colony gains touches one that it held" {
   rock = Rock.new(70, 2)
   list = [
-    lichen(1.0, lifespan: 50, overgrows: [1]),
-    lichen(0.7, lifespan: 70, overgrows: [0, 2]),
-    lichen(0.4, lifespan: 60),
+    growing_at(1.0, lifespan: 50, overgrows: [1]),
+    growing_at(0.7, lifespan: 70, overgrows: [0, 2]),
+    growing_at(0.4, lifespan: 60),
   ]
   spores = List.filled_by(12, i => (Size(i % 3), Size(i * rock.sites.size / 12)))
   var growth = sown(rock, list, spores), gains = 0
@@ -195,7 +197,7 @@ fn checked_run(list: [Species], seed: Int, story: Story = no_story) -> Gains {
       :living(id, gained) = patch else continue
       colony = growth.ground.colonies[id]
       millimeters = (rock.sites[at].position - rock.sites[colony.origin].position).length()
-      expect F64(millimeters) <= list[colony.species].growth * F64(gained - colony.landed) / 365.0
+      expect F64(millimeters) <= list[colony.lichen].growth * F64(gained - colony.landed) / 365.0
     }
   }
 
@@ -204,9 +206,9 @@ fn checked_run(list: [Species], seed: Int, story: Story = no_story) -> Gains {
 
 test "on bare, cleared and rivals' ground, each creep arrives on the day that it's due" {
   list = [
-    Species { ..lichen(1.5, lifespan: 25, overgrows: [1]), likes: :sun },
-    lichen(1.2, lifespan: 30, overgrows: [0, 2]),
-    Species { ..lichen(1.0, lifespan: 12), likes: :damp },
+    Species { ..growing_at(1.5, lifespan: 25, overgrows: [1]), likes: :sun },
+    growing_at(1.2, lifespan: 30, overgrows: [0, 2]),
+    Species { ..growing_at(1.0, lifespan: 12), likes: :damp },
   ]
   gains = checked_run(list, 1)
   expect gains.bare > 100 and gains.cleared > 100 and gains.overgrown > 100
@@ -228,25 +230,25 @@ test "a lichen keeps a twentieth of its rate in the poorest spot, and all of it 
 }
 
 test "a colony has its full pace for one and a half lifespans, and then slows to a stop" {
-  kind = lichen(1.0, lifespan: 20)
-  for year in 0..=30 { expect stamina(kind, year * 365) == 1.0 }
+  species = growing_at(1.0, lifespan: 20)
+  for year in 0..=30 { expect stamina(species, year * 365) == 1.0 }
   for year in 30..60 {
-    expect stamina(kind, (year + 1) * 365) < stamina(kind, year * 365)
+    expect stamina(species, (year + 1) * 365) < stamina(species, year * 365)
   }
 
-  expect stamina(kind, 45 * 365) == 0.5 and stamina(kind, 60 * 365) == 0.0
+  expect stamina(species, 45 * 365) == 0.5 and stamina(species, 60 * 365) == 0.0
 }
 
 // Returns the colonies that 200 like species start in 100 centuries. They never spread and soon
 // die, so that few spores find their patch taken. An unlike species comes first in the list, to
 // show that each goes by its own habits.
 fn landings(rock: Rock, spores: Spores, likes: Liking, rows: Str = "") -> List<Colony> {
-  speck = lichen(1e-9, lifespan: 1)
+  speck = growing_at(1e-9, lifespan: 1)
   var list = List.filled(201, Species { ..speck, spores, likes })
   list[0] = speck
   var growth = Growth.new(rock, list, 1, story_of_rows(rows, list))
   growth.run_until(rock, 10_000)
-  growth.ground.colonies.filter(colony => colony.species != 0)
+  growth.ground.colonies.filter(colony => colony.lichen != 0)
 }
 
 // A patch is 3.7 square millimeters, and each colony blocks one for about ten of the 10,000 years.
@@ -311,7 +313,7 @@ test "the most extreme habits still run to the end" {
   rock = Rock.new(50, 1)
   rate = each(1e-300, F64.max_value())
   lifespan = each(1, Int.max_value())
-  list = [lichen(rate, lifespan, [1]), lichen(rate, lifespan, [0])]
+  list = [growing_at(rate, lifespan, [1]), growing_at(rate, lifespan, [0])]
   var growth = sown(rock, list, [(0, 0), (1, 99)])
   growth.run_until(rock, 300)
   expected = if lifespan == 1 { 0 } else if rate < 1.0 { 2 } else { rock.sites.size }
@@ -329,7 +331,7 @@ test "whatever the story, each creep arrives on the day that it's due" (
 test "survivors creep back over scraped rock, but not over their own burned crust" {
   rock = Rock.new(60, 1)
   rows = each("50,scrape,north,", "50,fire,north,", "50,fire,north,\n70,scrape,north,")
-  var growth = sown(rock, [lichen(2.0)], [(0, 0)], rows)
+  var growth = sown(rock, [growing_at(2.0)], [(0, 0)], rows)
   growth.run_until(rock, 50)
   survivors = held(growth, 0)
   expect growth.outcomes[0].effect == :losses(rock.sites.size - survivors, 0)
@@ -340,7 +342,7 @@ test "survivors creep back over scraped rock, but not over their own burned crus
 }
 
 test "a creep that was beaten to a patch has no head start once that's scraped" {
-  list = [lichen(0.2), lichen(3.0)]
+  list = [growing_at(0.2), growing_at(3.0)]
   rows = List.filled_by(20, at => "{5 * at + 5},scrape,{["north", "east"][at % 2]},").join("\n")
   expect checked_run(list, each(1..=3), story_of_rows(rows, list)).bare > 1000
 }
@@ -385,17 +387,17 @@ test "each event up to the last year happens once, in order, and pausing changes
 
 test "a lichen's spores take hold in just the decades when no smog is on it" (drafts: Drafts) {
   rock = Rock.new(50, 1)
-  var growth = Growth.new(rock, List.filled(3, lichen(1e-9)), 1, told(drafts))
+  var growth = Growth.new(rock, List.filled(3, growing_at(1e-9)), 1, told(drafts))
   events = drafts.map(Draft.event)
   for year in 0..=120 by 10 {
     growth.run_until(rock, year)
-    for kind in 0..3 {
+    for lichen in 0..3 {
       is_smogged = events.any(event => {
-        event.kind is :smog and event.names(kind) and event.year <= year < (event.until else 999)
+        event.kind is :smog and event.names(lichen) and event.year <= year < (event.until else 999)
       })
 
       before = growth.ground.colonies.size
-      for _ in 0..8 { growth.handle(rock, :spore(kind)) }
+      for _ in 0..8 { growth.handle(rock, :spore(lichen)) }
       expect (growth.ground.colonies.size == before) == is_smogged
     }
   }
@@ -404,7 +406,7 @@ test "a lichen's spores take hold in just the decades when no smog is on it" (dr
 test "a smog begins and ends after that day's spores" {
   rock = Rock.new(50, 1)
   (day, landed, alive) = each((365.0, 1, 0), (366.0, 0, 0), (730.0, 0, 0), (731.0, 1, 1))
-  var growth = sown(rock, [lichen(1e-9)], [], "1,smog,,2")
+  var growth = sown(rock, [growing_at(1e-9)], [], "1,smog,,2")
   growth.plan(day, :spore(0))
   growth.run_until(rock, 3)
   expect growth.ground.colonies.size == landed and held(growth, 0) == alive
@@ -412,8 +414,8 @@ test "a smog begins and ends after that day's spores" {
 
 test "creeps keep to their pace as overlapping shades come and go from year to year" {
   list = [
-    Species { ..lichen(1.5, lifespan: 40, overgrows: [1]), likes: :sun },
-    Species { ..lichen(1.0, lifespan: 40, overgrows: [0]), likes: :damp },
+    Species { ..growing_at(1.5, lifespan: 40, overgrows: [1]), likes: :sun },
+    Species { ..growing_at(1.0, lifespan: 40, overgrows: [0]), likes: :damp },
   ]
   rows = List.filled_by(30, at => {
     "{4 * at},shade,{["south", "", "west", "northeast"][at % 4]},{4 * at + 1 + at % 7}"
@@ -425,7 +427,7 @@ test "creeps keep to their pace as overlapping shades come and go from year to y
 
 test "a creep that shade would slow for over 10000 years still finishes once it's gone" {
   rock = Rock.new(50, 1)
-  list = [Species { ..lichen(0.003), likes: :sun }]
+  list = [Species { ..growing_at(0.003), likes: :sun }]
   var growth = sown(rock, list, [], each("0,shade,,10", "2,shade,,10"))
   growth.run_until(rock, 1)
   growth.sow(rock, 0, 0)
@@ -435,7 +437,7 @@ test "a creep that shade would slow for over 10000 years still finishes once it'
 
 test "if every lichen likes either, shade changes nothing" (habits: [Habits; 3], drafts: Drafts) {
   rock = Rock.new(50, 1)
-  list = list_of(habits).map(kind => Species { ..kind, likes: :either })
+  list = list_of(habits).map(species => Species { ..species, likes: :either })
   var plain = crowded(rock, list, [])
   var shaded = crowded(rock, list, drafts.map(draft => Draft { ..draft, kind: :shade }))
   for year in 0..=150 by 10 {
@@ -473,7 +475,7 @@ test "in shade, all of a damp lover's spores take hold, and a twentieth of a sun
 
 test "in sun or shade, a planted colony lives and dies as one whose spore landed that day" {
   rock = Rock.new(60, 1)
-  list = [Species { ..lichen(4.0, lifespan: 20), likes: each(Liking.all) }]
+  list = [Species { ..growing_at(4.0, lifespan: 20), likes: each(Liking.all) }]
   shade = "{each(0, 30)},shade,"
   story = parse_story("year,event,lichens\n{shade}\n7,plant,lichen", list)
   var growth = Growth.new(rock, list, 1, story), landed = sown(rock, list, [], "{shade},")
@@ -508,7 +510,7 @@ test "whatever the story, each planting does and says what a plain model does" (
   rock = Rock.new(50, 1)
   rows = with_plantings(drafts, lichens)
   events = rows.map(Draft.event)
-  list = List.filled_by(3, kind => Species { ..list_of(habits)[kind], name: "L{kind}" })
+  list = list_of(habits)
   var growth = crowded(rock, list, rows)
   for year in 0..=120 by 10 {
     day = year * 365
@@ -520,26 +522,26 @@ test "whatever the story, each planting does and says what a plain model does" (
       match (event.kind, top) {
         (:scrape, _) => top = :bare
         (:fire, :living(id, _)) => top = :dead(id, day, :fire)
-        (:smog, :living(id, _)) if event.names(colonies[id].species) => top = :dead(id, day, :smog)
+        (:smog, :living(id, _)) if event.names(colonies[id].lichen) => top = :dead(id, day, :smog)
         (:plant, _) => {
-          kind = event.lichens[0]
+          lichen = event.lichens[0]
           var reasons = List<Text>()
           for smog_row, smog in events {
             is_on = (smog.year, smog_row) < (year, row) and year < (smog.until else 999)
-            if smog.kind is :smog and smog.names(kind) and is_on { reasons.push("in the smog") }
+            if smog.kind is :smog and smog.names(lichen) and is_on { reasons.push("in the smog") }
           }
 
           if top is :dead(_, died, _) and died > day - 9 * 365 { reasons.push("on dead crust") }
-          if top is :living(id, _) and not list[kind].overgrows.has(colonies[id].species) {
-            reasons.push("on colony {id + 1} (L{colonies[id].species})")
+          if top is :living(id, _) and not list[lichen].overgrows.has(colonies[id].lichen) {
+            reasons.push("on colony {id + 1} (L{colonies[id].lichen})")
           }
 
           if reasons.first() is some(reason) {
-            accounts.push("L{kind}, which did not take {reason}")
+            accounts.push("L{lichen}, which did not take {reason}")
           } else {
-            accounts.push("L{kind} as colony {colonies.size + 1}")
+            accounts.push("L{lichen} as colony {colonies.size + 1}")
             top = :living(colonies.size, day)
-            colonies.push(Colony { species: kind, origin: 0, landed: day })
+            colonies.push(Colony { lichen, origin: 0, landed: day })
           }
         }
         else => {}

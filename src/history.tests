@@ -120,10 +120,10 @@ fn History.arrival(
   start = max(source.start, try @opening_day(colony, target))
   if start > min(source.end, target.end) { return none }
 
-  kind = @ground.species_of(colony)
+  species = @ground.species_of(colony)
   site = @ground.sites[to]
-  lifespans_old = F64(start - @ground.colonies[colony].landed) / F64(365 * kind.lifespan)
-  pace = kind.growth * footing(colony, to) * (1.0 - eased(lifespans_old, 1.5, 3.0))
+  lifespans_old = F64(start - @ground.colonies[colony].landed) / F64(365 * species.lifespan)
+  pace = species.growth * footing(colony, to) * (1.0 - eased(lifespans_old, 1.5, 3.0))
   millimeters = F64((site.position - @ground.sites[from].position).length())
   (wait, years) = if target.patch is :living(_, _) {
     (365, millimeters / (0.45 * pace))
@@ -133,8 +133,8 @@ fn History.arrival(
 
   // The code works out some shares in F32, which can be worth up to a tenth of a day at each pace.
   Arrival {
-    earliest: max(start + 1, @walk(kind.likes, site, start + wait, 365.0 * years, -0.1)),
-    latest: max(start + 1, @walk(kind.likes, site, start + wait, 365.0 * years, 0.1)),
+    earliest: max(start + 1, @walk(species.likes, site, start + wait, 365.0 * years, -0.1)),
+    latest: max(start + 1, @walk(species.likes, site, start + wait, 365.0 * years, 0.1)),
   }
 }
 
@@ -167,7 +167,7 @@ fn History.opening_day(self, colony: Size, target: Spell) -> Int? {
     :bare => target.start
     :dead(whose, died, _) if whose != colony => died + 9 * 365
     :living(owner, since)
-      if @ground.species_of(colony).overgrows.has(@ground.colonies[owner].species) => since
+      if @ground.species_of(colony).overgrows.has(@ground.colonies[owner].lichen) => since
     else => none
   }
 }

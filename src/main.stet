@@ -72,9 +72,9 @@ fn read_story(file: cli.File?, list: [Species]) -> Story {
 }
 
 fn log_warnings(file: cli.File, list: [Species]) {
-  for kind in list {
-    warning = kind.warning() else continue
-    Log.line("lichens: {system.unquoted_line(located(file, kind.line, warning))}")
+  for species in list {
+    warning = species.warning() else continue
+    Log.line("lichens: {system.unquoted_line(located(file, species.line, warning))}")
   }
 }
 

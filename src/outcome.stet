@@ -4,8 +4,8 @@ import ./ground { Ground }
 import ./species { Species }
 import ./story { Event }
 
-// What kept a planting from taking. A colony's kind is its lichen's position in the list.
-pub type Obstacle = smog | dead_crust | colony(id: Size, kind: Size)
+// What kept a planting from taking.
+pub type Obstacle = smog | dead_crust | colony(id: Size, lichen: Size)
 
 // Losses are the living patches that an event killed, and the colonies that it left with none.
 pub type Effect =
@@ -68,7 +68,7 @@ fn Obstacle.phrase(self, list: [Species]) -> Text {
   match self {
     :smog => "in the smog"
     :dead_crust => "on dead crust"
-    :colony(id, kind) => "on colony {id + 1} ({list[kind].name})"
+    :colony(id, lichen) => "on colony {id + 1} ({list[lichen].name})"
   }
 }
 

@@ -9,9 +9,9 @@ const old_crust = Patch.dead(0, 3650, :age)
 // Three patches lie to the west and three to the east. From the west, they have an old crust, the
 // rest of that colony, two of a second colony, one of another species, and nothing.
 fn six_patches() -> Ground {
-  lichen = Species { name: "lichen", color: 0, growth: 1.0, lifespan: 10 }
+  species = Species { name: "lichen", color: 0, growth: 1.0, lifespan: 10 }
   sites = row(6).map(site => Site { ..site, position: site.position - vec3(5, 0, 0) })
-  var ground = Ground.new([lichen, lichen], Frozen.of(sites))
+  var ground = Ground.new([species, species], Frozen.of(sites))
   expect ground.settle(0, 0, 0) and ground.settle(0, 2, 1000) and ground.settle(1, 4, 2000)
   expect ground.spread(0, 1, 3000) and ground.spread(1, 3, 3000) and ground.wither(0, 3650)
   ground

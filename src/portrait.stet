@@ -29,7 +29,7 @@ pub fn portrait(view: View, survey: Survey) -> Picture {
 }
 
 // A square from the middle of a grown colony, on flat rock in the open.
-pub fn sample(kind: Species) -> Picture {
+pub fn sample(species: Species) -> Picture {
   width = 96
   up = vec3(0, 0, 1)
   camera = Camera {
@@ -53,8 +53,8 @@ pub fn sample(kind: Species) -> Picture {
     }
   })
 
-  lifespan = F32(kind.lifespan)
-  look = Look { color: srgb(kind.color), form: kind.form, origin: Vec3.zero(), lifespan }
+  lifespan = F32(species.lifespan)
+  look = Look { color: srgb(species.color), form: species.form, origin: Vec3.zero(), lifespan }
   thallus = Thallus {
     colony: 0,
     look,

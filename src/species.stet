@@ -27,6 +27,7 @@ const default_form = Form.crust
 const default_lifespan = 100
 const default_spores = Spores.common
 
+// Throughout the code, a `species` is one of these, and a `lichen` is its position in the list.
 pub data Species {
   name: Text,
   color: u32,          // 0xrrggbb

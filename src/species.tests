@@ -46,9 +46,9 @@ test "a lichen may overgrow one that's listed later, in any spelling" {
 }
 
 test "a list allows just the overgrowth that it names" (list: [Habits; 3]) {
-  for kind, species in parse_list(csv_of(list)) {
+  for lichen, species in parse_list(csv_of(list)) {
     for rival in 0..3 {
-      expect species.overgrows.has(rival) == (rival != kind and list[kind].overgrows[rival])
+      expect species.overgrows.has(rival) == (rival != lichen and list[lichen].overgrows[rival])
     }
   }
 }

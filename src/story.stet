@@ -29,20 +29,20 @@ pub fn Event.covers(self, point: Vec3, radius: F32) -> Bool {
   @side?.covers(point, radius) else true
 }
 
-pub fn Event.names(self, kind: Size) -> Bool { @lichens.is_empty() or @lichens.has(kind) }
+pub fn Event.names(self, lichen: Size) -> Bool { @lichens.is_empty() or @lichens.has(lichen) }
 
 // The one that a planting names.
 pub fn Event.lichen(self) -> Size {
-  [kind] = @lichens else panic("a planting names one lichen")
-  kind
+  [lichen] = @lichens else panic("a planting names one lichen")
+  lichen
 }
 
 fn Event.lasts_past(self, year: Int) -> Bool {
   @year <= year and not (@until is some(end) and end <= year)
 }
 
-fn Event.smogs(self, kind: Size, year: Int) -> Bool {
-  @kind is :smog and @lasts_past(year) and @names(kind)
+fn Event.smogs(self, lichen: Size, year: Int) -> Bool {
+  @kind is :smog and @lasts_past(year) and @names(lichen)
 }
 
 // The events are in the order that they happen.
@@ -76,16 +76,16 @@ pub fn Story.turn_after(self, year: Int) -> Year? {
 
 // Whether the lichen is in a smog when the event at this position happens. A smog that ends in that
 // year is over, and one that begins in it counts only if it comes first.
-pub fn Story.is_smogged_at(self, position: Size, kind: Size) -> Bool {
+pub fn Story.is_smogged_at(self, position: Size, lichen: Size) -> Bool {
   require position < @events.size
   claim result == any event in @events[..position] {
     event.kind is :smog
       and not (event.until is some(end) and end <= @events[position].year)
-      and (event.lichens.is_empty() or event.lichens.has(kind))
+      and (event.lichens.is_empty() or event.lichens.has(lichen))
   }
 
   year = @events[position].year
-  @events[..position].any(event => event.smogs(kind, year))
+  @events[..position].any(event => event.smogs(lichen, year))
 }
 
 // What the spans do to the boulder, from one turn to the next.
@@ -99,17 +99,17 @@ pub fn Weather.shades(self, point: Vec3, radius: F32) -> Bool {
 }
 
 // The weather once the boulder has reached this age, for a list of so many lichens.
-pub fn Story.weather(self, year: Int, kinds: Size) -> Weather {
-  claim result.smogged.size == kinds and every kind in 0..kinds {
-    result.smogged[kind] == any event in @events {
+pub fn Story.weather(self, year: Int, list_size: Size) -> Weather {
+  claim result.smogged.size == list_size and every lichen in 0..list_size {
+    result.smogged[lichen] == any event in @events {
       event.kind is :smog
         and event.year <= year
         and not (event.until is some(end) and end <= year)
-        and (event.lichens.is_empty() or event.lichens.has(kind))
+        and (event.lichens.is_empty() or event.lichens.has(lichen))
     }
   }
 
-  smogged = List.filled_by(kinds, kind => @events.any(event => event.smogs(kind, year)))
+  smogged = List.filled_by(list_size, lichen => @events.any(event => event.smogs(lichen, year)))
   var shaded = List<Side?>()
   for event in @events {
     if event.kind is :shade and event.lasts_past(year) { shaded.push_unique(event.side) }
@@ -133,7 +133,7 @@ const optional_columns: [Str] = ["side", "lichens", "until", "caption"]
 
 pub fn parse_story(text: Str, list: [Species]) -> Story {
   var positions = Map<Text, Int>(), events = List<Event>()
-  for position, kind in list { positions[name_key(kind.name)] = position }
+  for position, species in list { positions[name_key(species.name)] = position }
   for (line, row) in sheet.rows<Row>(text, optional_columns) {
     events.push(parse_event(row, positions, line))
   }

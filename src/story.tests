@@ -137,7 +137,7 @@ test "a damaged story is refused, or still makes sense" (position: u16, byte: u8
   bytes[Int(position) % bytes.size] = byte
   events = events_of(bytes.utf8_lossy()) catch _ { return }
   for event in events {
-    expect event.lichens.all(kind => 0 <= kind < 7)
+    expect event.lichens.all(lichen => 0 <= lichen < 7)
     if event.until is some(until) { expect until > event.year }
   }
 }

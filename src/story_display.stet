@@ -105,7 +105,7 @@ fn account_of(outcome: Outcome, list: [Species]) -> Text {
   } else if event.lichens.is_empty() {
     "all lichens"
   } else {
-    event.lichens.map(kind => list[kind].name).join(", ")
+    event.lichens.map(lichen => list[lichen].name).join(", ")
   }
 
   if outcome.losses() is some(losses) { "On {target}. Killed {losses}." } else { "On {target}." }

@@ -53,14 +53,14 @@ pub fn Survey.of(rock: Rock, ground: Ground, year: Year) -> Survey {
 }
 
 fn look_of(rock: Rock, ground: Ground, id: Size) -> Look {
-  kind = ground.species_of(id)
+  species = ground.species_of(id)
   brightness = 0.8 + 0.3 * shading.random(2 * id)
   warmth = 0.16 * (shading.random(2 * id + 1) - 0.5)
   Look {
-    color: srgb(kind.color) * rgb(1 + warmth, 1, 1 - warmth) * brightness,
-    form: kind.form,
+    color: srgb(species.color) * rgb(1 + warmth, 1, 1 - warmth) * brightness,
+    form: species.form,
     origin: rock.sites[ground.colonies[id].origin].position,
-    lifespan: F32(kind.lifespan),
+    lifespan: F32(species.lifespan),
   }
 }
 

@@ -6,7 +6,7 @@ import ./view { View }
 import ./side { Side }
 
 // A red colony holds the west of the rock. The east is held by another, of the given species.
-fn halves(rock: Rock, eastern_kind: Size) -> Ground {
+fn halves(rock: Rock, eastern_lichen: Size) -> Ground {
   list: List<Species> = [
     Species { name: "red", color: 0xff0000, growth: 1.0 },
     Species { name: "blue", color: 0x0000ff, growth: 1.0 },
@@ -21,11 +21,11 @@ fn halves(rock: Rock, eastern_kind: Size) -> Ground {
 
   sites = rock.sites.map(site => Site { ..site, position: Vec3.zero(), neighbors: origins })
   var ground = Ground.new(list, Frozen.of(sites))
-  for colony, kind in [Size(0), eastern_kind] {
+  for colony, lichen in [Size(0), eastern_lichen] {
     for at, site in rock.sites {
       if Int(site.position.x > 0) != colony { continue }
       if ground.colonies.size == colony {
-        expect ground.settle(kind, at, 0)
+        expect ground.settle(lichen, at, 0)
       } else {
         expect ground.spread(colony, at, 0)
       }

@@ -24,25 +24,25 @@ fn Growth.take_turn(edit self, rock: Rock, year: Year) {
 
 // Plays the planting that's next in the story. It can't go by `weather`, which doesn't change until
 // the year's events are done.
-fn Growth.plant(edit self, rock: Rock, kind: Size) -> Effect {
-  require kind < @ground.species.size, summit < @ground.patches.size
+fn Growth.plant(edit self, rock: Rock, lichen: Size) -> Effect {
+  require lichen < @ground.species.size, summit < @ground.patches.size
   claim @today == old @today
   claim (result is :planted(_))
-    == ((old @ground).is_open_to(kind, summit, @today)
-      and not @story.is_smogged_at(@outcomes.size, kind))
+    == ((old @ground).is_open_to(lichen, summit, @today)
+      and not @story.is_smogged_at(@outcomes.size, lichen))
 
   // It starts the next colony on the summit, or changes nothing: not a plan or a random number.
   claim if result is :planted(id) {
     id == (old @ground).colonies.size
       and @ground.colonies
-        == (old @ground).colonies + [Colony { species: kind, origin: summit, landed: @today }]
+        == (old @ground).colonies + [Colony { lichen, origin: summit, landed: @today }]
       and @ground.patches == (old @ground).patches.with_item_at(summit, :living(id, @today))
   } else {
     result is :did_not_take(_) and identical(self, old self)
   }
 
   // The reason that it gives is true at this turn, and a smog comes before the others.
-  claim (result is :did_not_take(:smog)) == @story.is_smogged_at(@outcomes.size, kind)
+  claim (result is :did_not_take(:smog)) == @story.is_smogged_at(@outcomes.size, lichen)
   claim if result is :did_not_take(:dead_crust) {
     @ground.patches[summit] is :dead(_, died, _) and @today - died < 9 * 365
   }
@@ -50,14 +50,14 @@ fn Growth.plant(edit self, rock: Rock, kind: Size) -> Effect {
   claim if result is :did_not_take(:colony(id, theirs)) {
     @ground.patches[summit] is :living(owner, _)
       and owner == id
-      and @ground.colonies[id].species == theirs
+      and @ground.colonies[id].lichen == theirs
   }
 
-  if @story.is_smogged_at(@outcomes.size, kind) { return :did_not_take(:smog) }
+  if @story.is_smogged_at(@outcomes.size, lichen) { return :did_not_take(:smog) }
   colony = @ground.colonies.size
-  if not @ground.plant(kind, summit, @today) {
+  if not @ground.plant(lichen, summit, @today) {
     holder = @ground.patches[summit].owner() else return :did_not_take(:dead_crust)
-    return :did_not_take(:colony(holder, @ground.colonies[holder].species))
+    return :did_not_take(:colony(holder, @ground.colonies[holder].lichen))
   }
 
   @plan_life(rock, colony, summit)

@@ -14,7 +14,7 @@ pub type Drafts = List<Draft> where it.size <= 6
 pub fn Draft.event(self) -> Event {
   var event = Event { year: 10 * @start, kind: @kind }
   if @kind.takes_side { event.side = @side }
-  if @kind.takes_lichens { event.lichens = [0, 1, 2].filter(kind => @lichens[kind]) }
+  if @kind.takes_lichens { event.lichens = [0, 1, 2].filter(lichen => @lichens[lichen]) }
   if @kind is :plant { event.lichens = [event.lichens.sum() % 3] }
   if @kind.takes_until and @length is some(length) { event.until = 10 * (@start + length + 1) }
   event
