@@ -224,7 +224,10 @@ const four_outcomes = [
   Event { year: 40, kind: :smog, lichens: [2, 0], until: 70 },
   Event { year: 60, kind: :shade, until: 400 },
   Event { year: 100, kind: :smog },
-].map(event => Outcome { event, effect: :losses(5120, 1) })
+].map(event => Outcome {
+  event,
+  effect: if event.kind is :shade { :shaded } else { :losses(5120, 1) },
+})
 
 test "events are listed with their years, sides, lichens, captions and losses" {
   texts = labels(story_poster(four_outcomes, 158)).map(label => label.text).join("|")
@@ -284,7 +287,12 @@ test "whatever the story, no text runs into another or off the poster" (
       :did_not_take(:colony(5000, 0))
     }
 
-    effect: Effect = if event.kind is :plant { planting } else { :losses(3_000_000, 5000) }
+    effect: Effect = match event.kind {
+      :fire | :scrape | :smog => :losses(3_000_000, 5000)
+      :shade => :shaded
+      :plant => planting
+    }
+
     if event.year <= last_year { outcomes.push(Outcome { event, effect }) }
   }
 

@@ -11,7 +11,7 @@ import ./noise
 import ./outcome { Effect, Outcome, strike }
 import ./rock { Rock, Site, patch_area, summit }
 import ./species { Liking, Species }
-import ./story { Story, Weather, no_story }
+import ./story { Event, Story, Weather, no_story }
 
 // Climbing over a rival goes at this share of the usual pace, after a year spent at its edge.
 const overgrowing_pace = 0.45

@@ -412,6 +412,17 @@ test "a smog begins and ends after that day's spores" {
   expect growth.ground.colonies.size == landed and held(growth, 0) == alive
 }
 
+test "shade kills nothing, and leaves dead crust as it was" {
+  rock = Rock.new(50, 1)
+  var growth = sown(rock, [growing_at(1.0, lifespan: 10)], [(0, 0)], "15,shade,,")
+  growth.grow_before_turn(rock, 15)
+  before = copy growth.ground
+  expect held(growth, 0) > 0 and before.patches[0] is :dead(_, _, _)
+
+  growth.run_until(rock, 15)
+  expect growth.outcomes[0].line([]) == "Year 15: shade\n" and growth.ground == before
+}
+
 test "creeps keep to their pace as overlapping shades come and go from year to year" {
   list = [
     Species { ..growing_at(1.5, lifespan: 40, overgrows: [1]), likes: :sun },
@@ -537,9 +548,9 @@ test "whatever the story, each planting does and says what a plain model does" (
           }
 
           if reasons.first() is some(reason) {
-            accounts.push("L{lichen}, which did not take {reason}")
+            accounts.push("planted L{lichen}, which did not take {reason}")
           } else {
-            accounts.push("L{lichen} as colony {colonies.size + 1}")
+            accounts.push("planted L{lichen} as colony {colonies.size + 1}")
             top = :living(colonies.size, day)
             colonies.push(Colony { lichen, origin: 0, landed: day })
           }
@@ -550,7 +561,9 @@ test "whatever the story, each planting does and says what a plain model does" (
 
     done = growth.outcomes.size
     growth.run_until(rock, year)
-    expect growth.outcomes[done..].filter_map(outcome => outcome.planting(list)) == accounts
+    plantings =
+      growth.outcomes[done..].filter(outcome => outcome.effect is :planted(_) | :did_not_take(_))
+    expect plantings.map(outcome => outcome.phrase(list)) == accounts
     expect growth.ground.patches[0] == top and growth.ground.colonies == colonies
   }
 }

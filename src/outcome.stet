@@ -10,6 +10,7 @@ pub type Obstacle = smog | dead_crust | colony(id: Size, lichen: Size)
 // Losses are the living patches that an event killed, and the colonies that it left with none.
 pub type Effect =
   | losses(patches: Int, colonies: Int)
+  | shaded
   | planted(colony: Size)
   | did_not_take(Obstacle)
 
@@ -19,13 +20,13 @@ spec fn is_alive(ground: Ground, id: Int) -> Bool {
   ground.patches.any(patch => patch is :living(owner, _) and owner == id)
 }
 
-pub fn strike(edit ground: Ground, event: Event, radius: F32) -> Outcome {
-  claim result.event == event
-  claim result.effect is :losses(killed, _)
+// Carries out a fire, a scrape or a smog, and returns its losses.
+pub fn strike(edit ground: Ground, event: Event, radius: F32) -> Effect {
+  claim result is :losses(killed, _)
     and killed
       == (old ground).patches.count(patch => patch is :living(_, _))
         - ground.patches.count(patch => patch is :living(_, _))
-  claim result.effect is :losses(_, lost)
+  claim result is :losses(_, lost)
     and lost == range_list(0, ground.colonies.size)
       .count(id => is_alive(old ground, id) and not is_alive(ground, id))
 
@@ -39,29 +40,32 @@ pub fn strike(edit ground: Ground, event: Event, radius: F32) -> Outcome {
     if before[id] > 0 and after[id] == 0 { colonies += 1 }
   }
 
-  Outcome { event, effect: :losses(before.sum() - after.sum(), colonies) }
+  :losses(before.sum() - after.sum(), colonies)
 }
 
-// Returns none for shade, which can't kill, and for a planting.
-pub fn Outcome.losses(self) -> Text? {
-  if @event.kind is :shade { return none }
-  :losses(patches, colonies) = @effect else return none
-  "{counted(patches, "patch", "patches")} and {counted(colonies, "colony", "colonies")}"
+// The event's line in the printout.
+pub fn Outcome.line(self, list: [Species]) -> Text {
+  match @effect {
+    :losses(_, _) => "Year {@event.year}: {@event.kind.name} {@phrase(list)}\n"
+    :shaded | :planted(_) | :did_not_take(_) => "Year {@event.year}: {@phrase(list)}\n"
+  }
+}
+
+// The words for the effect, which the printout and the poster share.
+pub fn Outcome.phrase(self, list: [Species]) -> Text {
+  match @effect {
+    :losses(patches, colonies) =>
+      "killed {counted(patches, "patch", "patches")} and {counted(colonies, "colony", "colonies")}"
+    :shaded => "shade"
+    :planted(id) => "planted {list[@event.lichen()].name} as colony {id + 1}"
+    :did_not_take(obstacle) =>
+      "planted {list[@event.lichen()].name}, which did not take {obstacle.phrase(list)}"
+  }
 }
 
 // Like the tables, and unlike `with_noun`, this puts no commas in a number.
 fn counted(count: Int, one: Str, many: Str) -> Text {
   "{count} {if count == 1 { one } else { many }}"
-}
-
-// Says what was planted and whether it took. Returns none for any other event.
-pub fn Outcome.planting(self, list: [Species]) -> Text? {
-  match @effect {
-    :losses(_, _) => none
-    :planted(id) => "{list[@event.lichen()].name} as colony {id + 1}"
-    :did_not_take(obstacle) =>
-      "{list[@event.lichen()].name}, which did not take {obstacle.phrase(list)}"
-  }
 }
 
 fn Obstacle.phrase(self, list: [Species]) -> Text {
@@ -70,10 +74,4 @@ fn Obstacle.phrase(self, list: [Species]) -> Text {
     :dead_crust => "on dead crust"
     :colony(id, lichen) => "on colony {id + 1} ({list[lichen].name})"
   }
-}
-
-pub fn Outcome.line(self, list: [Species]) -> Text {
-  if @planting(list) is some(planting) { return "Year {@event.year}: planted {planting}\n" }
-  killed: Text = if @losses() is some(losses) { " killed {losses}" } else { "" }
-  "Year {@event.year}: {@event.kind.name}{killed}\n"
 }

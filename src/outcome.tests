@@ -17,9 +17,13 @@ fn six_patches() -> Ground {
   ground
 }
 
+fn line_after(edit ground: Ground, event: Event) -> Text {
+  Outcome { event, effect: strike(edit ground, event, 5) }.line([])
+}
+
 test "a fire kills its side, however young, and leaves older crust as it was" {
   var ground = six_patches()
-  expect strike(edit ground, Event { year: 11, kind: :fire, side: :west }, 5).line([])
+  expect line_after(edit ground, Event { year: 11, kind: :fire, side: :west })
     == "Year 11: fire killed 2 patches and 1 colony\n"
   expect ground.patches[..3] == [old_crust, :dead(0, 4015, :fire), :dead(1, 4015, :fire)]
   expect ground.patches[3..] == six_patches().patches[3..]
@@ -31,7 +35,7 @@ test "a fire kills its side, however young, and leaves older crust as it was" {
 
 test "a scrape clears the dead too, but counts only the living" {
   var ground = six_patches()
-  expect strike(edit ground, Event { year: 11, kind: :scrape, side: :west }, 5).line([])
+  expect line_after(edit ground, Event { year: 11, kind: :scrape, side: :west })
     == "Year 11: scrape killed 2 patches and 1 colony\n"
   expect ground.patches[..3].all(patch => patch is :bare)
   expect ground.patches[3..] == six_patches().patches[3..]
@@ -40,16 +44,10 @@ test "a scrape clears the dead too, but counts only the living" {
 
 test "a smog kills the lichens that it names, or all, and a colony is lost only once" {
   var ground = six_patches()
-  expect strike(edit ground, Event { year: 11, kind: :smog, lichens: [1] }, 5).line([])
+  expect line_after(edit ground, Event { year: 11, kind: :smog, lichens: [1] })
     == "Year 11: smog killed 1 patch and 1 colony\n"
   expect ground.patches[..4] == six_patches().patches[..4]
   expect ground.patches[4] == :dead(2, 4015, :smog)
-  expect strike(edit ground, Event { year: 11, kind: :smog }, 5).line([])
+  expect line_after(edit ground, Event { year: 11, kind: :smog })
     == "Year 11: smog killed 3 patches and 2 colonies\n"
-}
-
-test "shade kills nothing" {
-  var ground = six_patches()
-  expect strike(edit ground, Event { year: 11, kind: :shade }, 5).line([]) == "Year 11: shade\n"
-  expect ground == six_patches()
 }

@@ -13,10 +13,9 @@ table color_of(kind: Kind) -> Str {
   :plant  => "#6fe08a"
 }
 
-fn title_of(index: Int, event: Event) -> Text {
-  name = event.kind.name
-  "{index + 1}. {name[..1].upper_ascii()}{name[1..]}"
-}
+fn capitalized(words: Str) -> Text { "{words[..1].upper_ascii()}{words[1..]}" }
+
+fn title_of(index: Int, event: Event) -> Text { "{index + 1}. {capitalized(event.kind.name)}" }
 
 // Returns the marks, and how far they reach above the chart. Each has a line down the chart, and a
 // span has a bar and another line at its end. A mark goes in the lowest lane that has room for it.
@@ -96,17 +95,16 @@ fn years_of(event: Event) -> Text {
 }
 
 fn account_of(outcome: Outcome, list: [Species]) -> Text {
-  if outcome.planting(list) is some(planting) { return "Planted {planting}." }
-  event = outcome.event
-  target: Text = if event.side is some(side) {
-    "the {side.name} side"
-  } else if event.kind.takes_side {
-    "the whole boulder"
-  } else if event.lichens.is_empty() {
-    "all lichens"
-  } else {
-    event.lichens.map(lichen => list[lichen].name).join(", ")
+  match outcome.effect {
+    :losses(_, _) => "On {target_of(outcome.event, list)}. {capitalized(outcome.phrase(list))}."
+    :shaded => "On {target_of(outcome.event, list)}."
+    :planted(_) | :did_not_take(_) => "{capitalized(outcome.phrase(list))}."
   }
+}
 
-  if outcome.losses() is some(losses) { "On {target}. Killed {losses}." } else { "On {target}." }
+fn target_of(event: Event, list: [Species]) -> Text {
+  if event.side is some(side) { return "the {side.name} side" }
+  if event.kind.takes_side { return "the whole boulder" }
+  if event.lichens.is_empty() { return "all lichens" }
+  event.lichens.map(lichen => list[lichen].name).join(", ")
 }

@@ -8,18 +8,36 @@ fn Growth.take_turn(edit self, rock: Rock, year: Year) {
   claim @today == old @today
 
   while @story.events.get(@outcomes.size) is some(event) and event.year == year {
-    if event.kind is :plant {
-      outcome = Outcome { event: copy event, effect: @plant(rock, event.lichen()) }
-      @outcomes.push(outcome)
-    } else {
-      before = copy @ground.patches
-      @outcomes.push(strike(edit @ground, event, rock.shape.radius))
-      @plan_recovery(rock, before)
-    }
+    outcome = Outcome { event: copy event, effect: @play(rock, event) }
+    @outcomes.push(outcome)
   }
 
   @change_weather(rock, @story.weather(year, @ground.species.size))
   @next_turn = @story.turn_after(year)
+}
+
+// Plays the event that's next in the story. A shade acts only through the weather.
+fn Growth.play(edit self, rock: Rock, event: Event) -> Effect {
+  require @today == event.year * days_per_year
+  claim @today == old @today
+  claim if event.kind is :shade { result is :shaded and identical(self, old self) }
+  claim if result is :planted(id) {
+    @ground.colonies.get(id) is some(colony)
+      and event.lichens.has(colony.lichen)
+      and colony.origin == summit
+      and colony.landed == @today
+  }
+
+  match event.kind {
+    :fire | :scrape | :smog => {
+      before = copy @ground.patches
+      losses = strike(edit @ground, event, rock.shape.radius)
+      @plan_recovery(rock, before)
+      losses
+    }
+    :shade => :shaded
+    :plant => @plant(rock, event.lichen())
+  }
 }
 
 // Plays the planting that's next in the story. It can't go by `weather`, which doesn't change until
