@@ -4,15 +4,19 @@ import unicode
 
 pub data InvalidSheet { line: Int, reason: Text }
 
-// Returns each row with its line number. Only spaces and tabs are trimmed from its cells, except in
-// a word column, whose cells lose their capitals and any space around them.
-pub fn rows<Row: csv.Csv + Owned>(
-  text: Str,
-  optional_columns: [Str],
-  word_columns: [Str] = [],
-) -> List<(Int, Row)> {
+// What a cell loses before it's read.
+pub type Tidying =
+  | padding  // the ordinary spaces and tabs around it
+  | spaces   // the spaces of any kind and the line breaks around it
+  | spaces_and_capitals
+
+// A sheet has one of these for each field of its rows.
+pub data Column { name: Str, loses: Tidying, is_optional: Bool = false }
+
+// Returns each row with its line number.
+pub fn rows<Row: csv.Csv + Owned>(text: Str, columns: [Column]) -> List<(Int, Row)> {
   var reader = csv.reader(text, ',')
-  decode<Row>(edit reader, optional_columns, word_columns) catch e {
+  decode<Row>(edit reader, columns) catch e {
     fail match e {
       csv.ParseError(error) => InvalidSheet { line: error.line, reason: "{error.kind.message()}" }
       csv.RecordError(error) => {
@@ -24,53 +28,66 @@ pub fn rows<Row: csv.Csv + Owned>(
   }
 }
 
-fn decode<Row: csv.Csv + Owned>(
-  edit reader: csv.Reader,
-  optional_columns: [Str],
-  word_columns: [Str],
-) -> List<(Int, Row)> {
+fn decode<Row: csv.Csv + Owned>(edit reader: csv.Reader, columns: [Column]) -> List<(Int, Row)> {
   if not reader.next() { return [] }
   (header_line, headings) = (reader.line, reader.row.map(heading_of))
   names = headings.filter(heading => not heading.is_empty())
   if names.is_empty() and not next_filled_row(edit reader) { return [] }
-  check_columns<Row>(names, optional_columns, header_line)
+  tidyings = match_columns(names, columns, header_line)
 
-  options = csv.RecordOptions { allow_missing: optional_columns, trim_cells: true }
+  optional = columns.filter(column => column.is_optional).map(column => column.name)
+  options = csv.RecordOptions { allow_missing: optional }
   var decoded = List<(Int, Row)>()
   while next_filled_row(edit reader) {
-    var cells = headed_cells(reader, headings)
-    for at, name in names {
-      if word_columns.has(name) { cells[at] = unicode.name_key(cells[at]) }
-    }
+    cells = headed_cells(reader, headings)
 
     // The library makes records only from CSV text, so each tidied row is written out again.
     var tidied = csv.Writer.for_programs(',')
     tidied.write_row(names)
-    tidied.write_row(cells)
+    for at, cell in cells { tidied.write_cell(tidy(cell, tidyings[at])) }
+    tidied.end_row()
     decoded.push((reader.line, csv.decode<Row>(tidied.take_text(), ',', options).remove(0)))
   }
 
   decoded
 }
 
+const padding = ascii_set(" \t")
+
+fn tidy(cell: Str, loses: Tidying) -> Text {
+  match loses {
+    :padding => cell.trim_chars(padding)
+    :spaces => unicode.trim(cell)
+    :spaces_and_capitals => unicode.name_key(cell)
+  }
+}
+
 fn heading_of(cell: Text) -> Text {
   if cell.is_blank() { "" } else { cell.trim().lower_ascii() }
 }
 
-fn check_columns<Row: csv.Csv>(names: [Text], optional_columns: [Str], line: Size) {
+// Checks the header's names, and returns the tidying for the cells under each.
+fn match_columns(names: [Text], columns: [Column], line: Size) -> List<Tidying> {
   if Set.of(names).size < names.size { fail csv.ParseError { line, kind: :duplicate_column } }
 
-  // A misspelled optional column would otherwise be ignored without a word.
-  known = csv.column_names<Row>()
-  if names.first_where(name => not known.has(name)) is some(name) {
-    fail InvalidSheet { line, reason: "the column \"{name}\" isn't one of {known.join(", ")}" }
+  var tidyings = List<Tidying>()
+  for name in names {
+    // A misspelled optional column would otherwise be ignored without a word.
+    found = columns.first_where(column => column.name == name) else {
+      known = columns.map(column => column.name).join(", ")
+      fail InvalidSheet { line, reason: "the column \"{name}\" isn't one of {known}" }
+    }
+
+    tidyings.push(found.loses)
   }
 
-  for name in known {
-    if not names.has(name) and not optional_columns.has(name) {
-      fail InvalidSheet { line, reason: "the column \"{name}\" is missing" }
+  for column in columns {
+    if not column.is_optional and not names.has(column.name) {
+      fail InvalidSheet { line, reason: "the column \"{column.name}\" is missing" }
     }
   }
+
+  tidyings
 }
 
 fn next_filled_row(edit reader: csv.Reader) -> Bool {
@@ -82,13 +99,13 @@ fn next_filled_row(edit reader: csv.Reader) -> Bool {
 }
 
 // Returns the row without its cells under blank headings, which it may also stop short of.
-fn headed_cells(reader: csv.Reader, headings: [Text]) -> List<Text> {
+fn headed_cells(reader: csv.Reader, headings: [Text]) -> List<Str> {
   (row, line) = (reader.row, reader.line)
   if row.size > headings.size or headings[row.size..].any(heading => not heading.is_empty()) {
     fail csv.ParseError { line, kind: :wrong_cell_count }
   }
 
-  var cells = List<Text>()
+  var cells = List<Str>()
   for at, cell in row {
     if not headings[at].is_empty() {
       cells.push(cell)

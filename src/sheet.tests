@@ -3,7 +3,12 @@ import ./test_helpers/sheets { Blank, refusal_by }
 data Pair { left: Text, right: Text }
 Pair is csv.Csv
 
-fn pairs_of(text: Str) -> List<(Int, Pair)> { rows<Pair>(text, []) }
+const pair_columns = [
+  Column { name: "left", loses: :padding },
+  Column { name: "right", loses: :padding },
+]
+
+fn pairs_of(text: Str) -> List<(Int, Pair)> { rows<Pair>(text, pair_columns) }
 
 data BlankColumn { place: u8, cells: [Blank; 3] }
 

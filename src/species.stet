@@ -1,7 +1,7 @@
 // The naturalist's list of lichens, and how it's read from CSV.
 import csv
 import unicode
-import ./sheet { InvalidSheet }
+import ./sheet { Column, InvalidSheet }
 
 // The list that's used when the naturalist gives none.
 pub const sample_csv: Str = embed "../species.csv"
@@ -63,8 +63,16 @@ data Row {
 
 Row is csv.Csv
 
-const optional_columns: [Str] = ["overgrows", "form", "lifespan", "spores"]
-const word_columns: [Str] = ["likes", "form", "spores"]
+const columns = [
+  Column { name: "name", loses: :spaces },
+  Column { name: "color", loses: :padding },
+  Column { name: "growth", loses: :padding },
+  Column { name: "likes", loses: :spaces_and_capitals },
+  Column { name: "overgrows", loses: :padding, is_optional: true },
+  Column { name: "form", loses: :spaces_and_capitals, is_optional: true },
+  Column { name: "lifespan", loses: :padding, is_optional: true },
+  Column { name: "spores", loses: :spaces_and_capitals, is_optional: true },
+]
 
 // Names match if their keys do, which ignore case and count any run of spaces as one.
 pub fn name_key(name: Str) -> Text { unicode.name_key(unicode.words(name).join(" ")) }
@@ -81,7 +89,7 @@ pub spec fn has_distinct_names(list: [Species]) -> Bool {
 pub fn parse_list(text: Str) -> List<Species> {
   claim if succeeds { has_distinct_names(result) }
 
-  rows = read_rows(text)
+  rows = sheet.rows<Row>(text, columns)
   if rows.is_empty() {
     fail InvalidSheet { line: 1, reason: "the list has no lichens" }
   }
@@ -131,11 +139,6 @@ pub fn parse_list(text: Str) -> List<Species> {
   }
 
   list
-}
-
-fn read_rows(text: Str) -> List<(Int, Row)> {
-  sheet.rows<Row>(text, optional_columns, word_columns)
-    .map(((line, row)) => (line, Row { ..row, name: unicode.trim(row.name) }))
 }
 
 fn name_problem(name: Str) -> Str? {

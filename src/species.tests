@@ -152,11 +152,11 @@ test "whichever column has a mistake, the refusal gives its line and its name" (
   above: BlankLines,
   below: BlankLines,
 ) {
-  columns: List<Text> = header.trim().split(',').map(name => "{name}")
+  names: List<Text> = header.trim().split(',').map(name => "{name}")
   cells: List<Text> = ["A", "#000000", "1", "sun", "", "crust", "9", "rare"]
   at = each(0..8)
-  var headings = copy columns, row = copy cells, line = above + 1
-  var words: List<Text> = [columns[at]]
+  var headings = copy names, row = copy cells, line = above + 1
+  var words: List<Text> = [names[at]]
   match each("misspelled", "missing", "wrong cell") {
     "misspelled" => {
       headings[at].add("x")
@@ -170,7 +170,7 @@ test "whichever column has a mistake, the refusal gives its line and its name" (
     else => {
       row[at] = "x;y"
       line += below + 1
-      match columns[at] {
+      match names[at] {
         "likes" => words += Liking.all.map(likes => "{likes.name}")
         "form" => words += Form.all.map(form => "{form.name}")
         "spores" => words += Spores.all.map(spores => "{spores.name}")

@@ -1,9 +1,8 @@
 // What befalls the boulder over the years, and how that's read from CSV.
 import csv
 import shading { Vec3 }
-import unicode
 import ./calendar { Year }
-import ./sheet { InvalidSheet }
+import ./sheet { Column, InvalidSheet }
 import ./side { Side }
 import ./species { Species, name_key, parse_names }
 
@@ -129,12 +128,19 @@ data Row {
 
 Row is csv.Csv
 
-const optional_columns: [Str] = ["side", "lichens", "until", "caption"]
+const columns = [
+  Column { name: "year", loses: :spaces },
+  Column { name: "event", loses: :spaces_and_capitals },
+  Column { name: "side", loses: :spaces_and_capitals, is_optional: true },
+  Column { name: "lichens", loses: :padding, is_optional: true },
+  Column { name: "until", loses: :spaces, is_optional: true },
+  Column { name: "caption", loses: :spaces, is_optional: true },
+]
 
 pub fn parse_story(text: Str, list: [Species]) -> Story {
   var positions = Map<Text, Int>(), events = List<Event>()
   for position, species in list { positions[name_key(species.name)] = position }
-  for (line, row) in sheet.rows<Row>(text, optional_columns) {
+  for (line, row) in sheet.rows<Row>(text, columns) {
     events.push(parse_event(row, positions, line))
   }
 
@@ -143,7 +149,7 @@ pub fn parse_story(text: Str, list: [Species]) -> Story {
 
 fn parse_event(row: Row, positions: Map<Text, Int>, line: Int) -> Event {
   year = parse_year("year", row.year, line)
-  kind = Kind.from_name(unicode.name_key(row.event))
+  kind = Kind.from_name(row.event)
     else fail unknown_word("event", Kind.all.map(known => "{known.name}"), line)
   for (column, is_taken, is_blank) in [
     ("side", kind.takes_side, row.side.is_blank()),
@@ -155,9 +161,9 @@ fn parse_event(row: Row, positions: Map<Text, Int>, line: Int) -> Event {
     }
   }
 
-  var event = Event { year, kind, caption: unicode.trim(row.caption) }
+  var event = Event { year, kind, caption: row.caption }
   if not row.side.is_blank() {
-    side = Side.from_name(unicode.name_key(row.side))
+    side = Side.from_name(row.side)
       else fail unknown_word("side", Side.all.map(known => "{known.name}"), line)
     event.side = side
   }
@@ -188,7 +194,7 @@ fn parse_event(row: Row, positions: Map<Text, Int>, line: Int) -> Event {
 }
 
 fn parse_year(column: Str, cell: Str, line: Int) -> Year {
-  if unicode.trim(cell).to_int() is some(number) and Year.of(number) is some(year) { return year }
+  if cell.to_int() is some(number) and Year.of(number) is some(year) { return year }
   fail InvalidSheet { line, reason: "{column} must be a whole number from 0 to 10000" }
 }
 
