@@ -46,29 +46,24 @@ fn located(file: cli.File, line: Int, message: Str) -> Text {
   "{file.text()}, line {line}: {message}"
 }
 
-fn read_input(file: cli.File) -> Text {
-  contents = io.read(file.path()) catch e { fail BadInput { message: "{e}" } }
-  if contents.find_invalid_utf8() is some(at) {
-    line = contents[..at].count(byte => byte == '\n') + 1
-    advice = "this isn't UTF-8 text, so save the file as CSV UTF-8"
-    fail BadInput { message: located(file, line, advice) }
-  }
-
-  contents.into_text() else panic("it has no invalid byte")
+fn read_input(file: cli.File) -> List<u8> {
+  io.read(file.path()) catch e { fail BadInput { message: "{e}" } }
 }
 
 fn read_species(file: cli.File?) -> List<Species> {
   claim if succeeds { has_distinct_names(result) }
 
   named = file else return parse_list(sample_csv) catch _ { panic("the built-in list is valid") }
-  text = read_input(named)
-  parse_list(text) catch e { fail BadInput { message: located(named, e.line, e.reason) } }
+  contents = read_input(named)
+  parse_list(contents) catch e { fail BadInput { message: located(named, e.line, e.reason) } }
 }
 
 fn read_story(file: cli.File?, list: [Species]) -> Story {
   named = file else return no_story
-  text = read_input(named)
-  parse_story(text, list) catch e { fail BadInput { message: located(named, e.line, e.reason) } }
+  contents = read_input(named)
+  parse_story(contents, list) catch e {
+    fail BadInput { message: located(named, e.line, e.reason) }
+  }
 }
 
 fn log_warnings(file: cli.File, list: [Species]) {

@@ -14,8 +14,8 @@ pub type Tidying =
 pub data Column { name: Str, loses: Tidying, is_optional: Bool = false }
 
 // Returns each row with its line number.
-pub fn rows<Row: csv.Csv + Owned>(text: Str, columns: [Column]) -> List<(Int, Row)> {
-  var reader = csv.reader(text, ',')
+pub fn rows<Row: csv.Csv + Owned>(contents: [u8], columns: [Column]) -> List<(Int, Row)> {
+  var reader = csv.reader(utf8_text(contents), ',')
   decode<Row>(edit reader, columns) catch e {
     fail match e {
       csv.ParseError(error) => InvalidSheet { line: error.line, reason: "{error.kind.message()}" }
@@ -26,6 +26,13 @@ pub fn rows<Row: csv.Csv + Owned>(text: Str, columns: [Column]) -> List<(Int, Ro
       InvalidSheet(invalid) => invalid
     }
   }
+}
+
+fn utf8_text(contents: [u8]) -> Str {
+  if contents.utf8() is some(text) { return text }
+  at = contents.find_invalid_utf8() else panic("it has an invalid byte")
+  line = contents[..at].count(byte => byte == '\n') + 1
+  fail InvalidSheet { line, reason: "this isn't UTF-8 text, so save the file as CSV UTF-8" }
 }
 
 fn decode<Row: csv.Csv + Owned>(edit reader: csv.Reader, columns: [Column]) -> List<(Int, Row)> {

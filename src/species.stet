@@ -86,10 +86,10 @@ pub spec fn has_distinct_names(list: [Species]) -> Bool {
   }
 }
 
-pub fn parse_list(text: Str) -> List<Species> {
+pub fn parse_list(contents: [u8]) -> List<Species> {
   claim if succeeds { has_distinct_names(result) }
 
-  rows = sheet.rows<Row>(text, columns)
+  rows = sheet.rows<Row>(contents, columns)
   if rows.is_empty() {
     fail InvalidSheet { line: 1, reason: "the list has no lichens" }
   }

@@ -137,10 +137,10 @@ const columns = [
   Column { name: "caption", loses: :spaces, is_optional: true },
 ]
 
-pub fn parse_story(text: Str, list: [Species]) -> Story {
+pub fn parse_story(contents: [u8], list: [Species]) -> Story {
   var positions = Map<Text, Int>(), events = List<Event>()
   for position, species in list { positions[name_key(species.name)] = position }
-  for (line, row) in sheet.rows<Row>(text, columns) {
+  for (line, row) in sheet.rows<Row>(contents, columns) {
     events.push(parse_event(row, positions, line))
   }
 
