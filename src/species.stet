@@ -1,6 +1,6 @@
 // The naturalist's list of lichens, and how it's read from CSV.
 import csv
-import unicode
+import ./name_index { NameIndex, matching_key }
 import ./sheet { Column, InvalidSheet }
 
 // The list that's used when the naturalist gives none.
@@ -74,9 +74,6 @@ const columns = [
   Column { name: "spores", loses: :spaces_and_capitals, is_optional: true },
 ]
 
-// Names match if their keys do, which ignore case and count any run of spaces as one.
-pub fn name_key(name: Str) -> Text { unicode.name_key(unicode.words(name).join(" ")) }
-
 // No lichen shares its name with another, or with one of the table's own rows.
 pub spec fn has_distinct_names(list: [Species]) -> Bool {
   every at in 0..list.size {
@@ -94,24 +91,22 @@ pub fn parse_list(contents: [u8]) -> List<Species> {
     fail InvalidSheet { line: 1, reason: "the list has no lichens" }
   }
 
-  var positions = Map<Text, Int>()
+  index = NameIndex.of(rows.map(((_, row)) => row.name))
+  table_keys = [matching_key(dead_name), matching_key(bare_name)]
   for position, (line, row) in rows {
     invariant every at in 0..position {
       name = rows[at].1.name
-      name != dead_name and name != bare_name and positions.get(name_key(name)) == at
+      name != dead_name and name != bare_name and index.find(name) == at
     }
 
     if name_problem(row.name) is some(reason) { fail InvalidSheet { line, reason } }
-    key = name_key(row.name)
-    if key == name_key(dead_name) or key == name_key(bare_name) {
+    if table_keys.has(matching_key(row.name)) {
       fail InvalidSheet { line, reason: "{row.name} is a row of the table, so choose another name" }
     }
 
-    if positions.has(key) {
+    if index.find(row.name) != position {
       fail InvalidSheet { line, reason: "{row.name} is listed twice" }
     }
-
-    positions[key] = position
   }
 
   var list = List<Species>()
@@ -120,7 +115,7 @@ pub fn parse_list(contents: [u8]) -> List<Species> {
 
     color = parse_color(row.color)
       else fail InvalidSheet { line, reason: "color must look like #b9c93a" }
-    overgrows = parse_names(row.overgrows, positions, line)
+    overgrows = index.lichens_in(row.overgrows, line)
     if overgrows.has(position) {
       fail InvalidSheet { line, reason: "{row.name} can't overgrow itself" }
     }
@@ -152,17 +147,4 @@ fn parse_color(text: Str) -> u32? {
   digits = try text.strip_prefix("#")
   if digits.size != 6 { return none }
   u32.of(try digits.parse_digits(16))
-}
-
-// Reads names with semicolons between them. The positions are keyed by `name_key`.
-pub fn parse_names(cell: Str, positions: Map<Text, Int>, line: Int) -> List<Int> {
-  var named = List<Int>()
-  for name in cell.split(';') {
-    if name.is_blank() { continue }
-    position = positions.get(name_key(name))
-      else fail InvalidSheet { line, reason: "{name.trim()} isn't in the list" }
-    named.push_unique(position)
-  }
-
-  named
 }

@@ -2,9 +2,10 @@
 import csv
 import shading { Vec3 }
 import ./calendar { Year }
+import ./name_index { NameIndex }
 import ./sheet { Column, InvalidSheet }
 import ./side { Side }
-import ./species { Species, name_key, parse_names }
+import ./species { Species }
 
 // The columns that each takes, besides `year`, `event` and `caption`.
 pub table Kind | takes_side: Bool | takes_lichens: Bool | takes_until: Bool {
@@ -138,16 +139,16 @@ const columns = [
 ]
 
 pub fn parse_story(contents: [u8], list: [Species]) -> Story {
-  var positions = Map<Text, Int>(), events = List<Event>()
-  for position, species in list { positions[name_key(species.name)] = position }
+  index = NameIndex.of(list.map(species => species.name))
+  var events = List<Event>()
   for (line, row) in sheet.rows<Row>(contents, columns) {
-    events.push(parse_event(row, positions, line))
+    events.push(parse_event(row, index, line))
   }
 
   Story.of(events)
 }
 
-fn parse_event(row: Row, positions: Map<Text, Int>, line: Int) -> Event {
+fn parse_event(row: Row, index: NameIndex, line: Int) -> Event {
   year = parse_year("year", row.year, line)
   kind = Kind.from_name(row.event)
     else fail unknown_word("event", Kind.all.map(known => "{known.name}"), line)
@@ -168,7 +169,7 @@ fn parse_event(row: Row, positions: Map<Text, Int>, line: Int) -> Event {
     event.side = side
   }
 
-  event.lichens = parse_names(row.lichens, positions, line)
+  event.lichens = index.lichens_in(row.lichens, line)
   if kind is :plant and event.lichens.size != 1 {
     fail InvalidSheet { line, reason: "lichens must name exactly one lichen for plant" }
   }
