@@ -23,6 +23,13 @@ const axis_width = 60
 const chart_width = full_width - axis_width
 const chart_height = 340
 const font_size = 19
+const heading_size = 32
+
+const background_color = "#1d211c"
+const text_color = "#ece7d8"
+const muted_text_color = "#a9ad9c"
+const dead_fill = "#6b5b43"
+const bare_fill = "#847c73"
 
 // In the key, a name has a sample of its lichen before it.
 const sample_width = 72
@@ -70,9 +77,7 @@ pub fn display_svg(
   top += panels.size.ceil_div(2) * panel_step + 30
   if timeline.size > 1 {
     (marks, marks_height) = marks_svg(outcomes, timeline[timeline.size - 1].year)
-    sections.push(
-      placed(margin, top, "<text font-size=\"32\">Who holds the rock, year by year</text>")
-    )
+    sections.push(placed(margin, top, heading("Who holds the rock, year by year")))
     top += 32 + marks_height
     sections.push(placed(margin + axis_width, top, "{chart_svg(ground, timeline)}{marks}"))
     top += chart_height + 108
@@ -88,11 +93,11 @@ pub fn display_svg(
   sections.push(placed(margin, top, key))
   (width, height) = (full_width + 2 * margin, top + key_height + margin)
   svg: Html = """
-    <svg xmlns="http://www.w3.org/2000/svg" viewBox="0 0 {width} {height}" font-family="Georgia, serif" font-size="{font_size}" fill="#ece7d8">
+    <svg xmlns="http://www.w3.org/2000/svg" viewBox="0 0 {width} {height}" font-family="Georgia, serif" font-size="{font_size}" fill="{text_color}">
     {screen_style}
-    <rect width="{width}" height="{height}" fill="#1d211c"/>
+    <rect width="{width}" height="{height}" fill="{background_color}"/>
     <text x="{margin}" y="100" font-size="58">Lichens on a Boulder</text>
-    <text x="{margin}" y="142" font-size="22" fill="#a9ad9c">Seen from the {side.name}. The figures are for the whole boulder, including its far side.</text>
+    <text x="{margin}" y="142" font-size="22" fill="{muted_text_color}">Seen from the {side.name}. The figures are for the whole boulder, including its far side.</text>
     {sections}</svg>
 
     """
@@ -103,10 +108,9 @@ fn placed(left: Int, top: Int, content: Html) -> Html {
   "<g transform=\"translate({left} {top})\">\n{content}</g>\n"
 }
 
-fn fill_of(species: Species) -> Text { "#{Int(species.color).hex(6)}" }
+fn heading(text: Str) -> Html { "<text font-size=\"{heading_size}\">{text}</text>" }
 
-const dead_fill = "#6b5b43"
-const bare_fill = "#847c73"
+fn fill_of(species: Species) -> Text { "#{Int(species.color).hex(6)}" }
 
 // These are in the order of `Census.holders`.
 fn fills(ground: Ground) -> List<Text> { ground.species.map(fill_of) + [dead_fill, bare_fill] }
@@ -186,7 +190,7 @@ fn panel_svg(ground: Ground, panel: Panel) -> Html {
 
   """
     <image width="{panel_width}" height="{panel_height}" href="{panel.picture}"/>
-    <text y="{panel_height + 42}" font-size="32">Year {panel.census.year}</text>
+    <text y="{panel_height + 42}" font-size="{heading_size}">Year {panel.census.year}</text>
     {figures}
     """
 }
@@ -216,7 +220,7 @@ fn chart_svg(ground: Ground, timeline: [Census]) -> Html {
   for year in 0..=last_year by tick {
     x = chart_width * year / last_year
     marks.push("""
-      <path d="M{x} 0v{chart_height + 8}" stroke="#1d211c" stroke-opacity="0.3"/><text x="{x}" y="{chart_height + 30}" text-anchor="middle">{year}</text>
+      <path d="M{x} 0v{chart_height + 8}" stroke="{background_color}" stroke-opacity="0.3"/><text x="{x}" y="{chart_height + 30}" text-anchor="middle">{year}</text>
 
       """)
   }
@@ -224,7 +228,7 @@ fn chart_svg(ground: Ground, timeline: [Census]) -> Html {
   for percent in 0..=100 by 25 {
     y = chart_height * (100 - percent) / 100
     marks.push("""
-      <path d="M0 {y}h{chart_width}" stroke="#1d211c" stroke-opacity="0.3"/><text x="-10" y="{y + 6}" text-anchor="end">{percent}%</text>
+      <path d="M0 {y}h{chart_width}" stroke="{background_color}" stroke-opacity="0.3"/><text x="-10" y="{y + 6}" text-anchor="end">{percent}%</text>
 
       """)
   }
@@ -244,14 +248,14 @@ fn species_svg(list: [Species]) -> (Html, Int) {
     lines.push(placed(0, top, dot_svg(list, index, fill_of(species), sample_width / 2 - 1)))
     lines.push(placed(name_left, top, "<text>{fitted(species.name, max_name_width)}</text>"))
     for line in wrapped(habits(species, list), room) {
-      lines.push(placed(left, top, "<text fill=\"#a9ad9c\">{line}</text>"))
+      lines.push(placed(left, top, "<text fill=\"{muted_text_color}\">{line}</text>"))
       top += line_height
     }
 
     top = max(top, next_row)
   }
 
-  ("<text font-size=\"32\">The lichens</text>\n{lines}", top - line_height)
+  ("{heading("The lichens")}\n{lines}", top - line_height)
 }
 
 fn habits(species: Species, list: [Species]) -> Text {

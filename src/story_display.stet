@@ -51,7 +51,7 @@ fn marks_svg(outcomes: [Outcome], last_year: Int) -> (Html, Int) {
 
     // The backing hides any line that comes down from a higher lane.
     titles.push("""
-      <rect x="{left}" y="{y - 29}" width="{width}" height="24" fill="#1d211c"/><text x="{left + width / 2}" y="{y - 11}" text-anchor="middle" fill="{color}">{title}</text>
+      <rect x="{left}" y="{y - 29}" width="{width}" height="24" fill="{background_color}"/><text x="{left + width / 2}" y="{y - 11}" text-anchor="middle" fill="{color}">{title}</text>
 
       """)
   }
@@ -75,7 +75,10 @@ fn story_svg(list: [Species], outcomes: [Outcome]) -> (Html, Int) {
     lines.push(placed(0, top, """
       <text fill="{color_of(event.kind)}">{title_of(index, event)}</text><text x="{years_left}">{years_of(event)}</text>
       """))
-    for (text, fill) in [(event.caption, "#ece7d8"), (account_of(outcome, list), "#a9ad9c")] {
+    for (text, fill) in [
+      (event.caption, text_color),
+      (account_of(outcome, list), muted_text_color),
+    ] {
       if text.is_empty() { continue }
       for line in wrapped(text, room) {
         lines.push(placed(left, top, "<text fill=\"{fill}\">{line}</text>"))
@@ -86,7 +89,7 @@ fn story_svg(list: [Species], outcomes: [Outcome]) -> (Html, Int) {
     top += 10
   }
 
-  ("<text font-size=\"32\">What happened</text>\n{lines}", top - 10 - line_height)
+  ("{heading("What happened")}\n{lines}", top - 10 - line_height)
 }
 
 fn years_of(event: Event) -> Text {
