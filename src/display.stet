@@ -13,17 +13,39 @@ import ./portrait { sample }
 import ./species { Species, dead_name }
 import ./side { Side }
 
+// A vertical distance to or from text is measured at its baseline.
 const margin = 60
-const gap = 40
-const panel_width = 800
-const panel_height = 600
+const gap = 40  // between things that are side by side
 const full_width = 2 * panel_width + gap
+const font_size = 19
 const line_height = 32
+const heading_size = 32
+const text_middle = 6  // how far the middle of a line's letters is above its baseline
+
+// From the top of the poster.
+const title_baseline = 100
+const subtitle_baseline = 142
+const panels_top = 180
+
+// From a section's last line to the next one's heading.
+const gap_below_panels = 74
+const gap_below_section = 78
+
+// A panel has a portrait, the year below that, and then its figures in columns.
+const panel_width = 800
+const portrait_height = 600
+const year_baseline = portrait_height + 42
+const figures_baseline = year_baseline + 36
+const column_gap = 32
+const panel_row_gap = 44  // from the last figure to the portraits below
+
+// The chart has the events' marks above it, percentages at its left and years below it.
 const axis_width = 60
 const chart_width = full_width - axis_width
 const chart_height = 340
-const font_size = 19
-const heading_size = 32
+const gap_above_marks = 32  // from the heading
+const axis_height = 30      // from the chart's foot to its years
+const tick_length = 8
 
 const background_color = "#1d211c"
 const text_color = "#ece7d8"
@@ -33,6 +55,9 @@ const bare_fill = "#847c73"
 
 // In the key, a name has a sample of its lichen before it.
 const sample_width = 72
+const sample_gap = 16
+const key_first_line = 66  // below the heading
+const key_row_gap = 10     // between two samples
 
 // In a panel, it has a dot before it and a percentage after it. A lichen's dot shows the middle of
 // its sample.
@@ -55,6 +80,9 @@ fn url_of(picture: Picture) -> Url {
     else panic("a BMP is a picture")
 }
 
+// A part of the poster, already in its place. Its height runs from its top to its last line.
+data Section { groups: List<Html>, height: Int }
+
 // The timeline runs from year 0 to the last panel's year.
 pub fn display_svg(
   ground: Ground,
@@ -63,42 +91,32 @@ pub fn display_svg(
   timeline: [Census],
   outcomes: [Outcome] = [],
 ) -> Text {
-  var sections = List<Html>(), top = 180
-  panel_step = panel_height
-    + 90
-    + (ground.species.size + 2).ceil_div(figure_columns(ground.species)) * line_height
-  for index, panel in panels {
-    is_alone = index % 2 == 0 and index == panels.size - 1
-    left = margin
-      + if is_alone { (full_width - panel_width) / 2 } else { index % 2 * (panel_width + gap) }
-    sections.push(placed(left, top + index / 2 * panel_step, panel_svg(ground, panel)))
-  }
-
-  top += panels.size.ceil_div(2) * panel_step + 30
+  var groups = List<Html>(), top = panels_top
+  portraits = panels_section(top, ground, panels)
+  groups.append(portraits.groups)
+  top += portraits.height + gap_below_panels
   if timeline.size > 1 {
-    (marks, marks_height) = marks_svg(outcomes, timeline[timeline.size - 1].year)
-    sections.push(placed(margin, top, heading("Who holds the rock, year by year")))
-    top += 32 + marks_height
-    sections.push(placed(margin + axis_width, top, "{chart_svg(ground, timeline)}{marks}"))
-    top += chart_height + 108
+    chart = chart_section(top, ground, timeline, outcomes)
+    groups.append(chart.groups)
+    top += chart.height + gap_below_section
   }
 
   if not outcomes.is_empty() {
-    (story, story_height) = story_svg(ground.species, outcomes)
-    sections.push(placed(margin, top, story))
-    top += story_height + 78
+    story = story_section(top, ground.species, outcomes)
+    groups.append(story.groups)
+    top += story.height + gap_below_section
   }
 
-  (key, key_height) = species_svg(ground.species)
-  sections.push(placed(margin, top, key))
-  (width, height) = (full_width + 2 * margin, top + key_height + margin)
+  key = key_section(top, ground.species)
+  groups.append(key.groups)
+  (width, height) = (full_width + 2 * margin, top + key.height + margin)
   svg: Html = """
     <svg xmlns="http://www.w3.org/2000/svg" viewBox="0 0 {width} {height}" font-family="Georgia, serif" font-size="{font_size}" fill="{text_color}">
     {screen_style}
     <rect width="{width}" height="{height}" fill="{background_color}"/>
-    <text x="{margin}" y="100" font-size="58">Lichens on a Boulder</text>
-    <text x="{margin}" y="142" font-size="22" fill="{muted_text_color}">Seen from the {side.name}. The figures are for the whole boulder, including its far side.</text>
-    {sections}</svg>
+    <text x="{margin}" y="{title_baseline}" font-size="58">Lichens on a Boulder</text>
+    <text x="{margin}" y="{subtitle_baseline}" font-size="22" fill="{muted_text_color}">Seen from the {side.name}. The figures are for the whole boulder, including its far side.</text>
+    {groups}</svg>
 
     """
   svg.xml()
@@ -155,7 +173,7 @@ fn sample_pattern(index: Int, species: Species) -> Html {
 // chart.
 fn dot_svg(list: [Species], index: Int, color: Str, radius: Int) -> Html {
   fill: Text = if index < list.size { "url(#sample-{index})" } else { color }
-  placed(radius, -6, """
+  placed(radius, -text_middle, """
     <circle r="{radius}" fill="{fill}" stroke="{color}" stroke-width="{radius / 6}"/>
     """)
 }
@@ -170,29 +188,55 @@ fn figure_columns(list: [Species]) -> Int {
   min(panel_width / (dot_width + name_width(list) + percent_width), 3)
 }
 
+// The panels go in pairs, and an odd last one is centered.
+fn panels_section(top: Int, ground: Ground, panels: [Panel]) -> Section {
+  figure_lines = fills(ground).size.ceil_div(figure_columns(ground.species))
+  row_step = figures_baseline + (figure_lines - 1) * line_height + panel_row_gap
+  var groups = List<Html>()
+  for index, panel in panels {
+    is_alone = index % 2 == 0 and index == panels.size - 1
+    left = if is_alone { (full_width - panel_width) / 2 } else { index % 2 * (panel_width + gap) }
+    groups.push(placed(margin + left, top + index / 2 * row_step, panel_svg(ground, panel)))
+  }
+
+  Section { groups, height: panels.size.ceil_div(2) * row_step - panel_row_gap }
+}
+
 fn panel_svg(ground: Ground, panel: Panel) -> Html {
   colors = fills(ground)
   columns = figure_columns(ground.species)
-  column_step = (panel_width + 31) / columns
+
+  // The last column needs no gap after it, and ends just inside the portrait's edge.
+  column_step = (panel_width + column_gap - 1) / columns
   var figures = List<Html>()
   for index, holder in panel.census.holders(ground) {
     figure: Html = """
-      {dot_svg(ground.species, index, colors[index], 12)}<text x="{dot_width}">{fitted(holder.name, max_name_width)}</text><text x="{column_step - 32}" text-anchor="end">{panel.census.percent(holder.patches)}%</text>
+      {dot_svg(ground.species, index, colors[index], 12)}<text x="{dot_width}">{fitted(holder.name, max_name_width)}</text><text x="{column_step - column_gap}" text-anchor="end">{panel.census.percent(holder.patches)}%</text>
       """
     figures.push(
       placed(
         index % columns * column_step,
-        panel_height + 78 + index / columns * line_height,
+        figures_baseline + index / columns * line_height,
         figure,
       )
     )
   }
 
   """
-    <image width="{panel_width}" height="{panel_height}" href="{panel.picture}"/>
-    <text y="{panel_height + 42}" font-size="{heading_size}">Year {panel.census.year}</text>
+    <image width="{panel_width}" height="{portrait_height}" href="{panel.picture}"/>
+    <text y="{year_baseline}" font-size="{heading_size}">Year {panel.census.year}</text>
     {figures}
     """
+}
+
+fn chart_section(top: Int, ground: Ground, timeline: [Census], outcomes: [Outcome]) -> Section {
+  (marks, marks_height) = marks_svg(outcomes, timeline[timeline.size - 1].year)
+  above_chart = gap_above_marks + marks_height
+  groups: List<Html> = [
+    placed(margin, top, heading("Who holds the rock, year by year")),
+    placed(margin + axis_width, top + above_chart, "{chart_svg(ground, timeline)}{marks}"),
+  ]
+  Section { groups, height: above_chart + chart_height + axis_height }
 }
 
 // Stacks the holders' shares. Each band is filled down to the axis, so the highest is drawn first.
@@ -209,53 +253,58 @@ fn chart_svg(ground: Ground, timeline: [Census]) -> Html {
     }
   }
 
-  var marks = List<Html>()
+  var bands = List<Html>()
   for index, outline in reverse outlines {
-    marks.push(
+    bands.push(
       "<polygon points=\"{outline} {chart_width},{chart_height}\" fill=\"{colors[index]}\"/>\n"
     )
   }
 
+  "{bands}{axes_svg(last_year)}"
+}
+
+fn axes_svg(last_year: Int) -> Html {
+  var grid_lines = List<Html>()
   tick = [1, 5, 10, 25, 50, 100, 250].first_where(step => last_year <= 10 * step) else 1000
   for year in 0..=last_year by tick {
     x = chart_width * year / last_year
-    marks.push("""
-      <path d="M{x} 0v{chart_height + 8}" stroke="{background_color}" stroke-opacity="0.3"/><text x="{x}" y="{chart_height + 30}" text-anchor="middle">{year}</text>
+    grid_lines.push("""
+      <path d="M{x} 0v{chart_height + tick_length}" stroke="{background_color}" stroke-opacity="0.3"/><text x="{x}" y="{chart_height + axis_height}" text-anchor="middle">{year}</text>
 
       """)
   }
 
   for percent in 0..=100 by 25 {
     y = chart_height * (100 - percent) / 100
-    marks.push("""
-      <path d="M0 {y}h{chart_width}" stroke="{background_color}" stroke-opacity="0.3"/><text x="-10" y="{y + 6}" text-anchor="end">{percent}%</text>
+    grid_lines.push("""
+      <path d="M0 {y}h{chart_width}" stroke="{background_color}" stroke-opacity="0.3"/><text x="-10" y="{y + text_middle}" text-anchor="end">{percent}%</text>
 
       """)
   }
 
-  "{marks}"
+  "{grid_lines}"
 }
 
-// Returns the section and its height.
-fn species_svg(list: [Species]) -> (Html, Int) {
-  name_left = sample_width + 16
+fn key_section(top: Int, list: [Species]) -> Section {
+  name_left = sample_width + sample_gap
   left = name_left + name_width(list) + gap
   room = full_width - left
-  var lines = List<Html>(), top = 66
+  var lines = List<Html>(), y = key_first_line
   for index, species in list {
-    next_row = top + sample_width + 10
+    next_row = y + sample_width + key_row_gap
     lines.push(sample_pattern(index, species))
-    lines.push(placed(0, top, dot_svg(list, index, fill_of(species), sample_width / 2 - 1)))
-    lines.push(placed(name_left, top, "<text>{fitted(species.name, max_name_width)}</text>"))
+    lines.push(placed(0, y, dot_svg(list, index, fill_of(species), sample_width / 2 - 1)))
+    lines.push(placed(name_left, y, "<text>{fitted(species.name, max_name_width)}</text>"))
     for line in wrapped(habits(species, list), room) {
-      lines.push(placed(left, top, "<text fill=\"{muted_text_color}\">{line}</text>"))
-      top += line_height
+      lines.push(placed(left, y, "<text fill=\"{muted_text_color}\">{line}</text>"))
+      y += line_height
     }
 
-    top = max(top, next_row)
+    y = max(y, next_row)
   }
 
-  ("{heading("The lichens")}\n{lines}", top - line_height)
+  group = placed(margin, top, "{heading("The lichens")}\n{lines}")
+  Section { groups: [group], height: y - line_height }
 }
 
 fn habits(species: Species, list: [Species]) -> Text {

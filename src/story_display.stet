@@ -3,7 +3,18 @@ part of display
 
 import ./story { Event, Kind }
 
+// The marks are stacked in lanes above the chart.
 const lane_height = 40
+const lowest_lane = 12  // above the chart's top
+const mark_gap = 12     // between two marks in a lane
+
+// A mark's title is on a backing above its bar.
+const mark_title_rise = 11
+const backing_rise = 29
+const backing_height = 24
+
+const story_first_line = 44  // below the heading
+const event_gap = 10         // between two events in the list, on top of a line's height
 
 table color_of(kind: Kind) -> Str {
   :fire   => "#ff8266"
@@ -33,11 +44,11 @@ fn marks_svg(outcomes: [Outcome], last_year: Int) -> (Html, Int) {
     title = title_of(index, event)
     width = text_width(title)
     left = (start - width / 2).clamp(0, chart_width - width)
-    lane = lane_ends.find_where(taken => taken + 12 <= left) else lane_ends.size
+    lane = lane_ends.find_where(taken => taken + mark_gap <= left) else lane_ends.size
     if lane == lane_ends.size { lane_ends.push(0) }
     lane_ends[lane] = max(left + width, end)
 
-    (y, color) = (-12 - lane * lane_height, color_of(event.kind))
+    (y, color) = (-lowest_lane - lane * lane_height, color_of(event.kind))
     lines.push("""
       <path d="M{start} {y}V{chart_height}" stroke="{color}" stroke-width="2"/><path d="M{start} {y}H{end}" stroke="{color}" stroke-width="8" stroke-linecap="round"/>
 
@@ -51,7 +62,7 @@ fn marks_svg(outcomes: [Outcome], last_year: Int) -> (Html, Int) {
 
     // The backing hides any line that comes down from a higher lane.
     titles.push("""
-      <rect x="{left}" y="{y - 29}" width="{width}" height="24" fill="{background_color}"/><text x="{left + width / 2}" y="{y - 11}" text-anchor="middle" fill="{color}">{title}</text>
+      <rect x="{left}" y="{y - backing_rise}" width="{width}" height="{backing_height}" fill="{background_color}"/><text x="{left + width / 2}" y="{y - mark_title_rise}" text-anchor="middle" fill="{color}">{title}</text>
 
       """)
   }
@@ -59,8 +70,7 @@ fn marks_svg(outcomes: [Outcome], last_year: Int) -> (Html, Int) {
   ("{lines}{titles}", lane_ends.size * lane_height)
 }
 
-// Returns the section and its height.
-fn story_svg(list: [Species], outcomes: [Outcome]) -> (Html, Int) {
+fn story_section(top: Int, list: [Species], outcomes: [Outcome]) -> Section {
   var years_left = 0, years_width = 0
   for index, outcome in outcomes {
     years_left = max(years_left, text_width(title_of(index, outcome.event)) + gap)
@@ -69,10 +79,10 @@ fn story_svg(list: [Species], outcomes: [Outcome]) -> (Html, Int) {
 
   left = years_left + years_width
   room = full_width - left
-  var lines = List<Html>(), top = 44
+  var lines = List<Html>(), y = story_first_line
   for index, outcome in outcomes {
     event = outcome.event
-    lines.push(placed(0, top, """
+    lines.push(placed(0, y, """
       <text fill="{color_of(event.kind)}">{title_of(index, event)}</text><text x="{years_left}">{years_of(event)}</text>
       """))
     for (text, fill) in [
@@ -81,15 +91,16 @@ fn story_svg(list: [Species], outcomes: [Outcome]) -> (Html, Int) {
     ] {
       if text.is_empty() { continue }
       for line in wrapped(text, room) {
-        lines.push(placed(left, top, "<text fill=\"{fill}\">{line}</text>"))
-        top += line_height
+        lines.push(placed(left, y, "<text fill=\"{fill}\">{line}</text>"))
+        y += line_height
       }
     }
 
-    top += 10
+    y += event_gap
   }
 
-  ("{heading("What happened")}\n{lines}", top - 10 - line_height)
+  group = placed(margin, top, "{heading("What happened")}\n{lines}")
+  Section { groups: [group], height: y - event_gap - line_height }
 }
 
 fn years_of(event: Event) -> Text {
