@@ -88,26 +88,26 @@ fn refuse_to_overwrite(options: Options, file: cli.File?, what: Str) {
   }
 }
 
+fn prepare_folder(options: Options) {
+  io.make_folders(options.out.path())
+  refuse_to_overwrite(options, options.species, "species list")
+  refuse_to_overwrite(options, options.story, "story")
+}
+
 fn save(options: Options, name: Str, contents: [u8]) {
   io.save("{options.out.path()}/{name}", contents)
 }
 
-fn run(options: Options) {
-  // A run that's refused has saved nothing, and given no warning.
-  claim if fails BadInput(_) { io.save never called }
-  claim if fails BadInput(_) { Log.line never called }
+// What the poster, the tables and the printout are made from.
+data Exhibit {
+  growth: Growth,          // as it is at the last age
+  panels: List<Panel>,     // one for each age
+  timeline: List<Census>,  // the ages, and the chart's years between them
+}
 
-  // Its tables are only made for a list that gives each row a name of its own.
-  claim before text_table(ground, _) { has_distinct_names(ground.species) }
-  claim before cover_csv(ground, _) { has_distinct_names(ground.species) }
-  claim before display_svg(ground, _, _, _, _) { has_distinct_names(ground.species) }
-
-  list = read_species(options.species)
-  story = read_story(options.story, list)
-  io.make_folders(options.out.path())
-  refuse_to_overwrite(options, options.species, "species list")
-  refuse_to_overwrite(options, options.story, "story")
-  if options.species is some(file) { log_warnings(file, list) }
+// Each portrait is saved as soon as it's drawn, so that only one is held at full size.
+fn grow_and_save_portraits(options: Options, list: [Species], story: Story) -> Exhibit {
+  claim if succeeds { identical(result.growth.ground.species[..], list) }
 
   rock = Rock.new(F32(options.size * 10), options.seed)
   view = View.new(rock, options.from, options.width)
@@ -125,20 +125,47 @@ fn run(options: Options) {
     timeline.push(census)
   }
 
+  Exhibit { growth, panels, timeline }
+}
+
+fn save_poster_and_tables(options: Options, exhibit: Exhibit) {
+  Exhibit { growth, panels, timeline } = exhibit
+  poster = display_svg(growth.ground, options.from, panels, timeline, growth.outcomes)
+  save(options, poster_name, poster)
+
   censuses = panels.map(panel => panel.census)
-  save(
-    options,
-    poster_name,
-    display_svg(growth.ground, options.from, panels, timeline, growth.outcomes),
-  )
   save(options, cover_name, cover_csv(growth.ground, censuses))
   save(options, colonies_name, colonies_csv(growth.ground, censuses))
-  var printout = censuses.map(census => text_table(growth.ground, census))
-  if not growth.outcomes.is_empty() {
-    printout.push(growth.outcomes.map(outcome => outcome.line(list)).join(""))
+}
+
+fn Exhibit.printout(self) -> Text {
+  ground = @growth.ground
+  var blocks = @panels.map(panel => text_table(ground, panel.census))
+  if not @growth.outcomes.is_empty() {
+    blocks.push(@growth.outcomes.map(outcome => outcome.line(ground.species)).join(""))
   }
 
-  io.write_stdout(printout.join("\n"))
+  blocks.join("\n")
+}
+
+fn run(options: Options) {
+  // A run that's refused has saved nothing, and given no warning.
+  claim if fails BadInput(_) { io.save never called }
+  claim if fails BadInput(_) { Log.line never called }
+
+  // Its tables are only made for a list that gives each row a name of its own.
+  claim before text_table(ground, _) { has_distinct_names(ground.species) }
+  claim before cover_csv(ground, _) { has_distinct_names(ground.species) }
+  claim before display_svg(ground, _, _, _, _) { has_distinct_names(ground.species) }
+
+  list = read_species(options.species)
+  story = read_story(options.story, list)
+  prepare_folder(options)
+  if options.species is some(file) { log_warnings(file, list) }
+
+  exhibit = grow_and_save_portraits(options, list, story)
+  save_poster_and_tables(options, exhibit)
+  io.write_stdout(exhibit.printout())
 }
 
 fn main() -> u8 {
