@@ -1,5 +1,5 @@
-import ./test_helpers/layouts { huddle }
 import ./species { Species }
+import ./test_helpers/layouts { huddle }
 
 // By year 12, the second colony has lost its only patch, and one patch has died.
 fn eight_patches() -> Ground {

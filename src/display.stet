@@ -10,8 +10,8 @@ import ./ground { Ground }
 import ./outcome { Outcome }
 import ./picture { Picture }
 import ./portrait { sample }
-import ./species { Species, dead_name }
 import ./side { Side }
+import ./species { Species, dead_name }
 
 // A vertical distance to or from text is measured at its baseline.
 const margin = 60

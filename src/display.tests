@@ -1,12 +1,11 @@
 import shading
-import ./test_helpers/layouts { huddle }
 import ./outcome { Effect }
 import ./portrait { portrait }
 import ./rock { Rock }
-import ./test_helpers/drafts { Draft }
 import ./survey { Survey }
+import ./test_helpers/drafts { Draft }
+import ./test_helpers/layouts { huddle }
 import ./view { View }
-import ./side { Side }
 
 // The first species holds one of four patches in year 10.
 fn poster(name: Str) -> Text {

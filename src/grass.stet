@@ -1,7 +1,7 @@
 // The turf around the boulder. It's sized to the boulder, so that it frames any of them alike.
 import math { tau }
 import random
-import shading { Rgb, Vec2, Vec3, direction, mix, rgb, saturate, smoothstep, vec2, vec3 }
+import shading { Rgb, Vec3, direction, mix, rgb, saturate, smoothstep, vec2, vec3 }
 import ./camera { Camera, Exposure, to_sun }
 import ./noise
 import ./shape { Shape }

@@ -1,4 +1,3 @@
-import ./ground { Colony }
 import ./history { Gains, History, share_of_rate }
 import ./species { Spores, parse_list, sample_csv }
 import ./story { parse_story }

@@ -9,11 +9,11 @@ import ./display { Panel, display_svg }
 import ./growth { Growth }
 import ./portrait { portrait }
 import ./rock { Rock }
+import ./side { Side }
 import ./species { Species, has_distinct_names, parse_list, sample_csv }
 import ./story { Story, no_story, parse_story }
 import ./survey { Survey }
 import ./view { View }
-import ./side { Side }
 
 type Centimeters = Int where 5 <= it <= 300
 type Pixels = Int where 16 <= it <= 6000

@@ -1,8 +1,7 @@
 import shading { vec3 }
 import ./ground { Patch }
-import ./test_helpers/layouts { row }
 import ./rock { Site }
-import ./species { Species }
+import ./test_helpers/layouts { row }
 
 const old_crust = Patch.dead(0, 3650, :age)
 

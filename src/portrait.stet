@@ -1,6 +1,6 @@
 // Lights the boulder, with the fine relief of whatever covers it.
 import parallel
-import shading { Rgb, Vec2, Vec3, black, gray, smoothstep, srgb, vec2, vec3 }
+import shading { Rgb, Vec3, smoothstep, srgb, vec2, vec3 }
 import ./camera { Camera, Exposure, to_sun }
 import ./picture { Picture }
 import ./species { Form, Species }

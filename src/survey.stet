@@ -1,6 +1,6 @@
 // Turns the patches into what a portrait needs to know about a point: whose it is, how old it is,
 // and how far it is from its colony's edge.
-import shading { Rgb, Vec3, rgb, saturate, srgb }
+import shading { Rgb, Vec3, rgb, srgb }
 import ./calendar { Day, Year, days_per_year }
 import ./ground { Ground, Patch, flaking_days }
 import ./rock { Rock, spacing }

@@ -1,9 +1,9 @@
 import ./portrait { portrait }
 import ./rock { Site }
+import ./side { Side }
 import ./species { Species }
 import ./story { Event, Kind }
 import ./view { View }
-import ./side { Side }
 
 // A red colony holds the west of the rock. The east is held by another, of the given species.
 fn halves(rock: Rock, eastern_lichen: Size) -> Ground {

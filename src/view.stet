@@ -1,6 +1,6 @@
 // What each pixel looks at. This is worked out once, since the rock is the same at every age.
 import parallel
-import shading { Rgb, Vec3, mix, rgb, saturate, smoothstep, vec3 }
+import shading { Rgb, Vec3, mix, rgb, saturate, smoothstep }
 import ./camera { Camera, Exposure, to_sun }
 import ./grass { draw_blades, soil_color }
 import ./noise
