@@ -99,6 +99,8 @@ fn Growth.plan_recovery(edit self, rock: Rock, before: [Patch]) {
 
 // A creep whose pace changes keeps the distance that it has covered, and finishes at the new pace.
 fn Growth.change_weather(edit self, rock: Rock, weather: Weather) {
+  claim identical(@ground, old @ground)
+
   earlier = replace(edit @weather, weather)
   if weather.shaded == earlier.shaded { return }
   affected = withdraw(
